@@ -1,0 +1,26 @@
+// The only thing that the page can offer to play is a Puzzle, and the only way to get one is to
+// find a solution first.
+import ./directions { is_solution }
+import ./grid { Turn }
+import ./search
+import ./town { Car, Town }
+
+// The lead car is the first.
+pub type Puzzle {
+  pub readonly town: Town,
+  pub readonly cars: List<Car>,
+  pub readonly solution: List<Turn>,
+}
+  claim is_solution(@town, @cars, @solution)
+
+// Gives none unless a solution turns up among the first `patience` arrangements of the cars.
+pub fn Puzzle.solve(town: Town, cars: [Car], patience: Int = 50_000) -> Puzzle? {
+  claim if result is some(puzzle) { puzzle.town == town and puzzle.cars == cars }
+
+  solution = try search.shortest(town, cars, patience)
+  if not directions.solves(town, cars, solution) { return none }
+  Puzzle { town, cars, solution }
+}
+
+// The fewest directions that will do.
+pub fn Puzzle.par(self) -> Int { @solution.size }
