@@ -1,5 +1,8 @@
 // What the tests share.
 import ./grid { Turn }
+import ./puzzle { Puzzle }
+import ./sketch
+import ./trip { Trip }
 
 // Reads a list such as "LSR".
 pub fn turns_of(letters: Str) -> List<Turn> {
@@ -18,3 +21,24 @@ pub const lakeside = """
   N | |
   +-+-P
   """
+
+// S floats the second car and RL leaves it behind, so the lead has to go round the block.
+pub const two_roads = """
+  +E+-+>+-~
+  | | | |
+  +-+-P-+
+  """
+
+pub fn puzzle_of(drawing: Str) -> Puzzle {
+  drawn = sketch.read(drawing)
+  Puzzle.solve(drawn.town, drawn.cars) else panic("the town has no solution")
+}
+
+pub fn trip_of(drawing: Str, letters: Str) -> Trip {
+  var trip = Trip(puzzle_of(drawing))
+  for turn in turns_of(letters) {
+    if not trip.give(turn) { panic("the lead car can't go {turn.name}") }
+  }
+
+  trip
+}

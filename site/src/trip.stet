@@ -1,0 +1,83 @@
+// A player's attempt at a puzzle: the one list of directions, and where it has taken every car.
+import ./directions { after, is_solution, is_traceable }
+import ./grid { Spot, Turn }
+import ./puzzle { Puzzle }
+import ./town { Car }
+
+// `left_behind` means that the lead has parked too soon, so no more directions can be traced.
+pub type Outcome = underway | splashed | left_behind | solved
+
+pub type Trip {
+  pub readonly puzzle: Puzzle,
+  pub readonly turns: List<Turn>,
+  // For each car, where it was at the start and after each direction.
+  pub readonly journeys: List<List<Car>>,
+}
+  // Every car has followed the identical list, one direction at a time.
+  claim @journeys.size == @puzzle.cars.size
+  claim every index, stops in @journeys {
+    stops.size == @turns.size + 1 and every step in 0..=@turns.size {
+      stops[step] == after(@puzzle.town, @puzzle.cars[index], @turns[..step])
+    }
+  }
+  // The list is the lead car's route.
+  claim is_traceable(@puzzle.town, @puzzle.cars[0], @turns)
+
+pub fn Trip.new(puzzle: Puzzle) -> Trip {
+  claim result.puzzle == puzzle and result.turns.is_empty()
+
+  Trip { puzzle, turns: [], journeys: puzzle.cars.map(car => [car]) }
+}
+
+// Where the cars are now.
+pub fn Trip.cars(self) -> List<Car> {
+  claim result.size == @puzzle.cars.size
+  claim every index, car in result { car == after(@puzzle.town, @puzzle.cars[index], @turns) }
+
+  @journeys.map(stops => stops[@turns.size])
+}
+
+pub fn Trip.lead(self) -> Car { @journeys[0][@turns.size] }
+
+pub fn Trip.outcome(self) -> Outcome {
+  claim (result == :solved) == is_solution(@puzzle.town, @puzzle.cars, @turns)
+  claim (result == :splashed)
+    == any car in @puzzle.cars { after(@puzzle.town, car, @turns).status == :afloat }
+
+  cars = @cars()
+  if cars.any(car => car.status == :afloat) { return :splashed }
+  if cars.all(car => car.status == :parked) { return :solved }
+  if @lead().status == :parked { :left_behind } else { :underway }
+}
+
+pub fn Trip.can_give(self, turn: Turn) -> Bool {
+  @outcome() == :underway and @puzzle.town.can_take(@lead(), turn)
+}
+
+// The junction that this direction would take the lead car to.
+pub fn Trip.destination(self, turn: Turn) -> Spot { @puzzle.town.obey(@lead(), turn).spot }
+
+// Adds a direction to the list. Returns false if the lead car can't take it, or the trip is over.
+pub fn Trip.give(edit self, turn: Turn) -> Bool {
+  claim result == old @can_give(turn)
+  claim if result { @turns == old @turns + [turn] } else { identical(self, old self) }
+  claim @puzzle == old @puzzle
+
+  if not @can_give(turn) { return false }
+  @turns.push(turn)
+  @journeys = follow(@puzzle, @turns)
+  true
+}
+
+// Takes back every direction after the first `count`.
+pub fn Trip.rewind(edit self, count: Size) {
+  require count <= @turns.size
+  claim @turns == (old @turns)[..count] and @puzzle == old @puzzle
+
+  @turns.truncate(count)
+  @journeys = follow(@puzzle, @turns)
+}
+
+fn follow(puzzle: Puzzle, turns: [Turn]) -> List<List<Car>> {
+  puzzle.cars.map(car => directions.journey(puzzle.town, car, turns))
+}
