@@ -54,9 +54,9 @@ pub fn Town.obey(self, car: Car, turn: Turn) -> Car {
   }
 
   // It faces the way that it drove, unless it has met a dead end.
-  spec is_dead_end = every next: Turn { not @has_street(result.spot, way.after(next)) }
+  spec has_no_way_on = every next: Turn { not @has_street(result.spot, way.after(next)) }
   claim if moves and result.status == :driving {
-    result.heading == if is_dead_end { way.reversed() } else { way }
+    result.heading == if has_no_way_on { way.reversed() } else { way }
   }
 
   // No direction can strand a car at a junction that it could never leave.
@@ -68,3 +68,14 @@ pub fn Town.obey(self, car: Car, turn: Turn) -> Car {
   heading = car.heading.after(turn)
   @arrive(car.spot.next(heading), heading)
 }
+
+// Every spot in the town, in reading order.
+pub fn Town.spots(self) -> List<Spot> {
+  List.filled_by(@width * @height, index => Spot { x: index % @width, y: index / @width })
+}
+
+pub fn Town.junctions(self) -> List<Spot> {
+  @spots().filter(spot => spot != @picnic and not @lake.has(spot) and @exits(spot).size > 0)
+}
+
+pub fn Town.is_dead_end(self, spot: Spot) -> Bool { @exits(spot).size == 1 }
