@@ -1,4 +1,6 @@
-import test_tabs { css, open_tab }
+// The first town is drawn in tour.stet. Its junctions are 100 apart, and the top left is at 72 72.
+import test_tabs { css, open_tab, wait }
+import ./playing { display, drive, place_of, tally }
 
 with test_tabs
 
@@ -6,8 +8,62 @@ test "the map has the town's junctions and slipways, and each car at its stop li
   tab = open_tab("/")
   expect tab.count(css(".junction")) == 9 and tab.count(css(".slipway")) == 2
   expect tab.attribute(css(".picnic"), "transform") == "translate(172.0 172.0)"
-  expect tab.attribute(css("[data-driver=you]"), "transform")
-    == "translate(372.0 147.0) scale(1.00)"
-  expect tab.attribute(css("[data-driver=you] .body"), "transform") == "rotate(180.0)"
-  expect tab.attribute(css("[data-driver=bo]"), "transform") == "translate(297.0 172.0) scale(1.00)"
+  expect place_of(tab, "you") == "372.0 147.0 at 180.0"
+  expect place_of(tab, "bo") == "297.0 172.0 at 270.0"
+}
+
+test "one direction moves both cars, each by its own right" {
+  tab = open_tab("/")
+  drive(tab, "R")
+  wait(1s)
+  expect place_of(tab, "you") == "297.0 172.0 at 270.0"
+  expect place_of(tab, "bo") == "272.0 97.0 at 0.0"
+  expect display(tab) == ["Turn right.", "Everyone on the road does."]
+}
+
+test "a car that can't take a turn waits, and the list shows that" {
+  tab = open_tab("/")
+  drive(tab, "RR")
+  wait(1s)
+
+  // You've caught up with him, so the two cars are drawn side by side.
+  expect place_of(tab, "you") == "263.5 97.0 at 0.0"
+  expect place_of(tab, "bo") == "280.5 97.0 at 0.0"
+  expect display(tab) == ["Turn right.", "Bo can't, and waits."]
+  expect tally(tab) == "2 so far · par 4"
+  expect tab.attribute(css("li:last-child i:first-child"), "class") == "drove"
+  expect tab.attribute(css("li:last-child i:last-child"), "class") == "waited"
+}
+
+test "only the turns that your car has are offered" {
+  tab = open_tab("/")
+  drive(tab, "RR")
+  expect ["Left", "Straight on", "Right"].map(it => tab.is_disabled(it)) == [false, true, true]
+  tab.press("right")
+  expect tally(tab) == "2 so far · par 4"
+}
+
+test "a splash stops the trip until it's undone" {
+  tab = open_tab("/")
+  drive(tab, "RL")
+  expect display(tab) == ["Splash!", "You have arrived at the lake. Undo, and try another way."]
+  expect ["Left", "Straight on", "Right"].all(it => tab.is_disabled(it))
+  tab.click("Undo")
+  drive(tab, "RLL")
+  expect display(tab)[0] == "Everyone has arrived."
+}
+
+test "the keys steer, undo and restart" {
+  tab = open_tab("/")
+  for key in ["down", "right", "right", "left", "down", "backspace"] { tab.press(key) }
+  expect tally(tab) == "1 so far · par 4"
+  tab.press("r")
+  expect tally(tab) == "0 so far · par 4" and tab.is_disabled("Undo")
+}
+
+test "choosing a direction in the list goes back to just after it" {
+  tab = open_tab("/")
+  drive(tab, "RRL")
+  tab.click("2. Turn right. Bo can't, and waits.")
+  expect tally(tab) == "2 so far · par 4"
 }

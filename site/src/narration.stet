@@ -1,0 +1,88 @@
+// What the satnav says about a trip.
+import ./drivers { Driver }
+import ./town { Car }
+import ./trip { Trip }
+
+// What a car did about one direction. One that's `finished` had already parked.
+pub type Reaction = drove | waited | parked | splashed | finished
+
+pub fn reaction(before: Car, after: Car) -> Reaction {
+  if before.status != :driving { return :finished }
+  match after.status {
+    :parked => :parked
+    :afloat => :splashed
+    :driving => if after == before { :waited } else { :drove }
+  }
+}
+
+// Each car's reaction to the direction at this position in the list.
+pub fn reactions(trip: Trip, step: Int) -> List<Reaction> {
+  trip.journeys.map(stops => reaction(stops[step], stops[step + 1]))
+}
+
+pub data Message { headline: Text, detail: Text }
+
+pub fn message(trip: Trip) -> Message {
+  cars = trip.cars()
+  match trip.outcome() {
+    :underway => progress(trip)
+    :splashed => {
+      who = subject(drivers_where(cars, car => car.status == :afloat), "has", "have")
+      Message {
+        headline: "Splash!",
+        detail: "{who} arrived at the lake. Undo, and try another way.",
+      }
+    }
+    :left_behind => {
+      who = subject(drivers_where(cars, car => car.status == :driving), "is", "are")
+      Message {
+        headline: "You parked too soon.",
+        detail: "{who} still out, and the directions stop when you do. Undo, and go a longer way.",
+      }
+    }
+    :solved => Message {
+      headline: "Everyone has arrived.",
+      detail: "That took {trip.turns.size.with_noun("direction", "directions")}, and nobody got wet.",
+    }
+  }
+}
+
+fn progress(trip: Trip) -> Message {
+  turn = trip.turns.last() else return Message {
+    headline: "Where to?",
+    detail: "Drag from your red car along the streets, or use the arrows.",
+  }
+
+  Message { headline: turn.spoken, detail: account(trip, trip.turns.size - 1) }
+}
+
+// Tells how the cars took one direction, as in "Bo can't, and waits. Goldie parks."
+pub fn account(trip: Trip, step: Int) -> Text {
+  all = reactions(trip, step)
+  var sentences = List<Text>()
+  for (kind, one, several) in [
+    (Reaction.waited, "can't, and waits.", "can't, and wait."),
+    (Reaction.parked, "parks.", "park."),
+    (Reaction.splashed, "floats away.", "float away."),
+  ] {
+    who = drivers_where(all, it => it == kind)
+    if not who.is_empty() { sentences.push(subject(who, one, several)) }
+  }
+
+  if sentences.is_empty() { "Everyone on the road does." } else { sentences.join(" ") }
+}
+
+// The drivers whose items pass the test, given an item for each car.
+fn drivers_where<T>(items: [T], passes: fn(T) -> Bool) -> List<Driver> {
+  Driver.all[..items.size].filter(driver => passes(items[Int(driver)]))
+}
+
+// Names the drivers, and adds the verb that agrees with them.
+fn subject(who: [Driver], one: Str, several: Str) -> Text {
+  names = who.map(driver => driver.title)
+  if who.size == 1 {
+    return "{names[0]} {if who[0] == :you { several } else { one }}"
+  }
+
+  "{names[..names.size - 1].join(", ")} and {names[names.size - 1]} {several}"
+}

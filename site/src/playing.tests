@@ -1,0 +1,22 @@
+// Steps and questions that the page tests share.
+import test_tabs { BrowserTab, css }
+import ./helpers { turns_of }
+
+// Presses the satnav's buttons, for a list such as "LSR".
+pub fn drive(tab: BrowserTab, letters: Str) {
+  for turn in turns_of(letters) { tab.click(turn.label) }
+}
+
+// The satnav's headline, and the sentence below it.
+pub fn display(tab: BrowserTab) -> List<Text> { tab.texts(css(".display > *")) }
+
+pub fn tally(tab: BrowserTab) -> Text { tab.texts(css(".tally")).join("") }
+
+// Where a driver's car is drawn and how it's turned, as in "372.0 147.0 at 180.0".
+pub fn place_of(tab: BrowserTab, driver: Str) -> Text {
+  point = tab.attribute(css("[data-driver={driver}]"), "transform") else ""
+  angle = tab.attribute(css("[data-driver={driver}] .body"), "transform") else ""
+  "{first_argument(point)} at {first_argument(angle)}"
+}
+
+fn first_argument(transform: Str) -> Str { (transform.cut('(').1 else "").cut(')').0 }

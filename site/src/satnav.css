@@ -1,0 +1,80 @@
+.satnav {
+  display: flex;
+  flex-direction: column;
+  gap: 12px;
+  min-height: 0;
+  padding: 14px;
+  border-radius: 20px;
+  color: #eef2f5;
+  background: #222933;
+  box-shadow: inset 0 0 0 1px #fff1, 0 12px 32px -12px #0007;
+}
+
+.display {
+  flex: none;
+  min-height: 7.4rem;
+  padding: 12px 16px;
+  border-radius: 12px;
+  background: #17664c;
+  transition: background 0.25s;
+}
+.display strong { font: 700 1.45rem/1.3 var(--font-heading) }
+.display p { margin: 4px 0 0; line-height: 1.35; color: #fffe }
+.display.splashed { background: #1c62a3 }
+.display.left_behind { background: #925511 }
+
+.turns, .tools { display: flex; gap: 8px }
+.turns button, .tools button { flex: 1; padding-inline: 4px; border: 0; touch-action: manipulation }
+.tools button { min-height: 2.5rem; background: #343e4c }
+.tools button:hover:enabled { background: #435062 }
+
+.turns button {
+  flex-direction: column;
+  gap: 2px;
+  height: 4.6rem;
+  font-weight: 600;
+  color: #1b222b;
+  background: #f6f1e2;
+  box-shadow: 0 3px 0 #a9a38f;
+}
+.turns button:hover:enabled { background: #fff }
+.turns button:active:enabled { translate: 0 2px; box-shadow: 0 1px 0 #a9a38f }
+.turns button:disabled { color: #9aa5b3; background: #2b333f; box-shadow: none }
+.turns :global(svg) { width: 1.8rem; height: 1.8rem; stroke-width: 2.6 }
+
+.directions { display: flex; flex: 1; flex-direction: column; gap: 8px; min-height: 6rem }
+.directions header { display: flex; justify-content: space-between; align-items: baseline; margin-top: 4px }
+h3 { margin: 0; font-size: 0.95rem }
+.tally, .nothing-yet { margin: 0; font-size: 0.9rem; color: #aeb8c5 }
+
+ol {
+  display: grid;
+  grid-template-columns: repeat(auto-fill, minmax(46px, 1fr));
+  gap: 5px;
+  margin: 0;
+  padding: 0;
+  overflow-y: auto;
+  list-style: none;
+  outline: 0;
+}
+li { margin: 0 }
+li button {
+  display: grid;
+  place-items: center;
+  gap: 5px;
+  width: 100%;
+  padding: 7px 0;
+  border-radius: 8px;
+  background: #303946;
+  outline-offset: -2px;
+}
+li button:hover { background: #435062 }
+li:last-child button { background: #4b596d }
+li :global(svg) { width: 1.25rem; height: 1.25rem; stroke-width: 2.6 }
+
+.lights { display: flex; gap: 1.5px }
+i { width: 7px; height: 7px; border: 1.3px solid; border-radius: 50%; background: currentColor }
+i.waited { background: none }
+i.parked, i.finished { border-radius: 1px }
+i.finished { opacity: 0.3 }
+i.splashed { height: 3px; margin-top: 4px }

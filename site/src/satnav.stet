@@ -1,0 +1,81 @@
+// The panel beside the map: what the satnav is saying, the controls and the list so far.
+import icons { Icon }
+import ./drivers { Driver }
+import ./game
+import ./grid { Turn }
+import ./narration
+
+pub view Satnav() {
+  <section class="satnav dark" aria-label="Satnav">
+    <Display/>
+    <div class="turns">
+      for turn in Turn.all {
+        <button disabled={not game.trip.can_give(turn)} on.click={game.give(turn)}>
+          <Arrow turn={turn}/>
+          {turn.label}
+        </button>
+      }
+    </div>
+    <div class="tools">
+      <button disabled={game.trip.turns.is_empty()} on.click={game.undo()}>
+        <Icon name={icons.undo_2}/>
+        "Undo"
+      </button>
+      <button disabled={game.trip.turns.is_empty()} on.click={game.rewind(0)}>
+        <Icon name={icons.rotate_ccw}/>
+        "Restart"
+      </button>
+    </div>
+    <Directions/>
+  </section>
+}
+
+view Display() {
+  live message = narration.message(game.trip)
+
+  <div class="display {game.trip.outcome().name}" role="status">
+    <strong>{@message.headline}</strong>
+    <p>{@message.detail}</p>
+  </div>
+}
+
+view Arrow(turn: Turn) {
+  match turn {
+    :left => <Icon name={icons.corner_up_left}/>
+    :straight => <Icon name={icons.arrow_up}/>
+    :right => <Icon name={icons.corner_up_right}/>
+  }
+}
+
+view Directions() {
+  live count = game.trip.turns.size
+
+  <div class="directions">
+    <header>
+      <h3>"Sent to everyone"</h3>
+      <span class="tally">"{@count} so far · par {game.trip.puzzle.par()}"</span>
+    </header>
+    if @count == 0 {
+      <p class="nothing-yet">"Each turn that you take is read out in every car."</p>
+    }
+    <ol tabindex="-1" follow={@count}>
+      for step, turn in game.trip.turns key step { <Direction step={step} turn={turn}/> }
+    </ol>
+  </div>
+}
+
+// Under the arrow is a light for each car, which is lit if that car drove.
+view Direction(step: Int, turn: Turn) {
+  live words = "{step + 1}. {turn.spoken} {narration.account(game.trip, step)}"
+
+  <li>
+    <button class="plain" aria-label={@words} data-tip={@words} on.click={game.rewind(step + 1)}>
+      <Arrow turn={turn}/>
+      <span class="lights">
+        for index, reaction in narration.reactions(game.trip, step) key index {
+          <i class={reaction.name} style.color={Driver.all[index].color}></i>
+        }
+      </span>
+    </button>
+  </li>
+}
