@@ -30,9 +30,23 @@ test "a car that can't take a turn waits, and the list shows that" {
   expect place_of(tab, "you") == "263.5 97.0 at 0.0"
   expect place_of(tab, "bo") == "280.5 97.0 at 0.0"
   expect display(tab) == ["Turn right.", "Bo can't, and waits."]
+  expect tab.count(css(".puzzled")) == 1 and tab.count(css("[data-driver=bo] .puzzled")) == 1
   expect tally(tab) == "2 so far · par 4"
   expect tab.attribute(css("li:last-child i:first-child"), "class") == "drove"
   expect tab.attribute(css("li:last-child i:last-child"), "class") == "waited"
+}
+
+test "the cars are seen to drive there, and to reverse at an undo" {
+  tab = open_tab("/")
+  drive(tab, "R")
+  wait(200ms)
+  expect not ["372.0 147.0 at 180.0", "297.0 172.0 at 270.0"].has(place_of(tab, "you"))
+  wait(1s)
+  expect tab.attribute(css(".trail.lead"), "points") == "372.0 147.0 372.0 172.0 297.0 172.0"
+  tab.click("Undo")
+  wait(1s)
+  expect place_of(tab, "you") == "372.0 147.0 at 180.0"
+  expect tab.attribute(css(".trail.lead"), "points") == "372.0 147.0"
 }
 
 test "only the turns that your car has are offered" {

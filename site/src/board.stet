@@ -1,9 +1,7 @@
 // The map, with everything that's on it.
 import ./cars
-import ./drivers { Driver }
 import ./game
 import ./geometry
-import ./poses
 import ./terrain { Terrain }
 
 pub view Board() {
@@ -14,12 +12,7 @@ pub view Board() {
     <svg viewBox="0 0 {@corner.svg()}" role="img" aria-label="The town">
       <Terrain town={@puzzle.town}/>
       <cars.Bays puzzle={@puzzle}/>
-      for index in reverse 0..@puzzle.cars.size {
-        <cars.Sprite
-          driver={Driver.all[index]}
-          pose={poses.resting(@puzzle.town, game.trip.cars(), index)}
-        />
-      }
+      <cars.Traffic trip={game.playhead.reel} time={game.playhead.time}/>
     </svg>
   </div>
 }

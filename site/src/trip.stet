@@ -34,8 +34,11 @@ pub fn Trip.cars(self) -> List<Car> {
   claim result.size == @puzzle.cars.size
   claim every index, car in result { car == after(@puzzle.town, @puzzle.cars[index], @turns) }
 
-  @journeys.map(stops => stops[@turns.size])
+  @cars_after(@turns.size)
 }
+
+// Where the cars were after the first `count` directions.
+pub fn Trip.cars_after(self, count: Int) -> List<Car> { @journeys.map(stops => stops[count]) }
 
 pub fn Trip.lead(self) -> Car { @journeys[0][@turns.size] }
 
@@ -56,6 +59,16 @@ pub fn Trip.can_give(self, turn: Turn) -> Bool {
 
 // The junction that this direction would take the lead car to.
 pub fn Trip.destination(self, turn: Turn) -> Spot { @puzzle.town.obey(@lead(), turn).spot }
+
+// How many directions this trip has in common with another list, before they part.
+pub fn Trip.shared_with(self, other: [Turn]) -> Int {
+  claim 0 <= result <= min(@turns.size, other.size) and @turns[..result] == other[..result]
+  claim result == min(@turns.size, other.size) or @turns[result] != other[result]
+
+  var count = 0
+  while count < min(@turns.size, other.size) and @turns[count] == other[count] { count += 1 }
+  count
+}
 
 // Adds a direction to the list. Returns false if the lead car can't take it, or the trip is over.
 pub fn Trip.give(edit self, turn: Turn) -> Bool {
