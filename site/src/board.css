@@ -10,3 +10,16 @@
 }
 
 svg { display: block; width: 100% }
+
+/* What moves has a layer of its own, so the town beneath isn't painted again at each frame. */
+.map { position: absolute; inset: 0; will-change: transform; touch-action: none; cursor: pointer }
+.tracing .map { cursor: grabbing }
+
+.signpost { fill: none; stroke: #fff; stroke-width: 3.5; stroke-linecap: round; stroke-linejoin: round }
+.signpost circle { stroke-width: 2.5; fill: #fff2; animation: beckon 0.9s ease-in-out infinite alternate }
+
+@keyframes beckon { from { scale: 0.82 } }
+
+@media (prefers-reduced-motion: reduce) {
+  .signpost circle { animation: none }
+}

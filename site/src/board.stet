@@ -1,18 +1,71 @@
-// The map, with everything that's on it.
+// The map, with everything that's on it, and the pointer that traces a route over it.
 import ./cars
 import ./game
-import ./geometry
+import ./geometry { Point, center }
+import ./grid { Turn }
 import ./terrain { Terrain }
 
+// The pointer that's down, and where on the map it last was.
+data Stroke { pointer: Int, point: Point }
+
 pub view Board() {
+  var stroke: Stroke? = none
   live puzzle = game.trip.puzzle
   live corner = geometry.extent(@puzzle.town)
 
-  <div class="board" style.--shape="{@corner.x / @corner.y}">
-    <svg viewBox="0 0 {@corner.svg()}" role="img" aria-label="The town">
+  fn on_map(event: PointerEvent) -> Point {
+    Point { x: event.x * @corner.x / event.width, y: event.y * @corner.y / event.height }
+  }
+
+  fn begin(event: PointerEvent) {
+    if event.button != 0 or @stroke is not none { return }
+    @stroke = Stroke { pointer: event.id, point: on_map(event) }
+    game.trace(on_map(event), on_map(event))
+  }
+
+  fn extend(event: PointerEvent) {
+    last = @stroke else return
+    if last.pointer != event.id { return }
+    game.trace(last.point, on_map(event))
+    @stroke = Stroke { ..last, point: on_map(event) }
+  }
+
+  fn end(event: PointerEvent) {
+    if @stroke?.pointer == event.id { @stroke = none }
+  }
+
+  <div class="board" class.tracing={@stroke is not none} style.--shape="{@corner.x / @corner.y}">
+    <svg class="backdrop" viewBox="0 0 {@corner.svg()}" aria-hidden="true">
       <Terrain town={@puzzle.town}/>
       <cars.Bays puzzle={@puzzle}/>
+    </svg>
+    <svg
+      class="map"
+      viewBox="0 0 {@corner.svg()}"
+      role="img"
+      aria-label="The town"
+      on.pointerdown={begin(event)}
+      on.pointermove={extend(event)}
+      on.pointerup={end(event)}
+      on.pointercancel={end(event)}
+    >
       <cars.Traffic trip={game.playhead.reel} time={game.playhead.time}/>
+      for turn in Turn.all if game.trip.can_give(turn) { <Signpost turn={turn}/> }
     </svg>
   </div>
+}
+
+// Rings a junction that the player's car can reach next, and points the way there.
+view Signpost(turn: Turn) {
+  live way = game.trip.lead().heading.after(turn)
+  live place = center(game.trip.destination(turn))
+
+  <g
+    class="signpost"
+    data-turn={turn.name}
+    transform="translate({@place.svg()}) rotate({geometry.angle_of(@way).to_fixed(1)})"
+  >
+    <circle r="17"/>
+    <path d="M-7 64l7 -7l7 7M-7 52l7 -7l7 7"/>
+  </g>
 }

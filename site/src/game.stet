@@ -1,4 +1,6 @@
 // The game that's being played. Every control changes it through the functions here.
+import ./geometry { Point }
+import ./tracing
 import ./grid { Turn }
 import ./playhead { Playhead }
 import ./tour
@@ -19,6 +21,11 @@ pub fn rewind(count: Int) {
 }
 
 pub fn undo() { rewind(@trip.turns.size - 1) }
+
+pub fn trace(from: Point, to: Point) {
+  tracing.trace(edit @trip, from, to)
+  @playhead.chase(@trip)
+}
 
 task animate {
   run while not @playhead.is_still()

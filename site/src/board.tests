@@ -1,0 +1,56 @@
+// These are in the first town, where the player's car starts at the junction at 372 172.
+import test_tabs { BrowserTab, css, open_tab }
+import ./playing { display, tally }
+
+with test_tabs
+
+const map = css(".map")
+
+fn press_at(tab: BrowserTab, x: F64, y: F64) {
+  tab.point_at(map, x, y)
+  tab.pointer_down()
+}
+
+test "one drag from the car to the picnic solves the town, at any size" {
+  tab = open_tab("/")
+  tab.resize(each(1280, 390), 800)
+  press_at(tab, 372.0, 150.0)
+  for (x, y) in [(272.0, 172.0), (272.0, 72.0), (172.0, 72.0), (172.0, 172.0)] {
+    tab.point_at(map, x, y)
+  }
+
+  tab.pointer_up()
+  expect display(tab) == ["Everyone has arrived.", "That took 4 directions, and nobody got wet."]
+}
+
+test "the junctions within reach are ringed, and a tap on one drives there" {
+  tab = open_tab("/")
+  expect tab.count(css(".signpost")) == 1
+  press_at(tab, 272.0, 172.0)
+  tab.pointer_up()
+  expect tab.count(css(".signpost")) == 2
+  expect tab.attribute(css("[data-turn=left]"), "transform")
+    == "translate(272.0 272.0) rotate(180.0)"
+  expect tab.attribute(css("[data-turn=right]"), "transform") == "translate(272.0 72.0) rotate(0.0)"
+}
+
+test "a drag that's let go off the map is over" {
+  tab = open_tab("/")
+  press_at(tab, 372.0, 172.0)
+  tab.point_at(map, 480.0, 172.0)
+  tab.pointer_up()
+  tab.point_at(map, 272.0, 172.0)
+  expect tally(tab) == "0 so far · par 4"
+}
+
+test "a second finger doesn't take over the route, or end it" {
+  tab = open_tab("/")
+  tab.finger_down(map, 372.0, 172.0)
+  tab.finger_down(map, 272.0, 172.0, finger: 2)
+  tab.finger_move(map, 272.0, 72.0, finger: 2)
+  tab.finger_up(finger: 2)
+  expect tally(tab) == "0 so far · par 4"
+  tab.finger_move(map, 272.0, 172.0)
+  tab.finger_up()
+  expect tally(tab) == "1 so far · par 4"
+}
