@@ -31,9 +31,20 @@ main {
 }
 main > :global(.satnav) { grid-area: 1 / 2 / 3; align-self: stretch }
 
-hgroup { display: block; min-height: 3.6rem; margin: 0; text-align: center }
+hgroup {
+  display: flex;
+  flex-flow: row wrap;
+  justify-content: center;
+  align-items: baseline;
+  gap: 0 10px;
+  min-height: 3.6rem;
+  margin: 0;
+  text-align: center;
+}
 h2 { margin: 0; font-size: 1.5rem }
 hgroup p { margin: 0; font-size: 1rem; color: var(--muted-foreground) }
+hgroup .caption { font-size: 0.85rem }
+.advice { width: 100% }
 
 @media (width < 800px) and (orientation: portrait), (width < 600px) {
   .page { --map-height: 56dvh; padding: 0 10px 16px }

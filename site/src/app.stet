@@ -1,11 +1,14 @@
 // Same Directions for Everyone: one route is drawn, and every car in town follows its turns.
+import icons { Icon }
 import widgets/shortcuts { Command }
+import widgets/toasts
 import widgets/tooltips
 import ./board { Board }
 import ./game
 import ./grid { Turn }
 import ./satnav { Satnav }
-import ./tour
+import ./atlas { Atlas }
+import ./travel
 
 type Control = steer(Turn) | undo | restart
 
@@ -29,21 +32,27 @@ fn use(control: Control) {
 }
 
 view Page() {
+  var shows_atlas = false
+
   <div
     class="page"
     on.keydown={if @listener.press(event, commands) is some(control) { use(control) }}
   >
     <header>
       <h1>"Same Directions " <span>"for Everyone"</span></h1>
+      <button class="ghost" on.click={@shows_atlas = true}><Icon name={icons.map}/>"Towns"</button>
     </header>
     <main>
       <hgroup>
-        <h2>{tour.levels[0].name}</h2>
-        <p>{tour.levels[0].advice}</p>
+        <h2>{travel.level.name}</h2>
+        <p class="caption">{travel.place.caption()}</p>
+        <p class="advice">{travel.level.advice}</p>
       </hgroup>
-      <Board/>
+      <Board key={travel.place.slug()}/>
       <Satnav/>
     </main>
+    if @shows_atlas { <Atlas on.close={@shows_atlas = false}/> }
+    <toasts.ToastList/>
     <tooltips.Tooltips/>
   </div>
 }

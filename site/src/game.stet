@@ -3,11 +3,17 @@ import ./geometry { Point }
 import ./tracing
 import ./grid { Turn }
 import ./playhead { Playhead }
+import ./puzzle { Puzzle }
 import ./tour
 import ./trip { Trip }
 
 pub var trip = Trip(tour.levels[0].puzzle)
 pub var playhead = Playhead(Trip(tour.levels[0].puzzle))
+
+pub fn start(puzzle: Puzzle) {
+  @trip = Trip(puzzle)
+  @playhead = Playhead(@trip)
+}
 
 pub fn give(turn: Turn) {
   if @trip.give(turn) { @playhead.chase(@trip) }

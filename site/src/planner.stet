@@ -5,10 +5,10 @@ import ./puzzle { Puzzle }
 import ./town { Car, Town }
 
 // A town is kept only if its shortest solution has from `least` to `most` directions.
-pub table Scale | label: Str | width: Int | height: Int | cars: Int | least: Int | most: Int {
-  hamlet        | "Hamlet"   | 5          | 4           | 3         | 8          | 12
-  village       | "Village"  | 6          | 5           | 4         | 12         | 17
-  city          | "City"     | 7          | 5           | 5         | 15         | 22
+pub table Scale | width: Int | height: Int | cars: Int | least: Int | most: Int {
+  hamlet        | 5          | 4           | 3         | 8          | 12
+  village       | 6          | 5           | 4         | 12         | 17
+  city          | 7          | 5           | 5         | 15         | 22
 }
 
 const most_attempts = 500

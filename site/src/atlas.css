@@ -1,0 +1,30 @@
+.atlas { width: 56rem; max-width: calc(100vw - 20px) }
+
+header { display: flex; justify-content: space-between; align-items: center }
+h2 { margin: 0 }
+
+ol, .elsewhere {
+  display: grid;
+  grid-template-columns: repeat(auto-fill, minmax(min(11rem, 45%), 1fr));
+  gap: 10px;
+  margin: 0;
+  padding: 0;
+  list-style: none;
+}
+li { margin: 0 }
+.elsewhere button { height: auto; min-height: 2.75rem; padding-inline: 6px; white-space: normal }
+
+.postcard {
+  position: relative;
+  display: grid;
+  gap: 0;
+  width: 100%;
+  padding: 5px 5px 7px;
+  border-radius: 14px;
+  text-align: center;
+  grid-template-columns: 100%;
+}
+.postcard:hover { background: var(--muted) }
+.postcard[aria-current] { box-shadow: inset 0 0 0 2px var(--primary) }
+.postcard > svg { width: 100%; height: auto; aspect-ratio: 3 / 2; margin-bottom: 5px; border-radius: 10px }
+small { color: var(--muted-foreground) }

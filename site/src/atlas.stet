@@ -1,0 +1,71 @@
+// The dialog for choosing a town.
+import icons { Icon }
+import widgets/dialog { Dialog }
+import ./geometry
+import ./places { Place }
+import ./planner { Scale }
+import ./terrain { Terrain }
+import ./tour { Level }
+import ./travel
+
+pub view Atlas(on.close) {
+  <Dialog class="atlas" aria-label="Towns" on.close={on.close()}>
+    <header>
+      <h2>"Towns"</h2>
+      <button class="ghost icon" aria-label="Close" on.click={on.close()}>
+        <Icon name={icons.x}/>
+      </button>
+    </header>
+    <ol>
+      for index, level in tour.levels key index {
+        <li><Postcard number={index + 1} level={level} on.choose={on.close()}/></li>
+      }
+    </ol>
+    <div class="elsewhere">
+      <button
+        on.click={
+          travel.go_to_daily()
+          on.close()
+        }
+      >
+        <Icon name={icons.calendar_days}/>
+        "Today's town"
+      </button>
+      for scale in Scale.all {
+        <button
+          on.click={
+            travel.go_somewhere_new(scale)
+            on.close()
+          }
+        >
+          <Icon name={icons.dices}/>
+          "New {scale.name}, {scale.cars} cars"
+        </button>
+      }
+    </div>
+  </Dialog>
+}
+
+view Postcard(number: Int, level: Level, on.choose) {
+  live place = Place.on_tour(number)
+
+  <button
+    class="plain postcard"
+    aria-label={level.name}
+    aria-current={if @place == travel.place { "page" }}
+    on.click={
+      travel.go_to(@place)
+      on.choose()
+    }
+  >
+    <svg
+      viewBox="0 0 {geometry.extent(level.puzzle.town).svg()}"
+      preserveAspectRatio="xMidYMid slice"
+      aria-hidden="true"
+    >
+      <Terrain town={level.puzzle.town}/>
+    </svg>
+    <strong>"{number}. {level.name}"</strong>
+    <small>"{level.puzzle.cars.size} cars · par {level.puzzle.par()}"</small>
+  </button>
+}
