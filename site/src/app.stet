@@ -44,11 +44,11 @@ view Page() {
     </header>
     <main>
       <hgroup>
-        <h2>{travel.level.name}</h2>
-        <p class="caption">{travel.place.caption()}</p>
-        <p class="advice">{travel.level.advice}</p>
+        <h2>{game.level.name}</h2>
+        <p class="caption">{game.place.caption()}</p>
+        <p class="advice">{game.level.advice}</p>
       </hgroup>
-      <Board key={travel.place.slug()}/>
+      <Board key={game.place.slug()}/>
       <Satnav/>
     </main>
     if @shows_atlas { <Atlas on.close={@shows_atlas = false}/> }

@@ -28,3 +28,5 @@ li { margin: 0 }
 .postcard[aria-current] { box-shadow: inset 0 0 0 2px var(--primary) }
 .postcard > svg { width: 100%; height: auto; aspect-ratio: 3 / 2; margin-bottom: 5px; border-radius: 10px }
 small { color: var(--muted-foreground) }
+
+.rating { position: absolute; top: 10px; right: 10px; padding: 3px 6px; border-radius: 1rem; background: var(--card) }

@@ -1,6 +1,8 @@
 // The dialog for choosing a town.
 import icons { Icon }
 import widgets/dialog { Dialog }
+import ./game
+import ./stars { StarRow }
 import ./geometry
 import ./places { Place }
 import ./planner { Scale }
@@ -52,7 +54,7 @@ view Postcard(number: Int, level: Level, on.choose) {
   <button
     class="plain postcard"
     aria-label={level.name}
-    aria-current={if @place == travel.place { "page" }}
+    aria-current={if @place == game.place { "page" }}
     on.click={
       travel.go_to(@place)
       on.choose()
@@ -65,6 +67,7 @@ view Postcard(number: Int, level: Level, on.choose) {
     >
       <Terrain town={level.puzzle.town}/>
     </svg>
+    <StarRow class="rating" stars={game.best.stars(@place.slug())}/>
     <strong>"{number}. {level.name}"</strong>
     <small>"{level.puzzle.cars.size} cars · par {level.puzzle.par()}"</small>
   </button>

@@ -1,36 +1,58 @@
 // The game that's being played. Every control changes it through the functions here.
+import storage
 import ./geometry { Point }
-import ./tracing
 import ./grid { Turn }
+import ./places { Place }
 import ./playhead { Playhead }
-import ./puzzle { Puzzle }
-import ./tour
+import ./scores { Scores, stars_for }
+import ./tour { Level }
+import ./tracing
 import ./trip { Trip }
 
+pub var place = Place.on_tour(1)
+pub var level = tour.levels[0]
 pub var trip = Trip(tour.levels[0].puzzle)
 pub var playhead = Playhead(Trip(tour.levels[0].puzzle))
 
-pub fn start(puzzle: Puzzle) {
-  @trip = Trip(puzzle)
+live saved = storage.slot("scores", Scores {})
+pub live best = @saved.value
+
+// The last car has come to rest in its bay.
+pub live is_won = @trip.outcome() == :solved and @playhead.is_still()
+
+pub fn start(next_place: Place, next_level: Level) {
+  @place = next_place
+  @level = next_level
+  @trip = Trip(next_level.puzzle)
   @playhead = Playhead(@trip)
 }
 
 pub fn give(turn: Turn) {
-  if @trip.give(turn) { @playhead.chase(@trip) }
+  var next = copy @trip
+  if next.give(turn) { move_to(next) }
 }
 
 // Keeps only the first `count` directions.
 pub fn rewind(count: Int) {
   if count < 0 or count >= @trip.turns.size { return }
-  @trip.rewind(count)
-  @playhead.chase(@trip)
+  var next = copy @trip
+  next.rewind(count)
+  move_to(next)
 }
 
 pub fn undo() { rewind(@trip.turns.size - 1) }
 
 pub fn trace(from: Point, to: Point) {
-  tracing.trace(edit @trip, from, to)
-  @playhead.chase(@trip)
+  var next = copy @trip
+  tracing.trace(edit next, from, to)
+  if next.turns != @trip.turns { move_to(next) }
+}
+
+fn move_to(next: Trip) {
+  @trip = next
+  @playhead.chase(next)
+  (slug, stars) = (@place.slug(), stars_for(next))
+  if stars > 0 { @saved.change(it => it.record(slug, stars)) }
 }
 
 task animate {

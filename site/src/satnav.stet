@@ -1,6 +1,7 @@
 // The panel beside the map: what the satnav is saying, the controls and the list so far.
 import icons { Icon }
 import ./drivers { Driver }
+import ./finish { Finish }
 import ./game
 import ./grid { Turn }
 import ./narration
@@ -8,14 +9,7 @@ import ./narration
 pub view Satnav() {
   <section class="satnav dark" aria-label="Satnav">
     <Display/>
-    <div class="turns">
-      for turn in Turn.all {
-        <button disabled={not game.trip.can_give(turn)} on.click={game.give(turn)}>
-          <Arrow turn={turn}/>
-          {turn.label}
-        </button>
-      }
-    </div>
+    if game.is_won { <Finish/> } else { <Turns/> }
     <div class="tools">
       <button disabled={game.trip.turns.is_empty()} on.click={game.undo()}>
         <Icon name={icons.undo_2}/>
@@ -36,6 +30,17 @@ view Display() {
   <div class="display {game.trip.outcome().name}" role="status">
     <strong>{@message.headline}</strong>
     <p>{@message.detail}</p>
+  </div>
+}
+
+view Turns() {
+  <div class="turns">
+    for turn in Turn.all {
+      <button disabled={not game.trip.can_give(turn)} on.click={game.give(turn)}>
+        <Arrow turn={turn}/>
+        {turn.label}
+      </button>
+    }
   </div>
 }
 

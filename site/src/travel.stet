@@ -7,33 +7,41 @@ import ./places { Place }
 import ./planner { Scale }
 import ./tour
 
-pub var place = Place.on_tour(1)
-pub var level = tour.levels[0]
-
 pub fn go_to(next: Place) { router.push("#{next.slug()}") }
 
 pub fn go_to_daily() { go_to(:daily(locale.local_date(Clock.now()) else return)) }
 
 pub fn go_somewhere_new(scale: Scale) { go_to(:made_up(scale, u32(Random.below(1_000_000)))) }
 
+// Goes to the tour's next town, or else to a new one that's about as hard as this.
+pub fn go_onward() {
+  match game.place {
+    :on_tour(number) if number < tour.levels.size => go_to(:on_tour(number + 1))
+    :on_tour(_) => go_somewhere_new(:city)
+    :daily(_) => go_somewhere_new(:village)
+    :made_up(scale, _) => go_somewhere_new(scale)
+  }
+}
+
+fn first_unsolved() -> Place {
+  for number in 1..=tour.levels.size {
+    if game.best.stars(Place.on_tour(number).slug()) == 0 { return :on_tour(number) }
+  }
+
+  :on_tour(1)
+}
+
 task follow_address {
   restart on router.fragment()
 
   slug = router.fragment()
   if slug.is_empty() {
-    router.replace("#{@place.slug()}")
-  } else if places.parse(slug) is some(named) and named.level() is some(found) {
-    open(named, found)
+    router.replace("#{first_unsolved().slug()}")
+  } else if places.parse(slug) is some(place) and place.level() is some(level) {
+    // The town that's already open keeps its route.
+    if place != game.place { game.start(place, level) }
   } else {
     toasts.show("That link doesn't lead to a town.", kind: :warning)
-    router.replace("#{@place.slug()}")
+    router.replace("#{game.place.slug()}")
   }
-}
-
-// The town that's already open is left as it is, with its route.
-fn open(named: Place, found: tour.Level) {
-  if named == @place { return }
-  @place = named
-  @level = found
-  game.start(found.puzzle)
 }

@@ -1,0 +1,21 @@
+.finish { display: grid; grid-template-columns: 1fr 1fr; align-items: center; gap: 8px; height: 4.6rem; flex: none }
+.finish > div { text-align: center }
+.prize { font-size: 2rem; animation: land 0.45s cubic-bezier(0.3, 1.8, 0.5, 1) }
+p { margin: 0; font-size: 0.9rem }
+
+button {
+  height: 100%;
+  border: 0;
+  font-size: 1.05rem;
+  font-weight: 700;
+  color: #2e2200;
+  background: #ffd34d;
+  box-shadow: 0 3px 0 #b88c10;
+}
+button:hover { background: #ffde78 }
+
+@keyframes land { from { scale: 0.2 } }
+
+@media (prefers-reduced-motion: reduce) {
+  .prize { animation: none }
+}

@@ -1,0 +1,57 @@
+import test_tabs { BrowserTab, css, open_tab, wait }
+import ./playing { drive, tally }
+import ./tour
+
+with test_tabs
+
+fn prize(tab: BrowserTab) -> Text? {
+  wait(2s)
+  tab.attribute(css(".prize"), "aria-label")
+}
+
+test "longer routes win fewer stars" {
+  // Par is 4, so 6 is the most that wins two stars.
+  (route, stars, remark) = each(
+    ("RRLL", "3 of 3 stars", "None shorter!"),
+    ("RRLSLL", "2 of 3 stars", "It can be done in 4."),
+    ("RRLSLSLL", "1 of 3 stars", "It can be done in 4."),
+  )
+
+  tab = open_tab("/")
+  drive(tab, route)
+  expect prize(tab) == stars and tab.is_visible(remark)
+}
+
+test "the best score is kept, and the page opens at the first town that has none" {
+  tab = open_tab("/")
+  drive(tab, "RRLL")
+  tab.click("Restart")
+  drive(tab, "RRLSLSLL")
+  tab.visit("/")
+  expect tab.is_visible("Soggy Bottom")
+  tab.click("Towns")
+  expect tab.attribute(css("[aria-label='Little Echo'] .stars"), "aria-label") == "3 of 3 stars"
+  expect tab.attribute(css("[aria-label='Soggy Bottom'] .stars"), "aria-label") == "0 of 3 stars"
+}
+
+test "parking too soon wins nothing" {
+  tab = open_tab("/#town-3")
+  drive(tab, "S")
+  wait(2s)
+  expect tab.is_visible("You parked too soon.") and not tab.is_visible("Next town")
+  expect tab.stored(:local, "scores") is none
+}
+
+test "the whole tour can be played at par, and leads on to a new city" {
+  set_time_limit(120s)
+  tab = open_tab("/")
+  tab.set_frame_rate(5)
+  for level in tour.levels {
+    expect tab.is_visible(level.name) and tally(tab).starts_with("0 so far")
+    for turn in level.puzzle.solution { tab.click(turn.label) }
+    expect prize(tab) == "3 of 3 stars"
+    tab.press("enter")
+  }
+
+  expect tab.is_visible("A new city")
+}

@@ -1,0 +1,33 @@
+// The stars that a player has won.
+import json { Json }
+import ./directions
+import ./trip { Trip }
+
+pub type Stars = Int where 0 <= it <= 3
+
+// Par wins three stars, up to half as many directions again wins two, and any solution wins one.
+pub fn stars_for(trip: Trip) -> Stars {
+  claim (result > 0) == directions.is_solution(trip.puzzle.town, trip.puzzle.cars, trip.turns)
+  claim if result > 0 {
+    (result == 3) == (trip.turns.size <= trip.puzzle.solution.size)
+  }
+
+  if trip.outcome() != :solved { return 0 }
+  (count, par) = (trip.turns.size, trip.puzzle.par())
+  if count <= par { 3 } else if 2 * count <= 3 * par { 2 } else { 1 }
+}
+
+// The most stars that have been won in each town, by its slug.
+pub data Scores { best: Map<Text, Stars> = Map() }
+Scores is Json
+
+pub fn Scores.stars(self, slug: Str) -> Stars { @best.get(slug) else 0 }
+
+pub fn Scores.record(edit self, slug: Str, stars: Stars) {
+  claim @stars(slug) == max(stars, old @stars(slug))
+
+  // Playing again never costs a star, in this town or any other.
+  claim every other, won in old @best { @stars(other) >= won }
+
+  if stars > @stars(slug) { @best[slug] = stars }
+}
