@@ -10,7 +10,7 @@ import ./satnav { Satnav }
 import ./atlas { Atlas }
 import ./travel
 
-type Control = steer(Turn) | undo | restart
+type Control = steer(Turn) | undo | restart | hint
 
 const commands: List<Command<Control>> = [
   Command { id: :steer(:left), label: "Turn left", keys: "left" },
@@ -19,6 +19,7 @@ const commands: List<Command<Control>> = [
   Command { id: :undo, label: "Undo", keys: "down" },
   Command { id: :undo, label: "Undo", keys: "backspace" },
   Command { id: :restart, label: "Restart", keys: "r" },
+  Command { id: :hint, label: "Hint", keys: "h" },
 ]
 
 var listener = shortcuts.Listener()
@@ -28,6 +29,7 @@ fn use(control: Control) {
     :steer(turn) => game.give(turn)
     :undo => game.undo()
     :restart => game.rewind(0)
+    :hint => game.ask_for_hint()
   }
 }
 

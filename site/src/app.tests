@@ -81,3 +81,33 @@ test "choosing a direction in the list goes back to just after it" {
   tab.click("2. Turn right. Bo can't, and waits.")
   expect tally(tab) == "2 so far · par 4"
 }
+
+test "a hint lights the button and the junction to try, until the next move" {
+  tab = open_tab("/")
+  drive(tab, "RR")
+  tab.click("Hint")
+  expect display(tab) == ["Try going left.", "Everyone can be parked in 2 more directions."]
+  expect tab.texts(css("button.hinted")) == ["Left"]
+  expect tab.attribute(css(".signpost.hinted"), "data-turn") == "left"
+  drive(tab, "L")
+  expect tab.count(css(".hinted")) == 0 and display(tab)[0] == "Turn left."
+}
+
+test "in the lake, a hint says to undo, and it doesn't follow you to another town" {
+  tab = open_tab("/")
+  drive(tab, "RL")
+  tab.press("h")
+  expect display(tab) == ["Recalculating…", "Undo 1 direction, and ask me again."]
+  tab.click("Towns")
+  tab.click("Soggy Bottom")
+  expect display(tab)[0] == "Where to?"
+  tab.press("h")
+  expect display(tab) == ["Try going right.", "Everyone can be parked in 5 more directions."]
+}
+
+test "after a restart, a hint doesn't lead back along the old detour" {
+  tab = open_tab("/")
+  drive(tab, "RRLS")
+  for key in ["h", "r", "h"] { tab.press(key) }
+  expect display(tab)[1] == "Everyone can be parked in 4 more directions."
+}

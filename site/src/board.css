@@ -17,6 +17,8 @@ svg { display: block; width: 100% }
 
 .signpost { fill: none; stroke: #fff; stroke-width: 3.5; stroke-linecap: round; stroke-linejoin: round }
 .signpost circle { stroke-width: 2.5; fill: #fff2; animation: beckon 0.9s ease-in-out infinite alternate }
+.signpost.hinted { stroke: #ffd34d }
+.signpost.hinted circle { stroke-width: 5; fill: #ffd34d66 }
 
 @keyframes beckon { from { scale: 0.82 } }
 

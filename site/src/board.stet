@@ -62,6 +62,7 @@ view Signpost(turn: Turn) {
 
   <g
     class="signpost"
+    class.hinted={game.is_hinted(turn)}
     data-turn={turn.name}
     transform="translate({@place.svg()}) rotate({geometry.angle_of(@way).to_fixed(1)})"
   >

@@ -2,6 +2,7 @@
 import storage
 import ./geometry { Point }
 import ./grid { Turn }
+import ./hints { Hint }
 import ./places { Place }
 import ./playhead { Playhead }
 import ./scores { Scores, stars_for }
@@ -14,6 +15,11 @@ pub var level = tour.levels[0]
 pub var trip = Trip(tour.levels[0].puzzle)
 pub var playhead = Playhead(Trip(tour.levels[0].puzzle))
 
+// A hint shows until the next move. The plan behind it is kept while the player follows it, so that
+// one hint doesn't contradict the last.
+pub var hint: Hint? = none
+var plan: List<Turn>? = none
+
 live saved = storage.slot("scores", Scores {})
 pub live best = @saved.value
 
@@ -25,6 +31,8 @@ pub fn start(next_place: Place, next_level: Level) {
   @level = next_level
   @trip = Trip(next_level.puzzle)
   @playhead = Playhead(@trip)
+  @hint = none
+  @plan = none
 }
 
 pub fn give(turn: Turn) {
@@ -48,9 +56,25 @@ pub fn trace(from: Point, to: Point) {
   if next.turns != @trip.turns { move_to(next) }
 }
 
+pub fn ask_for_hint() {
+  if @trip.outcome() == :solved { return }
+  way = if @plan is some(known) and @trip.shared_with(known) == @trip.turns.size {
+    known
+  } else {
+    hints.way_home(@trip)
+  }
+
+  @hint = hints.next_move(@trip, way)
+  @plan = way
+}
+
+pub fn is_hinted(turn: Turn) -> Bool { @hint is some(:go(hinted, _)) and hinted == turn }
+
 fn move_to(next: Trip) {
+  if next.shared_with(@trip.turns) < @trip.turns.size { @plan = none }
   @trip = next
   @playhead.chase(next)
+  @hint = none
   (slug, stars) = (@place.slug(), stars_for(next))
   if stars > 0 { @saved.change(it => it.record(slug, stars)) }
 }

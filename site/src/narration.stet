@@ -1,5 +1,6 @@
 // What the satnav says about a trip.
 import ./drivers { Driver }
+import ./hints { Hint }
 import ./town { Car }
 import ./trip { Trip }
 
@@ -43,6 +44,19 @@ pub fn message(trip: Trip) -> Message {
     :solved => Message {
       headline: "Everyone has arrived.",
       detail: "That took {trip.turns.size.with_noun("direction", "directions")}, and nobody got wet.",
+    }
+  }
+}
+
+pub fn advice(hint: Hint) -> Message {
+  match hint {
+    :go(turn, left) => Message {
+      headline: "Try going {turn.label.lower_ascii()}.",
+      detail: "Everyone can be parked in {left.with_noun("more direction", "more directions")}.",
+    }
+    :undo(count) => Message {
+      headline: "Recalculating…",
+      detail: "Undo {count.with_noun("direction", "directions")}, and ask me again.",
     }
   }
 }

@@ -22,6 +22,7 @@
 .display p { margin: 4px 0 0; line-height: 1.35; color: #fffe }
 .display.splashed { background: #1c62a3 }
 .display.left_behind { background: #925511 }
+.display.hinting { background: #5b47a8 }
 
 .turns, .tools { display: flex; gap: 8px }
 .turns button, .tools button { flex: 1; padding-inline: 4px; border: 0; touch-action: manipulation }
@@ -38,6 +39,7 @@
   box-shadow: 0 3px 0 #a9a38f;
 }
 .turns button:hover:enabled { background: #fff }
+.turns button.hinted:enabled { background: #ffd34d; box-shadow: 0 3px 0 #b88c10 }
 .turns button:active:enabled { translate: 0 2px; box-shadow: 0 1px 0 #a9a38f }
 .turns button:disabled { color: #9aa5b3; background: #2b333f; box-shadow: none }
 .turns :global(svg) { width: 1.8rem; height: 1.8rem; stroke-width: 2.6 }

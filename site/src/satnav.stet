@@ -19,15 +19,19 @@ pub view Satnav() {
         <Icon name={icons.rotate_ccw}/>
         "Restart"
       </button>
+      <button disabled={game.trip.outcome() == :solved} on.click={game.ask_for_hint()}>
+        <Icon name={icons.lightbulb}/>
+        "Hint"
+      </button>
     </div>
     <Directions/>
   </section>
 }
 
 view Display() {
-  live message = narration.message(game.trip)
+  live message = if game.hint is some(hint) { narration.advice(hint) } else { narration.message(game.trip) }
 
-  <div class="display {game.trip.outcome().name}" role="status">
+  <div class="display {game.trip.outcome().name}" class.hinting={game.hint is not none} role="status">
     <strong>{@message.headline}</strong>
     <p>{@message.detail}</p>
   </div>
@@ -36,7 +40,7 @@ view Display() {
 view Turns() {
   <div class="turns">
     for turn in Turn.all {
-      <button disabled={not game.trip.can_give(turn)} on.click={game.give(turn)}>
+      <button class.hinted={game.is_hinted(turn)} disabled={not game.trip.can_give(turn)} on.click={game.give(turn)}>
         <Arrow turn={turn}/>
         {turn.label}
       </button>

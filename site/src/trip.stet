@@ -94,3 +94,18 @@ pub fn Trip.rewind(edit self, count: Size) {
 fn follow(puzzle: Puzzle, turns: [Turn]) -> List<List<Car>> {
   puzzle.cars.map(car => directions.journey(puzzle.town, car, turns))
 }
+
+// A trip that has kept to a solution so far always accepts that solution's next direction. So every
+// puzzle can be won by a player, and not just by the search.
+pub proof fn solutions_can_be_played(trip: Trip, plan: [Turn]) {
+  spec (town, cars, done) = (trip.puzzle.town, trip.puzzle.cars, trip.turns.size)
+  claim if is_solution(town, cars, plan) and done < plan.size and trip.turns == plan[..done] {
+    trip.can_give(plan[done])
+  }
+
+  if is_solution(town, cars, plan) and done < plan.size {
+    prove every car in cars { after(town, car, plan[..done]).status != :afloat } by {
+      directions.stopping_is_final(town, car, plan, done)
+    }
+  }
+}

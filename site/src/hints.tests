@@ -1,0 +1,32 @@
+import ./helpers { lakeside, trip_of, turns_of, two_roads }
+import ./tour
+
+fn hint_for(drawing: Str, letters: Str) -> Hint? {
+  trip = trip_of(drawing, letters)
+  next_move(trip, way_home(trip))
+}
+
+test "a hint builds on the player's route, even if it isn't the town's own solution" {
+  expect way_home(trip_of(lakeside, "RR")) == turns_of("RRL")
+  expect hint_for(lakeside, "RR") == Hint.go(:left, 1)
+  expect hint_for(lakeside, "RRL") is none
+}
+
+test "a hint says how far to undo a route that can't be saved" {
+  expect hint_for(two_roads, "S") == Hint.undo(1)
+  expect hint_for(two_roads, "RL") == Hint.undo(1)
+}
+
+test "hints lead home from any route" (level: u8, wandering: List<Turn>) {
+  var trip = Trip(tour.levels[Int(level) % tour.levels.size].puzzle)
+  for turn in wandering { _ = trip.give(turn) }
+  plan = way_home(trip)
+  while next_move(trip, plan) is some(hint) {
+    match hint {
+      :go(turn, _) => expect trip.give(turn)
+      :undo(count) => trip.rewind(trip.turns.size - count)
+    }
+  }
+
+  expect trip.outcome() == :solved
+}
