@@ -14,4 +14,9 @@
   --water: light-dark(#6cc5e6, #285f82);
   --curb: light-dark(#f3efe0, #7d8580);
   --tarmac: light-dark(#697180, #2b303b);
+  --scenery-opacity: 1;
+}
+
+@media (prefers-color-scheme: dark) {
+  :root { --scenery-opacity: 0.6 }
 }

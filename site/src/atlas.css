@@ -12,6 +12,7 @@ ol, .elsewhere {
   list-style: none;
 }
 li { margin: 0 }
+.elsewhere { margin-top: 12px }
 .elsewhere button { height: auto; min-height: 2.75rem; padding-inline: 6px; white-space: normal }
 
 .postcard {
@@ -29,4 +30,4 @@ li { margin: 0 }
 .postcard > svg { width: 100%; height: auto; aspect-ratio: 3 / 2; margin-bottom: 5px; border-radius: 10px }
 small { color: var(--muted-foreground) }
 
-.rating { position: absolute; top: 10px; right: 10px; padding: 3px 6px; border-radius: 1rem; background: var(--card) }
+.rating { position: absolute; top: 5px; right: 5px; padding: 2px 3px 4px 7px; border-radius: 0 0 0 10px; background: var(--card) }

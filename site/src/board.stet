@@ -3,6 +3,7 @@ import ./cars
 import ./game
 import ./geometry { Point, center }
 import ./grid { Turn }
+import ./scenery { Scenery }
 import ./terrain { Terrain }
 
 // The pointer that's down, and where on the map it last was.
@@ -37,6 +38,7 @@ pub view Board() {
   <div class="board" class.tracing={@stroke is not none} style.--shape="{@corner.x / @corner.y}">
     <svg class="backdrop" viewBox="0 0 {@corner.svg()}" aria-hidden="true">
       <Terrain town={@puzzle.town}/>
+      <Scenery town={@puzzle.town}/>
       <cars.Bays puzzle={@puzzle}/>
     </svg>
     <svg
@@ -49,8 +51,9 @@ pub view Board() {
       on.pointerup={end(event)}
       on.pointercancel={end(event)}
     >
-      <cars.Traffic trip={game.playhead.reel} time={game.playhead.time}/>
+      <cars.Trails trip={game.playhead.reel} time={game.playhead.time}/>
       for turn in Turn.all if game.trip.can_give(turn) { <Signpost turn={turn}/> }
+      <cars.Traffic trip={game.playhead.reel} time={game.playhead.time}/>
     </svg>
   </div>
 }

@@ -24,12 +24,11 @@ pub view Bays(puzzle: Puzzle) {
   }
 }
 
-// Every car and its trail. The player's is drawn last, so that it's on top.
-pub view Traffic(trip: Trip, time: F64) {
+// The player's trail is drawn last, so that it's on top, and so is their car.
+pub view Trails(trip: Trip, time: F64) {
   now = poses.instant(trip, time)
-  count = trip.puzzle.cars.size
 
-  for index in reverse 0..count {
+  for index in reverse 0..trip.puzzle.cars.size {
     <polyline
       class="trail"
       class.lead={index == 0}
@@ -37,8 +36,11 @@ pub view Traffic(trip: Trip, time: F64) {
       points={poses.trail(trip, index, now).map(corner => corner.svg()).join(" ")}
     />
   }
+}
 
-  for index in reverse 0..count {
+pub view Traffic(trip: Trip, time: F64) {
+  now = poses.instant(trip, time)
+  for index in reverse 0..trip.puzzle.cars.size {
     <Sprite
       driver={Driver.all[index]}
       pose={poses.during(trip, index, now)}

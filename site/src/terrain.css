@@ -6,6 +6,7 @@ path { fill: none; stroke-linecap: round; stroke-linejoin: round }
 .water { stroke: var(--water); stroke-width: 100 }
 
 path.curb { stroke: var(--curb); stroke-width: 46 }
+.ramp { stroke-linecap: butt }
 circle.curb { fill: var(--curb) }
 .road { stroke: var(--tarmac); stroke-width: 38 }
 .tarmac { fill: var(--tarmac) }

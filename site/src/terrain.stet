@@ -1,6 +1,7 @@
 // Draws the parts of a town that never move: its lake, its streets and the picnic.
 import ./geometry { Point, block, center, strokes }
 import ./grid { Heading, Spot, Street }
+import ./landscape { is_open_water }
 import ./town { Town }
 
 pub view Terrain(town: Town) {
@@ -22,19 +23,18 @@ view Lake(town: Town) {
 
 // The lake is drawn as a very thick line that joins its spots, and runs off the edge of the map.
 fn lake_shape(town: Town) -> Text {
-  spots = town.spots()
   var pairs = List<(Point, Point)>()
   for spot in town.lake {
     here = center(spot)
     pairs.push((here, here))
-    ways = Heading.all.filter(way => town.lake.has(spot.next(way)) or not spots.has(spot.next(way)))
+    ways = Heading.all.filter(way => is_open_water(town, spot.next(way)))
     for way in ways {
       pairs.push((here, center(spot.next(way))))
 
       // Without these diagonals, open water would have an island between every four spots.
       side = way.after(:right)
       across = spot.next(way).next(side)
-      if ways.has(side) and (town.lake.has(across) or not spots.has(across)) {
+      if ways.has(side) and is_open_water(town, across) {
         pairs.push((here, center(across)))
       }
     }
@@ -93,7 +93,8 @@ view Slipway(town: Town, street: Street) {
     <rect class="planks" x="-17" y="-68" width="34" height="60" rx="2"/>
     <path class="gaps" d="M-17 -32h34m-34 -8h34m-34 -8h34m-34 -8h34"/>
     <path class="warning-stripe" d="M-17 -65h34"/>
-    <rect class="tarmac" x="-19" y="-25" width="38" height="25"/>
+    <path class="curb ramp" d="M0 0v-26"/>
+    <rect class="tarmac" x="-19" y="-26" width="38" height="26"/>
   </g>
 }
 
