@@ -1,4 +1,5 @@
 // Same Directions for Everyone: one route is drawn, and every car in town follows its turns.
+import ./voice
 import icons { Icon }
 import widgets/shortcuts { Command }
 import widgets/toasts
@@ -9,6 +10,8 @@ import ./grid { Turn }
 import ./satnav { Satnav }
 import ./atlas { Atlas }
 import ./travel
+
+with voice.Speaker = voice.BrowserSpeaker {}
 
 type Control = steer(Turn) | undo | restart | hint
 
@@ -43,6 +46,10 @@ view Page() {
     <header>
       <h1>"Same Directions " <span>"for Everyone"</span></h1>
       <button class="ghost" on.click={@shows_atlas = true}><Icon name={icons.map}/>"Towns"</button>
+      <button class="ghost" aria-label="Voice" aria-pressed={voice.is_on} on.click={voice.toggle()}>
+        if voice.is_on { <Icon name={icons.volume_2}/> } else { <Icon name={icons.volume_x}/> }
+        <span class="wide-only">"Voice"</span>
+      </button>
     </header>
     <main>
       <hgroup>

@@ -1,4 +1,6 @@
 // The game that's being played. Every control changes it through the functions here.
+import ./narration
+import ./voice
 import storage
 import ./geometry { Point }
 import ./grid { Turn }
@@ -71,7 +73,9 @@ pub fn ask_for_hint() {
 pub fn is_hinted(turn: Turn) -> Bool { @hint is some(:go(hinted, _)) and hinted == turn }
 
 fn move_to(next: Trip) {
-  if next.shared_with(@trip.turns) < @trip.turns.size { @plan = none }
+  is_undo = next.shared_with(@trip.turns) < @trip.turns.size
+  voice.say(if is_undo { "Recalculating." } else { narration.announcement(next) })
+  if is_undo { @plan = none }
   @trip = next
   @playhead.chase(next)
   @hint = none

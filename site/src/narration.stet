@@ -24,18 +24,14 @@ pub fn reactions(trip: Trip, step: Int) -> List<Reaction> {
 pub data Message { headline: Text, detail: Text }
 
 pub fn message(trip: Trip) -> Message {
-  cars = trip.cars()
   match trip.outcome() {
     :underway => progress(trip)
-    :splashed => {
-      who = subject(drivers_where(cars, car => car.status == :afloat), "has", "have")
-      Message {
-        headline: "Splash!",
-        detail: "{who} arrived at the lake. Undo, and try another way.",
-      }
+    :splashed => Message {
+      headline: "Splash!",
+      detail: "{afloat(trip)} arrived at the lake. Undo, and try another way.",
     }
     :left_behind => {
-      who = subject(drivers_where(cars, car => car.status == :driving), "is", "are")
+      who = subject(drivers_where(trip.cars(), car => car.status == :driving), "is", "are")
       Message {
         headline: "You parked too soon.",
         detail: "{who} still out, and the directions stop when you do. Undo, and go a longer way.",
@@ -46,6 +42,20 @@ pub fn message(trip: Trip) -> Message {
       detail: "That took {trip.turns.size.with_noun("direction", "directions")}, and nobody got wet.",
     }
   }
+}
+
+// What's said aloud when a direction has just been given.
+pub fn announcement(trip: Trip) -> Text {
+  turn = trip.turns.last() else return ""
+  match trip.outcome() {
+    :underway => turn.spoken
+    :splashed => "{turn.spoken} {afloat(trip)} arrived at the lake."
+    :left_behind | :solved => "{turn.spoken} {message(trip).headline}"
+  }
+}
+
+fn afloat(trip: Trip) -> Text {
+  subject(drivers_where(trip.cars(), car => car.status == :afloat), "has", "have")
 }
 
 pub fn advice(hint: Hint) -> Message {
