@@ -1,9 +1,9 @@
 // Same Directions for Everyone: one route is drawn, and every car in town follows its turns.
-import ./voice
 import icons { Icon }
 import widgets/shortcuts { Command }
 import widgets/toasts
 import widgets/tooltips
+import ./voice
 import ./board { Board }
 import ./game
 import ./grid { Turn }

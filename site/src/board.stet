@@ -1,5 +1,6 @@
 // The map, with everything that's on it, and the pointer that traces a route over it.
 import ./cars
+import ./confetti { Confetti }
 import ./game
 import ./geometry { Point, center }
 import ./grid { Turn }
@@ -54,6 +55,9 @@ pub view Board() {
       <cars.Trails trip={game.playhead.reel} time={game.playhead.time}/>
       for turn in Turn.all if game.trip.can_give(turn) { <Signpost turn={turn}/> }
       <cars.Traffic trip={game.playhead.reel} time={game.playhead.time}/>
+      if game.is_won {
+        <Confetti from={center(@puzzle.town.picnic)} colors={@puzzle.cars.size}/>
+      }
     </svg>
   </div>
 }

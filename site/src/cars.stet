@@ -40,6 +40,7 @@ pub view Trails(trip: Trip, time: F64) {
 
 pub view Traffic(trip: Trip, time: F64) {
   now = poses.instant(trip, time)
+
   for index in reverse 0..trip.puzzle.cars.size {
     <Sprite
       driver={Driver.all[index]}

@@ -42,6 +42,35 @@ test "parking too soon wins nothing" {
   expect tab.stored(:local, "scores") is none
 }
 
+test "a replay plays the player's own route to the end, even if it's pressed twice" {
+  tab = open_tab("/")
+  drive(tab, "RRLSLL")
+  tab.click("Replay")
+  wait(2500ms)
+  expect tally(tab) == "2 so far · par 4" and tab.count(css(".confetti")) == 0
+  tab.click("Replay")
+  wait(6s)
+  expect prize(tab) == "2 of 3 stars" and tally(tab) == "6 so far · par 4"
+  expect tab.count(css(".confetti")) == 1
+}
+
+test "a replay stops when the player takes over, or leaves town" {
+  tab = open_tab("/")
+  drive(tab, "RRLL")
+  tab.click("Replay")
+  wait(2500ms)
+  leaves = each(false, true)
+  if leaves {
+    tab.click("Towns")
+    tab.click("Soggy Bottom")
+  } else {
+    tab.click("Undo")
+  }
+
+  wait(5s)
+  expect tally(tab) == if leaves { "0 so far · par 5" } else { "1 so far · par 4" }
+}
+
 test "the whole tour can be played at par, and leads on to a new city" {
   set_time_limit(120s)
   tab = open_tab("/")

@@ -1,7 +1,7 @@
 // The game that's being played. Every control changes it through the functions here.
+import storage
 import ./narration
 import ./voice
-import storage
 import ./geometry { Point }
 import ./grid { Turn }
 import ./hints { Hint }
@@ -22,6 +22,8 @@ pub var playhead = Playhead(Trip(tour.levels[0].puzzle))
 pub var hint: Hint? = none
 var plan: List<Turn>? = none
 
+var winning_route: List<Turn> = []
+
 live saved = storage.slot("scores", Scores {})
 pub live best = @saved.value
 
@@ -31,7 +33,12 @@ pub live is_won = @trip.outcome() == :solved and @playhead.is_still()
 pub fn start(next_place: Place, next_level: Level) {
   @place = next_place
   @level = next_level
-  @trip = Trip(next_level.puzzle)
+  replay.stop()
+  reset()
+}
+
+fn reset() {
+  @trip = Trip(@level.puzzle)
   @playhead = Playhead(@trip)
   @hint = none
   @plan = none
@@ -59,7 +66,7 @@ pub fn trace(from: Point, to: Point) {
 }
 
 pub fn ask_for_hint() {
-  if @trip.outcome() == :solved { return }
+  if @trip.outcome() == :solved or replay.running { return }
   way = if @plan is some(known) and @trip.shared_with(known) == @trip.turns.size {
     known
   } else {
@@ -72,7 +79,26 @@ pub fn ask_for_hint() {
 
 pub fn is_hinted(turn: Turn) -> Bool { @hint is some(:go(hinted, _)) and hinted == turn }
 
+// Plays the route again from the start, slowly enough to hear. Any move by the player takes over.
+pub action replay() {
+  restart if running
+
+  // A second press mustn't cut the route down to the part that has been played so far.
+  if @trip.outcome() == :solved { @winning_route = @trip.turns }
+  reset()
+  for turn in copy @winning_route {
+    await sleep(1100ms)
+    var next = copy @trip
+    if next.give(turn) { show(next) }
+  }
+}
+
 fn move_to(next: Trip) {
+  replay.stop()
+  show(next)
+}
+
+fn show(next: Trip) {
   is_undo = next.shared_with(@trip.turns) < @trip.turns.size
   voice.say(if is_undo { "Recalculating." } else { narration.announcement(next) })
   if is_undo { @plan = none }

@@ -10,28 +10,23 @@ pub view Satnav() {
   <section class="satnav dark" aria-label="Satnav">
     <Display/>
     if game.is_won { <Finish/> } else { <Turns/> }
-    <div class="tools">
-      <button disabled={game.trip.turns.is_empty()} on.click={game.undo()}>
-        <Icon name={icons.undo_2}/>
-        "Undo"
-      </button>
-      <button disabled={game.trip.turns.is_empty()} on.click={game.rewind(0)}>
-        <Icon name={icons.rotate_ccw}/>
-        "Restart"
-      </button>
-      <button disabled={game.trip.outcome() == :solved} on.click={game.ask_for_hint()}>
-        <Icon name={icons.lightbulb}/>
-        "Hint"
-      </button>
-    </div>
+    <Tools/>
     <Directions/>
   </section>
 }
 
 view Display() {
-  live message = if game.hint is some(hint) { narration.advice(hint) } else { narration.message(game.trip) }
+  live message = if game.hint is some(hint) {
+    narration.advice(hint)
+  } else {
+    narration.message(game.trip)
+  }
 
-  <div class="display {game.trip.outcome().name}" class.hinting={game.hint is not none} role="status">
+  <div
+    class="display {game.trip.outcome().name}"
+    class.hinting={game.hint is not none}
+    role="status"
+  >
     <strong>{@message.headline}</strong>
     <p>{@message.detail}</p>
   </div>
@@ -40,10 +35,32 @@ view Display() {
 view Turns() {
   <div class="turns">
     for turn in Turn.all {
-      <button class.hinted={game.is_hinted(turn)} disabled={not game.trip.can_give(turn)} on.click={game.give(turn)}>
+      <button
+        class.hinted={game.is_hinted(turn)}
+        disabled={not game.trip.can_give(turn)}
+        on.click={game.give(turn)}
+      >
         <Arrow turn={turn}/>
         {turn.label}
       </button>
+    }
+  </div>
+}
+
+view Tools() {
+  <div class="tools">
+    <button disabled={game.trip.turns.is_empty()} on.click={game.undo()}>
+      <Icon name={icons.undo_2}/>
+      "Undo"
+    </button>
+    <button disabled={game.trip.turns.is_empty()} on.click={game.rewind(0)}>
+      <Icon name={icons.rotate_ccw}/>
+      "Restart"
+    </button>
+    if game.trip.outcome() == :solved or game.replay.running {
+      <button on.click={game.replay()}><Icon name={icons.play}/>"Replay"</button>
+    } else {
+      <button on.click={game.ask_for_hint()}><Icon name={icons.lightbulb}/>"Hint"</button>
     }
   </div>
 }

@@ -23,7 +23,16 @@ pub view Scenery(town: Town) {
 
 view House(variety: Int) {
   turned = "rotate({variety % 4 * 90})"
-  <rect class="shadow" x="-20" y="-15" width="40" height="30" rx="3" transform="translate(2.5 3) {turned}"/>
+
+  <rect
+    class="shadow"
+    x="-20"
+    y="-15"
+    width="40"
+    height="30"
+    rx="3"
+    transform="translate(2.5 3) {turned}"
+  />
   <g transform={turned}>
     <rect x="-7" y="12" width="14" height="9" rx="1.5" fill={roofs[variety % roofs.size]}/>
     <rect x="-20" y="-15" width="40" height="30" rx="2" fill={roofs[variety % roofs.size]}/>
@@ -35,6 +44,7 @@ view House(variety: Int) {
 
 view Tree(variety: Int) {
   size = 11.0 + F64(variety) / 3.0
+
   <circle class="shadow" cx="2.5" cy="3" r={size}/>
   <circle r={size} fill={leaves[variety % leaves.size]}/>
   <circle class="light" cx="-3" cy="-3" r={size * 0.55}/>

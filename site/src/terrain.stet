@@ -34,9 +34,7 @@ fn lake_shape(town: Town) -> Text {
       // Without these diagonals, open water would have an island between every four spots.
       side = way.after(:right)
       across = spot.next(way).next(side)
-      if ways.has(side) and is_open_water(town, across) {
-        pairs.push((here, center(across)))
-      }
+      if ways.has(side) and is_open_water(town, across) { pairs.push((here, center(across))) }
     }
   }
 
