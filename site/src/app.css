@@ -50,6 +50,7 @@ hgroup .caption { font-size: 0.85rem }
   .page { --map-height: 56dvh; padding: 0 10px 16px }
   header { height: 3.75rem; gap: 0 }
   h1 { padding: 7px 12px; font-size: 0.85rem }
+  header button { padding-inline: 9px }
   h1 span { display: block }
   main { display: flex; flex-direction: column; align-items: stretch; gap: 10px }
   h2 { font-size: 1.2rem }

@@ -1,56 +1,25 @@
 // Same Directions for Everyone: one route is drawn, and every car in town follows its turns.
 import icons { Icon }
-import widgets/shortcuts { Command }
+import site
 import widgets/toasts
 import widgets/tooltips
-import ./voice
+import ./atlas { Atlas }
 import ./board { Board }
 import ./game
-import ./grid { Turn }
+import ./help { Help }
+import ./keys
 import ./satnav { Satnav }
-import ./atlas { Atlas }
 import ./travel
+import ./voice
+
+// The built page works from any folder.
+const config = site.Config { base: "./" }
 
 with voice.Speaker = voice.BrowserSpeaker {}
 
-type Control = steer(Turn) | undo | restart | hint
-
-const commands: List<Command<Control>> = [
-  Command { id: :steer(:left), label: "Turn left", keys: "left" },
-  Command { id: :steer(:straight), label: "Go straight on", keys: "up" },
-  Command { id: :steer(:right), label: "Turn right", keys: "right" },
-  Command { id: :undo, label: "Undo", keys: "down" },
-  Command { id: :undo, label: "Undo", keys: "backspace" },
-  Command { id: :restart, label: "Restart", keys: "r" },
-  Command { id: :hint, label: "Hint", keys: "h" },
-]
-
-var listener = shortcuts.Listener()
-
-fn use(control: Control) {
-  match control {
-    :steer(turn) => game.give(turn)
-    :undo => game.undo()
-    :restart => game.rewind(0)
-    :hint => game.ask_for_hint()
-  }
-}
-
 view Page() {
-  var shows_atlas = false
-
-  <div
-    class="page"
-    on.keydown={if @listener.press(event, commands) is some(control) { use(control) }}
-  >
-    <header>
-      <h1>"Same Directions " <span>"for Everyone"</span></h1>
-      <button class="ghost" on.click={@shows_atlas = true}><Icon name={icons.map}/>"Towns"</button>
-      <button class="ghost" aria-label="Voice" aria-pressed={voice.is_on} on.click={voice.toggle()}>
-        if voice.is_on { <Icon name={icons.volume_2}/> } else { <Icon name={icons.volume_x}/> }
-        <span class="wide-only">"Voice"</span>
-      </button>
-    </header>
+  <div class="page" on.keydown={keys.press(event)}>
+    <Banner/>
     <main>
       <hgroup>
         <h2>{game.level.name}</h2>
@@ -60,8 +29,31 @@ view Page() {
       <Board key={game.place.slug()}/>
       <Satnav/>
     </main>
-    if @shows_atlas { <Atlas on.close={@shows_atlas = false}/> }
     <toasts.ToastList/>
     <tooltips.Tooltips/>
   </div>
+}
+
+view Banner() {
+  var shows_atlas = false
+  var shows_help = false
+
+  <header>
+    <h1>"Same Directions " <span>"for Everyone"</span></h1>
+    <button class="ghost" on.click={@shows_atlas = true}><Icon name={icons.map}/>"Towns"</button>
+    <button class="ghost" aria-label="Voice" aria-pressed={voice.is_on} on.click={voice.toggle()}>
+      if voice.is_on { <Icon name={icons.volume_2}/> } else { <Icon name={icons.volume_x}/> }
+      <span class="wide-only">"Voice"</span>
+    </button>
+    <button class="ghost" aria-label="Copy link" on.click={await travel.copy_link()}>
+      <Icon name={icons.link}/>
+      <span class="wide-only">"Copy link"</span>
+    </button>
+    <button class="ghost" aria-label="How to play" on.click={@shows_help = true}>
+      <Icon name={icons.circle_question_mark}/>
+      <span class="wide-only">"How to play"</span>
+    </button>
+  </header>
+  if @shows_atlas { <Atlas on.close={@shows_atlas = false}/> }
+  if @shows_help { <Help on.close={@shows_help = false}/> }
 }

@@ -111,3 +111,24 @@ test "after a restart, a hint doesn't lead back along the old detour" {
   for key in ["h", "r", "h"] { tab.press(key) }
   expect display(tab)[1] == "Everyone can be parked in 4 more directions."
 }
+
+test "the roster gives each driver's own choices, and warns of the lake" {
+  tab = open_tab("/")
+  expect tab.texts(css(".prospects > *")) == ["Can go right.", "Can go right.", "Lake on the left!"]
+  drive(tab, "RRL")
+  expect tab.texts(css(".prospects > *"))
+    == ["Can go left or straight.", "Can go left or straight."]
+  tab.click("Restart")
+  drive(tab, "RL")
+  expect tab.texts(css(".prospects > *")) == ["Afloat.", "Can go left or straight."]
+}
+
+test "the keys don't drive while the help is open" {
+  tab = open_tab("/")
+  tab.click("How to play")
+  tab.press("right")
+  tab.click("Let's drive")
+  expect tally(tab) == "0 so far · par 4"
+  tab.press("right")
+  expect tally(tab) == "1 so far · par 4"
+}

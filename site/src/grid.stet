@@ -1,9 +1,9 @@
 // The grid that towns are laid out on, and the three things that the satnav can say.
 
-pub table Turn | label: Str    | spoken: Str {
-  left         | "Left"        | "Turn left."
-  straight     | "Straight on" | "Go straight on."
-  right        | "Right"       | "Turn right."
+pub table Turn | label: Str    | side: Str      | spoken: Str {
+  left         | "Left"        | "on the left"  | "Turn left."
+  straight     | "Straight on" | "ahead"        | "Go straight on."
+  right        | "Right"       | "on the right" | "Turn right."
 }
 
 // North is the top of the map, and y grows downward as it does on a screen.

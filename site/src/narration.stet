@@ -1,7 +1,8 @@
 // What the satnav says about a trip.
 import ./drivers { Driver }
 import ./hints { Hint }
-import ./town { Car }
+import ./grid { Turn }
+import ./town { Car, Town }
 import ./trip { Trip }
 
 // What a car did about one direction. One that's `finished` had already parked.
@@ -96,6 +97,28 @@ pub fn account(trip: Trip, step: Int) -> Text {
   if sentences.is_empty() { "Everyone on the road does." } else { sentences.join(" ") }
 }
 
+// The turns that a car could take and stay dry.
+pub fn prospects(town: Town, car: Car) -> Text {
+  dry = Turn.all.filter(turn => town.can_take(car, turn) and not is_wet(town, car, turn))
+  match car.status {
+    :parked => "At the picnic."
+    :afloat => "Afloat."
+    :driving if dry.is_empty() => "Nowhere dry to go."
+    :driving => "Can go {listed(dry.map(turn => turn.name), "or")}."
+  }
+}
+
+// Warns of the turns that would put a car in the lake.
+pub fn hazard(town: Town, car: Car) -> Text? {
+  wet = Turn.all.filter(turn => is_wet(town, car, turn))
+  if wet.is_empty() { return none }
+  "Lake {listed(wet.map(turn => turn.side), "and")}!"
+}
+
+fn is_wet(town: Town, car: Car, turn: Turn) -> Bool {
+  town.can_take(car, turn) and town.obey(car, turn).status == :afloat
+}
+
 // The drivers whose items pass the test, given an item for each car.
 fn drivers_where<T>(items: [T], passes: fn(T) -> Bool) -> List<Driver> {
   Driver.all[..items.size].filter(driver => passes(items[Int(driver)]))
@@ -103,10 +126,11 @@ fn drivers_where<T>(items: [T], passes: fn(T) -> Bool) -> List<Driver> {
 
 // Names the drivers, and adds the verb that agrees with them.
 fn subject(who: [Driver], one: Str, several: Str) -> Text {
-  names = who.map(driver => driver.title)
-  if who.size == 1 {
-    return "{names[0]} {if who[0] == :you { several } else { one }}"
-  }
+  verb = if who.size == 1 and who[0] != :you { one } else { several }
+  "{listed(who.map(driver => driver.title), "and")} {verb}"
+}
 
-  "{names[..names.size - 1].join(", ")} and {names[names.size - 1]} {several}"
+fn listed(words: [Str], conjunction: Str) -> Text {
+  last = words.size - 1
+  if last == 0 { words[0] } else { "{words[..last].join(", ")} {conjunction} {words[last]}" }
 }

@@ -1,5 +1,6 @@
 // The panel beside the map: what the satnav is saying, the controls and the list so far.
 import icons { Icon }
+import ./roster { Roster }
 import ./drivers { Driver }
 import ./finish { Finish }
 import ./game
@@ -12,6 +13,7 @@ pub view Satnav() {
     if game.is_won { <Finish/> } else { <Turns/> }
     <Tools/>
     <Directions/>
+    <Roster/>
   </section>
 }
 

@@ -14,7 +14,7 @@ fn level(name: Str, advice: Str, drawing: Str) -> Level {
 pub const levels: List<Level> = [
   level(
     "Little Echo",
-    "Drive to the picnic, and keep an eye on Bo. He hears every turn that you take.",
+    "The town's satnav is broken, so Bo obeys every turn that you take. Park both cars at the picnic.",
     """
       +-+-+ +
       | | | S
@@ -84,7 +84,7 @@ pub const levels: List<Level> = [
   ),
   level(
     "Long Promenade",
-    "A corner holds a car until it hears the right turn. Let the others catch up.",
+    "A corner holds a car until it hears a turn that it can take. Let the others catch up.",
     """
       P-+ +-+-+
       | | | |

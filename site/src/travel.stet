@@ -1,4 +1,5 @@
 // Which town is open. The address says, so every town has a link and Back works.
+import browser
 import locale
 import router
 import widgets/toasts
@@ -20,6 +21,14 @@ pub fn go_onward() {
     :on_tour(_) => go_somewhere_new(:city)
     :daily(_) => go_somewhere_new(:village)
     :made_up(scale, _) => go_somewhere_new(scale)
+  }
+}
+
+pub fn copy_link() {
+  if await Clipboard.write(window.location.href) {
+    toasts.show("The link to this town is copied.", kind: :success)
+  } else {
+    toasts.show("That couldn't be copied. The link is in the address bar.", kind: :warning)
   }
 }
 

@@ -30,6 +30,8 @@ test "a friend who follows the link to a new town gets the same one" {
   tab = open_tab("/")
   tab.click("Towns")
   tab.click("New city, 5 cars")
+  tab.click("Copy link")
+  expect (tab.copied() else "").ends_with(tab.address())
   friend = open_tab(tab.address(), browser: "friend")
   expect title(tab)[1] == "A new city" and title(friend) == title(tab)
   expect friend.attribute(css(".road"), "d") == tab.attribute(css(".road"), "d")
