@@ -1,5 +1,5 @@
 .page {
-  --map-height: max(100dvh - 10.5rem, 22rem);
+  --map-height: max(100dvh - 10.5rem, min(22rem, 65dvh));
 
   max-width: 92rem;
   margin-inline: auto;
@@ -25,7 +25,7 @@ h1 span { color: #ffd95e }
 
 main {
   display: grid;
-  grid-template: auto var(--map-height) / minmax(0, 1fr) 21.5rem;
+  grid-template: auto minmax(var(--map-height), 1fr) / minmax(0, 1fr) 21.5rem;
   gap: 12px 20px;
   align-items: start;
 }

@@ -18,7 +18,7 @@ test "one direction moves both cars, each by its own right" {
   wait(1s)
   expect place_of(tab, "you") == "297.0 172.0 at 270.0"
   expect place_of(tab, "bo") == "272.0 97.0 at 0.0"
-  expect display(tab) == ["Turn right.", "Everyone on the road does."]
+  expect display(tab) == ["Turn right.", "Every car on the road obeys."]
 }
 
 test "a car that can't take a turn waits, and the list shows that" {
@@ -27,8 +27,8 @@ test "a car that can't take a turn waits, and the list shows that" {
   wait(1s)
 
   // You've caught up with him, so the two cars are drawn side by side.
-  expect place_of(tab, "you") == "263.5 97.0 at 0.0"
-  expect place_of(tab, "bo") == "280.5 97.0 at 0.0"
+  expect place_of(tab, "you") == "261.7 97.0 at 0.0"
+  expect place_of(tab, "bo") == "282.3 97.0 at 0.0"
   expect display(tab) == ["Turn right.", "Bo can't, and waits."]
   expect tab.count(css(".puzzled")) == 1 and tab.count(css("[data-driver=bo] .puzzled")) == 1
   expect tally(tab) == "2 so far · par 4"

@@ -15,9 +15,11 @@ svg { display: block; width: 100% }
 .map { position: absolute; inset: 0; will-change: transform; touch-action: none; cursor: pointer }
 .tracing .map { cursor: grabbing }
 
-.signpost { fill: none; stroke: #fff; stroke-width: 3.5; stroke-linecap: round; stroke-linejoin: round }
+.signpost { fill: none; stroke: #fff; stroke-width: 2; stroke-linejoin: round }
+.signpost path { fill: #e5383f }
 .signpost circle { stroke-width: 2.5; fill: #fff2; animation: beckon 0.9s ease-in-out infinite alternate }
 .signpost.hinted { stroke: #ffd34d }
+.signpost.hinted path { fill: #ffd34d }
 .signpost.hinted circle { stroke-width: 5; fill: #ffd34d66 }
 
 @keyframes beckon { from { scale: 0.82 } }

@@ -74,6 +74,6 @@ view Signpost(turn: Turn) {
     transform="translate({@place.svg()}) rotate({geometry.angle_of(@way).to_fixed(1)})"
   >
     <circle r="17"/>
-    <path d="M-7 64l7 -7l7 7M-7 52l7 -7l7 7"/>
+    <path d="M0 56l10 15l-10 -3l-10 3z"/>
   </g>
 }

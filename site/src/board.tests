@@ -1,5 +1,6 @@
 // These are in the first town, where the player's car starts at the junction at 372 172.
 import test_tabs { BrowserTab, css, open_tab }
+import ./tour
 import ./playing { display, tally }
 
 with test_tabs
@@ -53,4 +54,21 @@ test "a second finger doesn't take over the route, or end it" {
   tab.finger_move(map, 272.0, 172.0)
   tab.finger_up()
   expect tally(tab) == "1 so far · par 4"
+}
+
+test "the page fits its window, and a long route doesn't move the map" {
+  (width, height) = each((1280, 720), (844, 390), (360, 740))
+  tab = open_tab("/#town-12")
+  tab.resize(width, height)
+  before = tab.bounding_box(map)
+  for turn in tour.levels[11].puzzle.solution[..23] {
+    tab.press(match turn {
+      :left => "left"
+      :straight => "up"
+      :right => "right"
+    })
+  }
+
+  expect tally(tab) == "23 so far · par 24" and tab.bounding_box(map) == before
+  expect not tab.overflows_horizontally(css("html"))
 }

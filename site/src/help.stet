@@ -4,8 +4,8 @@ import widgets/shortcuts
 import ./keys
 
 pub view Help(on.close) {
-  <Dialog aria-label="How to play" on.close={on.close()}>
-    <h2>"How to play"</h2>
+  <Dialog class="help" aria-label="How to play" on.close={on.close()}>
+    <h2 tabindex="-1" autofocus>"How to play"</h2>
     <p>
       "The town's satnav is broken, and sends everybody the same directions. "
       <strong>"Park every car at the picnic, with nobody afloat."</strong>
@@ -28,7 +28,7 @@ pub view Help(on.close) {
     <p>
       "Every town has been solved before you see it. Par is its shortest list, and wins three stars."
     </p>
-    <shortcuts.Sheet commands={keys.commands}/>
+    <shortcuts.Sheet class="keys" commands={keys.commands}/>
     <footer><button class="primary" on.click={on.close()}>"Let's drive"</button></footer>
   </Dialog>
 }

@@ -94,7 +94,7 @@ pub fn account(trip: Trip, step: Int) -> Text {
     if not who.is_empty() { sentences.push(subject(who, one, several)) }
   }
 
-  if sentences.is_empty() { "Everyone on the road does." } else { sentences.join(" ") }
+  if sentences.is_empty() { "Every car on the road obeys." } else { sentences.join(" ") }
 }
 
 // The turns that a car could take and stay dry.

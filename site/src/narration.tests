@@ -9,7 +9,7 @@ test "verbs agree with whoever they're about" {
 
 test "each direction is told from what the cars did" {
   trip = trip_of(two_roads, "RRRRRL")
-  expect account(trip, 0) == "Everyone on the road does."
+  expect account(trip, 0) == "Every car on the road obeys."
   expect account(trip, 1) == "Bo parks."
   expect reactions(trip, 2) == [:drove, :finished]
   expect account(trip, 5) == "You park."

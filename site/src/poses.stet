@@ -14,21 +14,35 @@ pub fn bay(town: Town, index: Int, count: Int) -> Pose {
   Pose { point: center(town.picnic).at_angle(angle, 39.0), angle: angle + 180.0, scale: 0.72 }
 }
 
-// The pose of one of the cars while they all stand still. Gathered cars are fanned out like cards.
+// How a group of gathered cars shares one stop line: how large each is drawn, and how many fit side
+// by side.
+table huddle(count: Int) -> (F64, Int) {
+  1    => (1.0, 1)
+  2    => (0.86, 2)
+  4    => (0.72, 2)
+  else => (0.68, 3)
+}
+
+// The pose of one of the cars while they all stand still.
 pub fn resting(town: Town, cars: [Car], index: Int) -> Pose {
   car = cars[index]
   if car.status == :parked { return bay(town, index, cars.size) }
-  gathered = F64(cars.count(other => other == car))
-  place = F64(cars[..index].count(other => other == car)) - (gathered - 1.0) / 2.0
+  count = cars.count(other => other == car)
+  place = cars[..index].count(other => other == car)
+  (scale, abreast) = huddle(count)
+  row = place / abreast
+  across = from_middle(place % abreast, min(abreast, count - row * abreast)) * 24.0 * scale
+  back = from_middle(row, count.ceil_div(abreast)) * 43.0 * scale
   setback = if car.status == :afloat or town.is_dead_end(car.spot) { 4.0 } else { stop_line }
+  middle = center(car.spot).toward(car.heading, -setback - back)
   Pose {
-    point: center(car.spot)
-      .toward(car.heading, -setback)
-      .toward(car.heading.after(:right), place * (21.0 - 2.0 * gathered)),
+    point: middle.toward(car.heading.after(:right), across),
     angle: angle_of(car.heading),
-    scale: 1.0 - 0.07 * (gathered - 1.0),
+    scale,
   }
 }
+
+fn from_middle(position: Int, count: Int) -> F64 { F64(position) - F64(count - 1) / 2.0 }
 
 // A moment in a trip: `share` of the way through the direction at position `step`.
 pub data Instant { step: Int, share: F64 }

@@ -12,7 +12,7 @@
 
 .display {
   flex: none;
-  min-height: 7.4rem;
+  min-height: 6.9rem;
   padding: 12px 16px;
   border-radius: 12px;
   background: #17664c;
@@ -44,7 +44,8 @@
 .turns button:disabled { color: #9aa5b3; background: #2b333f; box-shadow: none }
 .turns :global(svg) { width: 1.8rem; height: 1.8rem; stroke-width: 2.6 }
 
-.directions { display: flex; flex: 1; flex-direction: column; gap: 8px; min-height: 6rem }
+/* A long list scrolls. If it grew, it could shift the map under a hand that's tracing. */
+.directions { display: flex; flex: 1; flex-direction: column; gap: 8px; min-height: 8.25rem; contain: size }
 .directions header { display: flex; justify-content: space-between; align-items: baseline; margin-top: 4px }
 h3 { margin: 0; font-size: 0.95rem }
 .tally, .nothing-yet { margin: 0; font-size: 0.9rem; color: #aeb8c5 }
