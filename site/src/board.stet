@@ -6,9 +6,10 @@ import ./geometry { Point, center }
 import ./grid { Turn }
 import ./scenery { Scenery }
 import ./terrain { Terrain }
+import ./tracing
 
-// The pointer that's down, and where on the map it last was.
-data Stroke { pointer: Int, point: Point }
+// The pointer that's down, where on the map it last was, and the route from before it was pressed.
+data Stroke { pointer: Int, point: Point, route: List<Turn> }
 
 pub view Board() {
   var stroke: Stroke? = none
@@ -21,7 +22,7 @@ pub view Board() {
 
   fn begin(event: PointerEvent) {
     if event.button != 0 or @stroke is not none { return }
-    @stroke = Stroke { pointer: event.id, point: on_map(event) }
+    @stroke = Stroke { pointer: event.id, point: on_map(event), route: game.trip.turns }
     game.trace(on_map(event), on_map(event))
   }
 
@@ -32,8 +33,15 @@ pub view Board() {
     @stroke = Stroke { ..last, point: on_map(event) }
   }
 
-  fn end(event: PointerEvent) {
+  fn cancel(event: PointerEvent) {
     if @stroke?.pointer == event.id { @stroke = none }
+  }
+
+  // A stroke that has changed nothing and ends on an arrow counts as a tap on that arrow.
+  fn end(event: PointerEvent) {
+    is_idle = @stroke?.pointer == event.id and @stroke?.route == game.trip.turns
+    if is_idle and tracing.arrow_at(game.trip, on_map(event)) is some(turn) { game.give(turn) }
+    cancel(event)
   }
 
   <div class="board" class.tracing={@stroke is not none} style.--shape="{@corner.x / @corner.y}">
@@ -46,11 +54,11 @@ pub view Board() {
       class="map"
       viewBox="0 0 {@corner.svg()}"
       role="img"
-      aria-label="The town"
+      aria-label="A map of {game.level.name}. The list of drivers says where each car can turn."
       on.pointerdown={begin(event)}
       on.pointermove={extend(event)}
       on.pointerup={end(event)}
-      on.pointercancel={end(event)}
+      on.pointercancel={cancel(event)}
     >
       <cars.Trails trip={game.playhead.reel} time={game.playhead.time}/>
       for turn in Turn.all if game.trip.can_give(turn) { <Signpost turn={turn}/> }
@@ -74,6 +82,6 @@ view Signpost(turn: Turn) {
     transform="translate({@place.svg()}) rotate({geometry.angle_of(@way).to_fixed(1)})"
   >
     <circle r="17"/>
-    <path d="M0 56l10 15l-10 -3l-10 3z"/>
+    <path d="M0 {geometry.block - tracing.arrow_distance - 7.0}l10 15l-10 -3l-10 3z"/>
   </g>
 }

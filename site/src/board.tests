@@ -72,3 +72,14 @@ test "the page fits its window, and a long route doesn't move the map" {
   expect tally(tab) == "23 so far · par 24" and tab.bounding_box(map) == before
   expect not tab.overflows_horizontally(css("html"))
 }
+
+test "a tap on an arrow takes its street, but rubbing out as far as the arrow doesn't" {
+  tab = open_tab("/")
+  press_at(tab, 335.0, 172.0)
+  tab.pointer_up()
+  expect tally(tab) == "1 so far · par 4"
+  press_at(tab, 272.0, 172.0)
+  tab.point_at(map, 340.0, 172.0)
+  tab.pointer_up()
+  expect tally(tab) == "0 so far · par 4"
+}

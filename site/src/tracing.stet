@@ -10,10 +10,22 @@ const reach = 42.0
 // The pointer is looked at this often along its path, so a quick stroke misses no junction.
 const stride = 20.0
 
+// How far an arrow is from the lead car's junction.
+pub const arrow_distance = 37.0
+
 // Follows the pointer along a straight line.
 pub fn trace(edit trip: Trip, from: Point, to: Point) {
   strides = (from.distance(to) / stride).ceil().to_int_clamped(1, 200)
   for count in 1..=strides { touch(edit trip, from.mix(to, F64(count) / F64(strides))) }
+}
+
+// An arrow stands in each street that the lead car can take, and a tap on it takes that street.
+pub fn arrow_at(trip: Trip, point: Point) -> Turn? {
+  lead = trip.lead()
+  Turn.all.first_where(turn => {
+    arrow = center(lead.spot).toward(lead.heading.after(turn), arrow_distance)
+    trip.can_give(turn) and arrow.distance(point) <= 22.0
+  })
 }
 
 // A junction ahead of the lead car adds a direction, and the one behind it takes one back. Out of a
