@@ -52,6 +52,17 @@ pub proof fn stopping_is_final(town: Town, car: Car, turns: [Turn], step: Int) {
   if step < turns.size { stopping_is_final(town, car, turns[..turns.size - 1], step) }
 }
 
+// No list can park a car anywhere but at the picnic, or leave one in the lake that isn't afloat.
+pub proof fn cars_are_where_they_seem(town: Town, car: Car, turns: [Turn]) {
+  require car.status == :driving, not town.lake.has(car.spot)
+
+  spec end = after(town, car, turns)
+  claim if end.status == :parked { end.spot == town.picnic }
+  claim (end.status == :afloat) == town.lake.has(end.spot)
+
+  if turns.size > 0 { cars_are_where_they_seem(town, car, turns[..turns.size - 1]) }
+}
+
 // A solution never puts anybody in the lake, even for a moment.
 pub proof fn solutions_keep_everyone_dry(
   town: Town,

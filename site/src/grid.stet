@@ -69,6 +69,14 @@ pub fn Street.heading(self) -> Heading {
 
 pub fn Street.to(self) -> Spot { @from.next(@heading()) }
 
+// The street that leaves a spot joins it to its neighbor, and is the street that leads back.
+pub proof fn streets_run_both_ways(spot: Spot, heading: Heading) {
+  spec (street, neighbor) = (spot.street(heading), spot.next(heading))
+  claim (street.from, street.to()) == (spot, neighbor)
+    or (street.from, street.to()) == (neighbor, spot)
+  claim neighbor.street(heading.reversed()) == street
+}
+
 expect Heading.north.after(:left) == :west
 expect Heading.south.after(:left) == :east
 expect Heading.west.after(:right) == :north

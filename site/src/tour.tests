@@ -7,6 +7,7 @@ test "the tour gets harder" {
 
 test "in every town, the cars start apart and someone is beside the lake" {
   puzzle = levels[each(0..levels.size)].puzzle
+  expect puzzle.cars.all(car => car.status == :driving)
   expect Set.of(puzzle.cars.map(car => car.spot)).size == puzzle.cars.size
   expect puzzle.cars.any(car => Turn.all.any(turn => puzzle.town.obey(car, turn).status == :afloat))
 }
