@@ -132,3 +132,50 @@ test "the keys don't drive while the help is open" {
   tab.press("right")
   expect tally(tab) == "1 so far · par 4"
 }
+
+test "each street and slipway is drawn where the town has one" {
+  tab = open_tab("/#town-2")
+  roads = (tab.attribute(css(".road"), "d") else "").replace(".0", "").split('M').list()
+  expect roads[1..] == [
+    "72 72L172 72",
+    "272 72L372 72",
+    "172 72L172 172",
+    "272 72L272 172",
+    "372 72L372 172",
+    "172 172L272 172",
+    "272 172L372 172",
+    "172 172L172 272",
+    "272 172L272 272",
+    "372 172L372 272",
+  ]
+  for y in ["172.0", "272.0"] {
+    expect tab.count(css(".slipway[transform='translate(172.0 {y}) rotate(270)']")) == 1
+  }
+
+  expect tab.count(css(".slipway")) == 2 and tab.count(css(".turning-circle")) == 2
+}
+
+test "the short way in the second town floats Bo, as its advice says" {
+  tab = open_tab("/#town-2")
+  drive(tab, "L")
+  wait(1s)
+  expect tab.count(css(".life-ring.stripes")) == 1
+  expect tab.count(css("[data-driver=bo].afloat")) == 1
+    and place_of(tab, "bo") == "76.0 172.0 at 270.0"
+}
+
+test "saved scores that make no sense don't stop the game" {
+  tab = open_tab("/")
+  tab.store(:local, "scores", each("nonsense", `{"best": {"town-1": 99}}`))
+  tab.visit("/")
+  drive(tab, "RRLL")
+  wait(2s)
+  expect tab.is_visible("None shorter!")
+}
+
+test "nothing that's pressed at random breaks the page" {
+  set_time_limit(3m)
+  tab = open_tab(each("/", "/#town-9"))
+  tab.set_frame_rate(10)
+  tab.run_random_steps(60)
+}

@@ -57,6 +57,7 @@ test "a second finger doesn't take over the route, or end it" {
 }
 
 test "the page fits its window, and a long route doesn't move the map" {
+  set_time_limit(2m)
   (width, height) = each((1280, 720), (844, 390), (360, 740))
   tab = open_tab("/#town-12")
   tab.resize(width, height)

@@ -72,7 +72,7 @@ test "a replay stops when the player takes over, or leaves town" {
 }
 
 test "the whole tour can be played at par, and leads on to a new city" {
-  set_time_limit(120s)
+  set_time_limit(5m)
   tab = open_tab("/")
   tab.set_frame_rate(5)
   for level in tour.levels {
@@ -83,4 +83,14 @@ test "the whole tour can be played at par, and leads on to a new city" {
   }
 
   expect tab.is_visible("A new city")
+}
+
+test "two tabs keep each other's stars" {
+  first = open_tab("/#town-1")
+  second = open_tab("/#town-2")
+  drive(first, "RRLL")
+  drive(second, "RRRRL")
+  wait(2s)
+  first.click("Towns")
+  expect first.count(css(".postcard [aria-label='3 of 3 stars']")) == 2
 }

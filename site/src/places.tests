@@ -22,3 +22,9 @@ test "each day has a town of its own" {
   expect today.slug() == "daily-2027-01-08" and today.level() is not none
   expect today.level()?.puzzle != parse("daily-2027-01-09")?.level()?.puzzle
 }
+
+// If this fails, the planner has changed, and links that people have shared lead to other towns.
+test "an old link still leads to the same town" {
+  level = parse("city-5")?.level() else panic("there's no such town")
+  expect level.name == "Little Duckmere" and level.puzzle.par() == 18
+}
