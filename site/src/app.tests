@@ -179,3 +179,27 @@ test "nothing that's pressed at random breaks the page" {
   tab.set_frame_rate(10)
   tab.run_random_steps(60)
 }
+
+test "each car parks in its own bay, at the end of a trail in its own color" {
+  tab = open_tab("/")
+  drive(tab, "RRLL")
+  wait(2s)
+
+  // The bays are 39 from the picnic at 172 172, to its southwest and its northeast.
+  expect place_of(tab, "you") == "144.4 199.6 at 405.0"
+  expect place_of(tab, "bo") == "199.6 144.4 at 585.0"
+  expect tab.attribute(css(".trail.lead"), "stroke") == "#e5383f"
+  expect tab.attribute(css(".trail[stroke='#2f7df0']"), "points")
+    == "303.0 178.0 278.0 178.0 278.0 78.0 178.0 78.0 178.0 153.0"
+}
+
+test "the arrows in the list point the way that each direction went" {
+  tab = open_tab("/")
+  drive(tab, "RRLS")
+
+  // Each icon's shaft ends with a stroke across to the right, across to the left, or upward.
+  for (position, ending) in [(1, "h12"), (3, "H4"), (4, "V5")] {
+    drawing = tab.attribute(css("ol li:nth-child({position}) path"), "d") else ""
+    expect drawing.contains(ending)
+  }
+}

@@ -20,6 +20,7 @@ test "longer routes win fewer stars" {
   tab = open_tab("/")
   drive(tab, route)
   expect prize(tab) == stars and tab.is_visible(remark)
+  expect "{tab.count(css(".prize .won"))} of 3 stars" == stars
 }
 
 test "the best score is kept, and the page opens at the first town that has none" {
