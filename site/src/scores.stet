@@ -7,27 +7,41 @@ pub type Stars = Int where 0 <= it <= 3
 
 // Par wins three stars, up to half as many directions again wins two, and any solution wins one.
 pub fn stars_for(trip: Trip) -> Stars {
+  spec given = trip.turns.size
+  spec fewest = trip.puzzle.solution.size
   claim (result > 0) == directions.is_solution(trip.puzzle.town, trip.puzzle.cars, trip.turns)
-  claim if result > 0 {
-    (result == 3) == (trip.turns.size <= trip.puzzle.solution.size)
-  }
+  claim if result > 0 { (result == 3) == (given <= fewest) }
+  claim if result > 0 { (result >= 2) == (given - fewest <= fewest / 2) }
 
   if trip.outcome() != :solved { return 0 }
   (count, par) = (trip.turns.size, trip.puzzle.par())
   if count <= par { 3 } else if 2 * count <= 3 * par { 2 } else { 1 }
 }
 
+// Finding a shorter way never costs a player a star.
+pub proof fn shorter_is_never_worse(short: Trip, long: Trip) {
+  require short.puzzle.solution == long.puzzle.solution, short.turns.size <= long.turns.size
+  claim if stars_for(short) > 0 { stars_for(short) >= stars_for(long) }
+}
+
 // The most stars that have been won in each town, by its slug.
 pub data Scores { best: Map<Text, Stars> = Map() }
 Scores is Json
 
-pub fn Scores.stars(self, slug: Str) -> Stars { @best.get(slug) else 0 }
+pub fn Scores.stars(self, slug: Str) -> Stars {
+  claim result == if @best.has(slug) { @best[slug] } else { 0 }
+
+  @best.get(slug) else 0
+}
 
 pub fn Scores.record(edit self, slug: Str, stars: Stars) {
   claim @stars(slug) == max(stars, old @stars(slug))
 
   // Playing again never costs a star, in this town or any other.
   claim every other, won in old @best { @stars(other) >= won }
+
+  // Nor does it win one anywhere else.
+  claim every other: Text { other == slug or @best.get(other) == (old @best).get(other) }
 
   if stars > @stars(slug) { @best[slug] = stars }
 }
