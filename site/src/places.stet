@@ -24,6 +24,10 @@ pub fn parse(slug: Str) -> Place? {
   }
 }
 
+// A link leads back to the place that it was made for. Stars are saved by slug, so this also keeps
+// two places from sharing theirs.
+pub proof fn links_read_back(place: Place) { claim parse(place.slug()) == place }
+
 // What kind of town it is, to show beside its name.
 pub fn Place.caption(self) -> Text {
   match self {
@@ -37,9 +41,16 @@ pub fn Place.caption(self) -> Text {
 pub fn Place.level(self) -> Level? {
   match self {
     :on_tour(number) => if 1 <= number <= tour.levels.size { tour.levels[number - 1] } else { none }
-    :daily(day) => invent(:village, Int(day.year) * 10_000 + Int(day.month) * 100 + Int(day.day))
+    :daily(day) => invent(:village, seed_of(day))
     :made_up(scale, seed) => invent(scale, seed)
   }
+}
+
+// The date's digits, as in 20270108.
+fn seed_of(day: Date) -> Int { Int(day.year) * 10_000 + Int(day.month) * 100 + Int(day.day) }
+
+pub proof fn no_two_days_share_a_seed(one: Date, other: Date) {
+  claim (seed_of(one) == seed_of(other)) == (one == other)
 }
 
 const adjectives = ["Upper", "Lower", "Little", "Great", "Old", "New", "East", "West", "Nether"]

@@ -1,3 +1,6 @@
+import ./helpers { turns_of }
+import ./sketch
+
 test "a link names the place that it was made for" (number: Int, scale: Scale, seed: u32) {
   for place in [Place.on_tour(number), Place.made_up(scale, seed)] {
     expect parse(place.slug()) == place
@@ -23,8 +26,74 @@ test "each day has a town of its own" {
   expect today.level()?.puzzle != parse("daily-2027-01-09")?.level()?.puzzle
 }
 
-// If this fails, the planner has changed, and links that people have shared lead to other towns.
-test "an old link still leads to the same town" {
-  level = parse("city-5")?.level() else panic("there's no such town")
-  expect level.name == "Little Duckmere" and level.puzzle.par() == 18
+fn level_at(slug: Str) -> Level { parse(slug)?.level() else panic("there's no such town") }
+
+// If either of the next two fails, links that people have shared now lead to other towns, and the
+// stars that they've saved belong to other towns too.
+test "an old link still leads to the same name and solution" {
+  (slug, name, solution) = each(
+    ("daily-2027-01-08", "New Wobbleton", "RLSLSLLLRRSS"),
+    ("daily-2027-01-11", "Old Duckmere", "LLLRSRSLSLRRRRL"),
+    ("daily-2027-02-01", "East Duckcombe", "SLRSLLLRLRLRSLRSR"),
+    ("daily-2027-12-31", "East Dawdleford", "LSRSLSRSLRRLSLSLL"),
+    ("daily-2028-02-29", "Nether Dawdlemere", "RLLRRLLRSRSL"),
+    ("daily-0000-01-01", "Upper Amblecombe", "SRRLLLSLRLRLL"),
+    ("daily-9999-12-31", "Lower Amblemere", "LSLSRSRRRLLSRRSL"),
+    ("hamlet-0", "New Sconeton", "LSLSRRRLSLLR"),
+    ("village-4294967295", "Great Dawdlecombe", "SRRRLSSSRLRSR"),
+    ("city-5", "Little Duckmere", "LLRRSLLLRRSLLRSRSR"),
+    ("city-999999", "Little Puddlethorpe", "SLRLSLRRLLLSLRSRLLR"),
+  )
+
+  level = level_at(slug)
+  expect level.name == name and level.puzzle.solution == turns_of(solution)
+}
+
+test "an old link still leads to the same streets and cars" {
+  (slug, drawing) = each(
+    (
+      "daily-2027-01-08",
+      """
+        ~ ~-+-P +<+
+          | ^ | S |
+        ~-+ +-+-+-+
+          |   |
+        ~ +-+ +<+-+
+            | | | |
+        ~-+-+ +-+-+
+          | | | | |
+        +-+ +-+ + +
+        """,
+    ),
+    (
+      "hamlet-7",
+      """
+        ~ +-+ + +
+          N | | v
+        ~-+ +-+-+
+                |
+        ~-+-P-+-+
+        | ^ | | |
+        +-+-+-+ +
+        """,
+    ),
+    (
+      "city-5",
+      """
+        +-+>+-~ ~ ~ +
+        | | | |     |
+        +-+-+-+ ~ ~-+
+        ^   | | | | |
+        +-+ P-+ +-+-+
+        | |       |
+        +>+ +-+ +-+ +
+          | | N | | |
+        +>+-+ +-+ +-+
+        """,
+    ),
+  )
+
+  (puzzle, drawn) = (level_at(slug).puzzle, sketch.read(drawing))
+  expect puzzle.town == drawn.town
+  expect puzzle.cars[0] == drawn.cars[0] and Set.of(puzzle.cars) == Set.of(drawn.cars)
 }
