@@ -25,3 +25,18 @@ test "a trail runs from the car's start, through each junction, to the car" {
   expect drawn(trip, 0, 2.0) == ["147.0 72.0", "172.0 72.0", "172.0 172.0", "97.0 172.0"]
   expect drawn(trip, 1, 1.0) == ["353.0 78.0", "378.0 78.0", "378.0 153.0"]
 }
+
+test "every car rests at its own junction, and none hides another" {
+  puzzle = tour.levels[each(0..tour.levels.size)].puzzle
+  var trip = Trip(puzzle)
+  for turn in puzzle.solution {
+    expect trip.give(turn)
+    cars = trip.cars()
+    points = List.filled_by(cars.size, index => resting(puzzle.town, cars, index).point)
+    for index, car in cars {
+      // Anything under half a block is nearer to this junction than to any other.
+      expect points[index].distance(center(car.spot)) < 50.0
+      expect points[..index].all(other => other.distance(points[index]) > 15.0)
+    }
+  }
+}

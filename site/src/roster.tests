@@ -1,0 +1,48 @@
+// These are in Great Tangle, which has all five drivers and is drawn in tour.stet.
+import test_tabs { BrowserTab, css, open_tab }
+import ./playing { display, drive }
+
+with test_tabs
+
+fn lines(tab: BrowserTab) -> List<Text> {
+  List.filled_by(tab.count(css("[aria-label=Drivers] li")), index => {
+    tab.texts(css("[aria-label=Drivers] li:nth-child({index + 1}) :is(b, .prospects > *)"))
+      .join(" ")
+  })
+}
+
+test "each of five drivers has their own choices and warnings" {
+  tab = open_tab("/#town-11")
+  expect lines(tab) == [
+    "You Can go right.",
+    "Bo Can go left. Lake ahead!",
+    "Goldie Can go left.",
+    "Violet Can go right. Lake ahead!",
+    "Minty Can go straight or right.",
+  ]
+  drive(tab, "RRLRSLLSL")
+  expect lines(tab) == [
+    "You Can go left, straight or right.",
+    "Bo Can go straight.",
+    "Goldie Can go right.",
+    "Violet Can go right.",
+    "Minty At the picnic.",
+  ]
+  expect tab.texts(css("li.parked b")) == ["Minty"]
+}
+
+test "the satnav and its list say what each of five drivers did" {
+  tab = open_tab("/#town-11")
+  drive(tab, "RRLRSLLSL")
+  expect display(tab) == ["Turn left.", "Bo, Goldie and Violet can't, and wait. Minty parks."]
+  for (position, lights) in [
+    (3, ["drove", "drove", "drove", "waited", "drove"]),
+    (7, ["drove", "drove", "waited", "drove", "waited"]),
+    (9, ["drove", "waited", "waited", "waited", "parked"]),
+  ] {
+    for index, light in lights {
+      bulb = css("ol li:nth-child({position}) i:nth-child({index + 1})")
+      expect tab.attribute(bulb, "class") == light
+    }
+  }
+}
