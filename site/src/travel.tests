@@ -47,6 +47,26 @@ test "today's town is named by its date" {
   expect title(tab)[1] == "Daily town, {time.date(Clock.now())}" and tab.count(css(".car")) == 4
 }
 
+// The test's clock starts just after 09:00 UTC on March 1.
+test "the daily town goes by the date on the player's device" {
+  (zone, day) = each(("Pacific/Honolulu", "2027-02-28"), ("Asia/Tokyo", "2027-03-01"))
+  tab = open_blank_tab()
+  tab.set_time_zone(zone)
+  tab.visit("/")
+  tab.click("Towns")
+  tab.click("Today's town")
+  expect tab.address() == "/#daily-{day}" and title(tab)[1] == "Daily town, {day}"
+}
+
+test "each size of new town has the cars that its button promises" {
+  (size, count) = each(("hamlet", 3), ("village", 4), ("city", 5))
+  tab = open_tab("/")
+  tab.click("Towns")
+  tab.click("New {size}, {count} cars")
+  expect title(tab)[1] == "A new {size}" and tab.count(css(".car")) == count
+  expect tab.has_text(css(".advice"), "Park all {count} cars")
+}
+
 test "a bad link says so, and leaves a town to play" {
   tab = open_tab("/#town-99")
   wait(1s)
