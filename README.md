@@ -4,10 +4,10 @@ A puzzle in a web page. The town's satnav is broken and sends everybody the same
 draw a route for the red car, it becomes a list of lefts, rights and straight-ons, and every other
 car obeys that list from its own street. Park them all at the picnic, with nobody in the lake.
 
-Drag from the red car along the streets, and drag back to undo. You can also tap the next junction,
-or steer with the satnav's buttons or the arrow keys, by the driver's own left and right. There's a
-tour of twelve towns, a daily town, and new ones in three sizes. Each has a link to share. The
-satnav can give hints, replay a win and speak aloud.
+Drag from the red car along the streets, and drag back to undo (the rules below give its two limits).
+You can also tap the next junction, or steer with the satnav's buttons or the arrow keys, by the
+driver's own left and right. There's a tour of twelve towns, a daily town, and new ones in three
+sizes. Each has a link to share. The satnav can give hints, replay a win and speak aloud.
 
 It's written in Stet, whose pages are experimental. It has only been tried in Chromium.
 
@@ -30,6 +30,9 @@ Where the brief is silent, the page decides:
   ends when that car parks, and nobody can arrive later.
 - A corner is a junction, so a car waits there until it hears the turn that goes round it.
 - A dead end swings a car round. It leaves at the next "straight on".
+- Dragging back undoes a route, through any dead ends in it. But the way out of a dead end is also
+  the way back, so from there only a drag that's already undoing goes on undoing, and any other
+  drives out. A drag never undoes a win. The Undo button has neither limit.
 - A splash stops the trip until it's undone. Cars never collide.
 - Par is the length of a shortest solution, and wins three stars. Up to half as many directions again
   wins two, and any other solution one. Hints are free.

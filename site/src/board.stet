@@ -6,10 +6,10 @@ import ./geometry { Point, center }
 import ./grid { Turn }
 import ./scenery { Scenery }
 import ./terrain { Terrain }
-import ./tracing
+import ./tracing { Motion }
 
-// The pointer that's down, where on the map it last was, and the route from before it was pressed.
-data Stroke { pointer: Int, point: Point, route: List<Turn> }
+// The pointer that's down, where on the map it last was, and what it last did to the route.
+data Stroke { pointer: Int, point: Point, motion: Motion }
 
 pub view Board() {
   var stroke: Stroke? = none
@@ -22,15 +22,15 @@ pub view Board() {
 
   fn begin(event: PointerEvent) {
     if event.button != 0 or @stroke is not none { return }
-    @stroke = Stroke { pointer: event.id, point: on_map(event), route: game.trip.turns }
-    game.trace(on_map(event), on_map(event))
+    point = on_map(event)
+    @stroke = Stroke { pointer: event.id, point, motion: game.trace(:idle, point, point) }
   }
 
   fn extend(event: PointerEvent) {
     last = @stroke else return
     if last.pointer != event.id { return }
-    game.trace(last.point, on_map(event))
-    @stroke = Stroke { ..last, point: on_map(event) }
+    point = on_map(event)
+    @stroke = Stroke { ..last, point, motion: game.trace(last.motion, last.point, point) }
   }
 
   fn cancel(event: PointerEvent) {
@@ -39,7 +39,7 @@ pub view Board() {
 
   // A stroke that has changed nothing and ends on an arrow counts as a tap on that arrow.
   fn end(event: PointerEvent) {
-    is_idle = @stroke?.pointer == event.id and @stroke?.route == game.trip.turns
+    is_idle = @stroke?.pointer == event.id and @stroke?.motion == Motion.idle
     if is_idle and tracing.arrow_at(game.trip, on_map(event)) is some(turn) { game.give(turn) }
     cancel(event)
   }

@@ -84,3 +84,49 @@ test "a tap on an arrow takes its street, but rubbing out as far as the arrow do
   tab.pointer_up()
   expect tally(tab) == "0 so far · par 4"
 }
+
+// Moves the pointer to each of these junctions, which are counted in blocks.
+fn drag_through(tab: BrowserTab, junctions: [(Int, Int)]) {
+  for (x, y) in junctions {
+    tab.point_at(map, 72.0 + 100.0 * F64(x), 72.0 + 100.0 * F64(y))
+  }
+}
+
+// In the second town, the player's car starts at 2 1, and 3 2 is a dead end.
+test "dragging back undoes a route that went through a dead end" {
+  tab = open_tab("/#town-2")
+  press_at(tab, 272.0, 172.0)
+  drag_through(tab, [(2, 0), (3, 0), (3, 1), (3, 2), (3, 1), (2, 1)])
+  expect tally(tab) == "6 so far · par 5"
+  if each(false, true) {
+    tab.pointer_up()
+    tab.pointer_down()
+  }
+
+  drag_through(tab, [(3, 1), (3, 2), (3, 1)])
+  expect tally(tab) == "3 so far · par 5"
+  drag_through(tab, [(3, 0), (2, 0), (2, 1)])
+  tab.pointer_up()
+  expect tally(tab) == "0 so far · par 5"
+}
+
+test "after undoing into a dead end, a fresh drag drives out of it" {
+  tab = open_tab("/#town-2")
+  press_at(tab, 272.0, 172.0)
+  drag_through(tab, [(2, 0), (3, 0), (3, 1), (3, 2), (3, 1), (3, 2)])
+  tab.pointer_up()
+  expect tally(tab) == "4 so far · par 5"
+  tab.pointer_down()
+  drag_through(tab, [(3, 1)])
+  expect tally(tab) == "5 so far · par 5"
+}
+
+test "a drag out and back that's let go on an arrow stays undone" {
+  tab = open_tab("/")
+  press_at(tab, 372.0, 172.0)
+  tab.point_at(map, 272.0, 172.0)
+  expect tally(tab) == "1 so far · par 4"
+  tab.point_at(map, 340.0, 172.0)
+  tab.pointer_up()
+  expect tally(tab) == "0 so far · par 4"
+}

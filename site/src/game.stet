@@ -9,7 +9,7 @@ import ./places { Place }
 import ./playhead { Playhead }
 import ./scores { Scores, stars_for }
 import ./tour { Level }
-import ./tracing
+import ./tracing { Motion }
 import ./trip { Trip }
 
 pub var place = Place.on_tour(1)
@@ -59,10 +59,12 @@ pub fn rewind(count: Int) {
 
 pub fn undo() { rewind(@trip.turns.size - 1) }
 
-pub fn trace(from: Point, to: Point) {
-  var next = copy @trip
-  tracing.trace(edit next, from, to)
+// Follows a piece of a stroke, and returns what that stroke has now last done.
+pub fn trace(so_far: Motion, from: Point, to: Point) -> Motion {
+  var next = copy @trip, motion = so_far
+  tracing.trace(edit next, edit motion, from, to)
   if next.turns != @trip.turns { move_to(next) }
+  motion
 }
 
 pub fn ask_for_hint() {

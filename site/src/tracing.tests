@@ -1,11 +1,20 @@
 import ./helpers { lakeside, trip_of, turns_of, two_roads }
+import ./tour
 
 // Drags through these places, which are counted in blocks, and gives the directions that result.
 fn traced(drawing: Str, places: [(F64, F64)]) -> List<Turn> {
   var trip = trip_of(drawing, "")
   points = places.map(((x, y)) => Point { x: 72.0 + x * 100.0, y: 72.0 + y * 100.0 })
-  for index in 1..points.size { trace(edit trip, points[index - 1], points[index]) }
+  drag(edit trip, points)
   copy trip.turns
+}
+
+// Makes one stroke through these points.
+fn drag(edit trip: Trip, points: [Point]) {
+  var motion = Motion.idle
+  for index in 1..points.size {
+    trace(edit trip, edit motion, points[index - 1], points[index])
+  }
 }
 
 test "a route becomes lefts, rights and straight-ons" {
@@ -31,13 +40,37 @@ test "cutting across the grass, or shaking between two junctions, adds nothing" 
   expect traced(lakeside, [(0.0, 0.0), (0.55, 0.0), (0.45, 0.0), (0.55, 0.0)]).is_empty()
 }
 
+const cul_de_sac = """
+  +E+-+
+    |
+    P
+  """
+
 test "dragging out of a dead end goes straight on" {
-  drawing = """
-    +E+-+
-      |
-      P
-    """
-  expect traced(drawing, [(1.0, 0.0), (2.0, 0.0), (1.0, 0.0), (1.0, 1.0)]) == turns_of("SSL")
+  expect traced(cul_de_sac, [(1.0, 0.0), (2.0, 0.0), (1.0, 0.0), (1.0, 1.0)]) == turns_of("SSL")
+}
+
+test "dragging back goes on undoing through a dead end, and can then draw again" {
+  in_and_out = [(1.0, 0.0), (2.0, 0.0), (1.0, 0.0)]
+  expect traced(cul_de_sac, in_and_out + [(2.0, 0.0)]) == turns_of("S")
+  expect traced(cul_de_sac, in_and_out + [(2.0, 0.0), (1.0, 0.0)]).is_empty()
+  expect traced(cul_de_sac, in_and_out + [(2.0, 0.0), (1.0, 0.0), (2.0, 0.0), (1.0, 0.0)])
+    == turns_of("SS")
+}
+
+test "any route can be dragged out, and dragged back" (level: u8, wandering: List<Turn>) {
+  puzzle = tour.levels[Int(level) % tour.levels.size].puzzle
+  var wanted = Trip(puzzle), trip = Trip(puzzle)
+  for turn in wandering { _ = wanted.give(turn) }
+  route = wanted.journeys[0].map(car => center(car.spot))
+  drag(edit trip, route)
+  expect trip.turns == wanted.turns
+
+  // The README's two limits: a win stays, and a drag that starts in a dead end drives out of it.
+  drives_out = trip.outcome() == :underway and puzzle.town.is_dead_end(trip.lead().spot)
+  if trip.outcome() == :solved or drives_out { return }
+  drag(edit trip, route.reversed())
+  expect trip.turns.is_empty()
 }
 
 test "a win isn't rubbed out" {
