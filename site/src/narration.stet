@@ -19,6 +19,16 @@ pub fn reaction(before: Car, after: Car) -> Reaction {
 
 // Each car's reaction to the direction at this position in the list.
 pub fn reactions(trip: Trip, step: Int) -> List<Reaction> {
+  require 0 <= step < trip.turns.size
+  claim result.size == trip.journeys.size
+
+  // A car is said to wait just when it's on the road, and the turn isn't there.
+  claim every index, stops in trip.journeys {
+    (result[index] == :waited)
+      == (stops[step].status == :driving
+        and not trip.puzzle.town.can_take(stops[step], trip.turns[step]))
+  }
+
   trip.journeys.map(stops => reaction(stops[step], stops[step + 1]))
 }
 

@@ -18,6 +18,7 @@ const patience = 8000
 
 pub fn plan(scale: Scale, seed: Int) -> Puzzle? {
   claim if result is some(puzzle) { scale.least <= puzzle.solution.size <= scale.most }
+  claim if result is some(puzzle) { puzzle.cars.size == scale.cars }
 
   var rng = random.new(seed)
   for _ in 0..most_attempts {

@@ -11,6 +11,7 @@ pub type Playhead {
   pub readonly time: F64 = 0.0,
   goal: Int = 0,
 }
+  claim 0 <= @goal <= @reel.turns.size
 
 pub fn Playhead.new(trip: Trip) -> Playhead { Playhead { reel: trip } }
 
@@ -18,6 +19,9 @@ pub fn Playhead.is_still(self) -> Bool { @time == F64(@goal) }
 
 // Heads for the end of this trip, which has to be in the same town.
 pub fn Playhead.chase(edit self, trip: Trip) {
+  // Whatever was being drawn, it's now bound for exactly this list of directions.
+  claim @reel.turns[..@goal] == trip.turns
+
   shared = trip.shared_with(@reel.turns)
   if shared < trip.turns.size {
     @reel = trip
@@ -29,6 +33,8 @@ pub fn Playhead.chase(edit self, trip: Trip) {
 
 // The further behind it is, the faster it goes.
 pub fn Playhead.advance(edit self, seconds: F64) {
+  claim identical(self, Playhead { ..old self, time: @time })
+
   gap = F64(@goal) - @time
   distance = seconds * directions_a_second * if gap < 0.0 { 1.5 - 2.0 * gap } else { max(1.0, gap) }
   @time = if distance >= gap.abs() { F64(@goal) } else { @time + distance * gap / gap.abs() }

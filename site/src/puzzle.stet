@@ -12,11 +12,15 @@ pub type Puzzle {
   pub readonly solution: List<Turn>,
 }
   claim is_solution(@town, @cars, @solution)
+  // Nobody starts out parked, or in the lake.
+  claim every car in @cars { car.status == :driving and not @town.lake.has(car.spot) }
 
-// Gives none unless a solution turns up among the first `patience` arrangements of the cars.
+// Gives none unless the cars are all out on the road, and a solution turns up among their first
+// `patience` arrangements.
 pub fn Puzzle.solve(town: Town, cars: [Car], patience: Int = 50_000) -> Puzzle? {
   claim if result is some(puzzle) { puzzle.town == town and puzzle.cars == cars }
 
+  if cars.any(car => car.status != :driving or town.lake.has(car.spot)) { return none }
   solution = try search.shortest(town, cars, patience)
   if not directions.solves(town, cars, solution) { return none }
   Puzzle { town, cars, solution }

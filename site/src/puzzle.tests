@@ -28,6 +28,16 @@ test "a town isn't offered if the lead has to park before the others can" {
   expect solve("+E+-+>+-P")?.solution == turns_of("SSS")
 }
 
+test "a town isn't offered if someone starts at the picnic or in the lake" {
+  drawn = sketch.read("+E+-+>P ~")
+  expect Puzzle.solve(drawn.town, drawn.cars[..1]) is not none
+  expect Puzzle.solve(drawn.town, drawn.cars) is none
+
+  // This car would drive up the slipway and park, though it's drawn in the water.
+  wading = sketch.read("~-+-P").town
+  expect Puzzle.solve(wading, [Car { spot: Spot { x: 0, y: 0 }, heading: :east }]) is none
+}
+
 // A small town with no care taken over it, which may well have no solution.
 fn jumble(seed: Int) -> (Town, List<Car>) {
   var rng = random.new(seed)

@@ -22,6 +22,12 @@ pub type Trip {
   }
   // The list is the lead car's route.
   claim is_traceable(@puzzle.town, @puzzle.cars[0], @turns)
+  // No direction has been given while anybody was afloat.
+  claim every step in 0..@turns.size { is_dry(@puzzle, @turns[..step]) }
+
+spec fn is_dry(puzzle: Puzzle, turns: [Turn]) -> Bool {
+  every car in puzzle.cars { after(puzzle.town, car, turns).status != :afloat }
+}
 
 pub fn Trip.new(puzzle: Puzzle) -> Trip {
   claim result.puzzle == puzzle and result.turns.is_empty()
@@ -40,12 +46,17 @@ pub fn Trip.cars(self) -> List<Car> {
 // Where the cars were after the first `count` directions.
 pub fn Trip.cars_after(self, count: Int) -> List<Car> { @journeys.map(stops => stops[count]) }
 
-pub fn Trip.lead(self) -> Car { @journeys[0][@turns.size] }
+pub fn Trip.lead(self) -> Car {
+  claim result == after(@puzzle.town, @puzzle.cars[0], @turns)
+
+  @journeys[0][@turns.size]
+}
 
 pub fn Trip.outcome(self) -> Outcome {
   claim (result == :solved) == is_solution(@puzzle.town, @puzzle.cars, @turns)
   claim (result == :splashed)
     == any car in @puzzle.cars { after(@puzzle.town, car, @turns).status == :afloat }
+  claim (result == :underway) == (is_dry(@puzzle, @turns) and @lead().status == :driving)
 
   cars = @cars()
   if cars.any(car => car.status == :afloat) { return :splashed }
@@ -54,6 +65,9 @@ pub fn Trip.outcome(self) -> Outcome {
 }
 
 pub fn Trip.can_give(self, turn: Turn) -> Bool {
+  // Any turn that the lead car has is allowed, however unwise, until somebody is afloat.
+  claim result == (is_dry(@puzzle, @turns) and @puzzle.town.can_take(@lead(), turn))
+
   @outcome() == :underway and @puzzle.town.can_take(@lead(), turn)
 }
 
@@ -108,4 +122,12 @@ pub proof fn solutions_can_be_played(trip: Trip, plan: [Turn]) {
       directions.stopping_is_final(town, car, plan, done)
     }
   }
+}
+
+// Nobody is told that they've won while a car is anywhere but at the picnic.
+pub proof fn a_win_has_everyone_at_the_picnic(trip: Trip, index: Int) {
+  require trip.outcome() == :solved, 0 <= index < trip.puzzle.cars.size
+  claim trip.journeys[index][trip.turns.size].spot == trip.puzzle.town.picnic
+
+  directions.cars_are_where_they_seem(trip.puzzle.town, trip.puzzle.cars[index], trip.turns)
 }
