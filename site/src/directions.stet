@@ -20,6 +20,13 @@ pub spec fn is_solution(town: Town, cars: [Car], turns: [Turn]) -> Bool {
     and every car in cars { after(town, car, turns).status == :parked }
 }
 
+// No solution has fewer than `count` directions.
+pub spec fn none_is_shorter(town: Town, cars: [Car], count: Int) -> Bool {
+  every turns: List<Turn> {
+    if is_solution(town, cars, turns) { turns.size >= count }
+  }
+}
+
 // Where a car is at the start, and then after each direction.
 pub fn journey(town: Town, car: Car, turns: [Turn]) -> List<Car> {
   claim result.size == turns.size + 1

@@ -1,6 +1,6 @@
 // The only thing that the page can offer to play is a Puzzle, and the only way to get one is to
 // find a solution first.
-import ./directions { is_solution }
+import ./directions { is_solution, none_is_shorter }
 import ./grid { Turn }
 import ./search
 import ./town { Car, Town }
@@ -12,6 +12,7 @@ pub type Puzzle {
   pub readonly solution: List<Turn>,
 }
   claim is_solution(@town, @cars, @solution)
+  claim none_is_shorter(@town, @cars, @solution.size)
   // Nobody starts out parked, or in the lake.
   claim every car in @cars { car.status == :driving and not @town.lake.has(car.spot) }
 

@@ -1,6 +1,7 @@
 import random
 import ./grid { Heading, Spot, Street }
 import ./helpers { lakeside, turns_of }
+import ./places
 import ./sketch
 
 fn solve(drawing: Str, patience: Int = 1000) -> Puzzle? {
@@ -76,4 +77,40 @@ test "the search agrees with trying every list" {
   }
 
   expect 50 < solved < 190
+}
+
+// Drives the real cars through every list, a direction at a time. Lists that leave the cars alike
+// are followed only once, since otherwise a city would have billions.
+fn fewest_directions(town: Town, cars: List<Car>) -> Int {
+  var seen = Set.of([cars]), latest: List<List<Car>> = [cars], count = 0
+  while not latest.any(traffic => traffic.all(car => car.status == :parked)) {
+    expect not latest.is_empty()
+    var next = List<List<Car>>()
+    for traffic in latest {
+      for turn in Turn.all {
+        if not town.can_take(traffic[0], turn) { continue }
+        moved = traffic.map(car => town.obey(car, turn))
+        if moved.all(car => car.status != :afloat) and seen.add(moved) { next.push(moved) }
+      }
+    }
+
+    latest = next
+    count += 1
+  }
+
+  count
+}
+
+test "no list beats par in the tour, or in daily and new towns" {
+  set_time_limit(2m)
+  number = each(1..=12)
+  for slug in [
+    "town-{number}",
+    "daily-2027-{number.zero_pad(2)}-08",
+    "hamlet-{number}",
+    "city-{number}",
+  ] {
+    puzzle = places.parse(slug)?.level()?.puzzle else panic("there's no {slug}")
+    expect fewest_directions(puzzle.town, puzzle.cars) == puzzle.par()
+  }
 }

@@ -13,6 +13,11 @@ pub fn stars_for(trip: Trip) -> Stars {
   claim if result > 0 { (result == 3) == (given <= fewest) }
   claim if result > 0 { (result >= 2) == (given - fewest <= fewest / 2) }
 
+  // The page says "None shorter!" at three stars, which is just when that's true.
+  claim if result > 0 {
+    (result == 3) == directions.none_is_shorter(trip.puzzle.town, trip.puzzle.cars, given)
+  }
+
   if trip.outcome() != :solved { return 0 }
   (count, par) = (trip.turns.size, trip.puzzle.par())
   if count <= par { 3 } else if 2 * count <= 3 * par { 2 } else { 1 }

@@ -1,18 +1,34 @@
-// Looks for a shortest solution, by trying every list in order of length. Nothing here is proved,
-// so whoever uses an answer checks it with `directions.solves`.
+// Looks for a shortest solution, by trying every list in order of length. It's proved that no
+// solution is shorter than its answer. That the answer is a solution isn't, so whoever uses one
+// checks it with `directions.solves`.
+import ./directions { after, is_solution }
 import ./grid { Turn }
 import ./town { Car, Town }
+
+part proofs/search
 
 // Every state that one car can get into, by number. The search drives numbers in place of cars,
 // which is many times faster.
 type Chart { cars: Set<Car>, moves: List<Int> }
 
 fn Chart.new(town: Town, starts: [Car]) -> Chart {
+  claim result.is_chart_of(town)
+  claim every car in starts { result.cars.has(car) }
+
   var chart = Chart { cars: Set.of(starts), moves: [] }
   var done = 0
   while done < chart.cars.size {
+    invariant done <= chart.cars.size and chart.moves.size == done * 3
+    invariant every start in starts { chart.cars.has(start) }
+    invariant chart.has_true_moves(town)
+
     car = copy chart.cars.key_at(done)
-    for turn in Turn.all {
+    for at, turn in Turn.all {
+      invariant done < chart.cars.size and chart.cars.key_at(done) == car
+      invariant chart.moves.size == done * 3 + at
+      invariant every start in starts { chart.cars.has(start) }
+      invariant chart.has_true_moves(town)
+
       moved = town.obey(car, turn)
       chart.cars.add(moved)
       chart.moves.push(chart.number(moved))
@@ -30,6 +46,10 @@ fn Chart.is_parked(self, number: Int) -> Bool { @cars.key_at(number).status == :
 
 // Where the cars are after a direction, or none if the lead can't take it or it floats someone.
 fn Chart.drive(self, traffic: [Int], turn: Turn) -> List<Int>? {
+  proved require @is_whole(), @can_number(traffic)
+  claim (result is not none) == @allows(traffic, turn)
+  claim if result is some(next) { @leads(traffic, turn, next) }
+
   moved = traffic.map(number => @moves[number * Turn.all.size + Int(turn)])
   if moved[0] == traffic[0] or moved.any(number => @cars.key_at(number).status == :afloat) {
     return none
@@ -43,6 +63,8 @@ data Link { from: Int, turn: Turn }
 
 // Gives none if there's no solution, or if it has seen `patience` arrangements without finding one.
 pub fn shortest(town: Town, cars: [Car], patience: Int) -> List<Turn>? {
+  claim if result is some(found) { directions.none_is_shorter(town, cars, found.size) }
+
   if cars.is_empty() { return none }
   if cars.all(car => car.status == :parked) { return some([]) }
   chart = Chart(town, cars)
@@ -50,13 +72,42 @@ pub fn shortest(town: Town, cars: [Car], patience: Int) -> List<Turn>? {
   // A Set keeps its order, so `seen` is also the queue. `links` has an item for each but its first.
   var seen = Set.of([cars.map(car => chart.number(car))])
   var links = List<Link>()
+  spec var depths: [Int] = [0]
   for from in 0..patience {
+    invariant from <= seen.size and chart.shows(seen.key_at(0), town, cars, [])
+    invariant are_depths(links, depths) and depths.size == seen.size
+    invariant is_in_order(depths, from)
+    invariant every position in 0..seen.size { chart.is_on_the_way(seen.key_at(position)) }
+    invariant every position in 0..from {
+      every turn: Turn { chart.has_tried(seen, depths, position, turn) }
+    }
+
     if from == seen.size { break }
-    for turn in Turn.all {
+    for at, turn in Turn.all {
+      invariant from < seen.size and chart.shows(seen.key_at(0), town, cars, [])
+      invariant are_depths(links, depths) and depths.size == seen.size
+      invariant is_in_order(depths, from)
+      invariant every position in 0..seen.size { chart.is_on_the_way(seen.key_at(position)) }
+      invariant every position in 0..from {
+        every tried: Turn { chart.has_tried(seen, depths, position, tried) }
+      }
+
+      invariant every tried: Turn {
+        Int(tried) >= at or chart.has_tried(seen, depths, from, tried)
+      }
+
       moved = chart.drive(seen.key_at(from), turn) else continue
       is_home = moved.all(number => chart.is_parked(number))
-      if seen.put(moved) { links.push(Link { from, turn }) }
-      if is_home { return retrace(links) }
+      proof nothing_nearer_is_home(chart, town, cars, seen, depths, from)
+      if seen.put(moved) {
+        links.push(Link { from, turn })
+        spec depths = depths + [depths[from] + 1]
+      }
+
+      if is_home {
+        proof depths_count_links(links, depths, links.size)
+        return retrace(links)
+      }
     }
   }
 
@@ -65,8 +116,14 @@ pub fn shortest(town: Town, cars: [Car], patience: Int) -> List<Turn>? {
 
 // The directions that led to the latest arrangement.
 fn retrace(links: [Link]) -> List<Turn> {
+  proved require every index, link in links { 0 <= link.from <= index }
+  claim result.size == depth(links, links.size)
+
   var turns = List<Turn>(), position = links.size
   while position > 0 {
+    invariant 0 <= position <= links.size
+    invariant turns.size + depth(links, position) == depth(links, links.size)
+
     turns.push(links[position - 1].turn)
     position = links[position - 1].from
   }
