@@ -18,17 +18,10 @@ fn Chart.new(town: Town, starts: [Car]) -> Chart {
   var chart = Chart { cars: Set.of(starts), moves: [] }
   var done = 0
   while done < chart.cars.size {
-    invariant done <= chart.cars.size and chart.moves.size == done * 3
-    invariant every start in starts { chart.cars.has(start) }
     invariant chart.has_true_moves(town)
 
     car = copy chart.cars.key_at(done)
-    for at, turn in Turn.all {
-      invariant done < chart.cars.size and chart.cars.key_at(done) == car
-      invariant chart.moves.size == done * 3 + at
-      invariant every start in starts { chart.cars.has(start) }
-      invariant chart.has_true_moves(town)
-
+    for turn in Turn.all {
       moved = town.obey(car, turn)
       chart.cars.add(moved)
       chart.moves.push(chart.number(moved))
@@ -72,26 +65,18 @@ pub fn shortest(town: Town, cars: [Car], patience: Int) -> List<Turn>? {
   // A Set keeps its order, so `seen` is also the queue. `links` has an item for each but its first.
   var seen = Set.of([cars.map(car => chart.number(car))])
   var links = List<Link>()
+
+  // Only the proof keeps how many directions it took to reach each arrangement.
   spec var depths: [Int] = [0]
   for from in 0..patience {
-    invariant from <= seen.size and chart.shows(seen.key_at(0), town, cars, [])
-    invariant are_depths(links, depths) and depths.size == seen.size
-    invariant is_in_order(depths, from)
-    invariant every position in 0..seen.size { chart.is_on_the_way(seen.key_at(position)) }
-    invariant every position in 0..from {
-      every turn: Turn { chart.has_tried(seen, depths, position, turn) }
-    }
+    invariant chart.has_searched(town, cars, seen, depths, from) and are_depths(links, depths)
 
     if from == seen.size { break }
     for at, turn in Turn.all {
-      invariant from < seen.size and chart.shows(seen.key_at(0), town, cars, [])
-      invariant are_depths(links, depths) and depths.size == seen.size
-      invariant is_in_order(depths, from)
+      invariant from < seen.size and depths.size == seen.size
+      invariant are_depths(links, depths) and is_in_order(depths, from)
       invariant every position in 0..seen.size { chart.is_on_the_way(seen.key_at(position)) }
-      invariant every position in 0..from {
-        every tried: Turn { chart.has_tried(seen, depths, position, tried) }
-      }
-
+      invariant chart.has_searched(town, cars, seen, depths, from)
       invariant every tried: Turn {
         Int(tried) >= at or chart.has_tried(seen, depths, from, tried)
       }
@@ -121,7 +106,6 @@ fn retrace(links: [Link]) -> List<Turn> {
 
   var turns = List<Turn>(), position = links.size
   while position > 0 {
-    invariant 0 <= position <= links.size
     invariant turns.size + depth(links, position) == depth(links, links.size)
 
     turns.push(links[position - 1].turn)

@@ -124,7 +124,7 @@ spec fn Chart.has_searched(
   front: Int,
 ) -> Bool {
   @is_chart_of(town)
-    and 0 <= front < seen.size
+    and 0 <= front <= seen.size
     and depths.size == seen.size
     and depths[0] == 0
     and @shows(seen.key_at(0), town, cars, [])
@@ -149,11 +149,6 @@ proof fn the_chart_follows_solutions(
   claim chart.allows(traffic, turns[done])
   claim every next: List<Int> {
     if chart.leads(traffic, turns[done], next) { chart.shows(next, town, cars, turns[..done + 1]) }
-  }
-
-  prove every index in 0..cars.size {
-    chart.cars.key_at(chart.step(traffic[index], turns[done]))
-      == after(town, cars[index], turns[..done + 1])
   }
 
   prove every index in 0..cars.size {
@@ -191,7 +186,7 @@ proof fn has_seen_the_start_of(
   done: Int,
 ) {
   require chart.has_searched(town, cars, seen, depths, front), is_solution(town, cars, turns)
-  require 0 <= done <= turns.size, done <= depths[front]
+  require front < seen.size, 0 <= done <= turns.size, done <= depths[front]
   claim chart.has_seen(town, cars, seen, depths, turns[..done])
   decreases done
 
@@ -202,13 +197,14 @@ proof fn has_seen_the_start_of(
         chart.has_seen(town, cars, seen, depths, turns[..done])
       }
     } by {
+      // It's shallower than the front of the queue, so every turn has been tried from it.
       prove position < front
       the_chart_follows_solutions(chart, town, cars, turns, done - 1, traffic)
-      prove chart.has_tried(seen, depths, position, turns[done - 1])
     }
   }
 }
 
+// A solution that was no longer than the front is deep would have been seen to get home.
 proof fn nothing_nearer_is_home(
   chart: Chart,
   town: Town,
@@ -217,7 +213,7 @@ proof fn nothing_nearer_is_home(
   depths: [Int],
   front: Int,
 ) {
-  require chart.has_searched(town, cars, seen, depths, front)
+  require chart.has_searched(town, cars, seen, depths, front), front < seen.size
   claim directions.none_is_shorter(town, cars, depths[front] + 1)
 
   prove every turns: List<Turn> {
