@@ -1,5 +1,5 @@
 import test_tabs { css, open_blank_tab, open_tab, wait }
-import ./playing { display, drive, tally }
+import ./playing { display, drive, place_of, tally }
 
 with test_tabs
 
@@ -66,4 +66,20 @@ test "a browser with no room to save can still be played to a win" {
   drive(tab, "RRLL")
   wait(2s)
   expect tab.is_visible("None shorter!")
+}
+
+test "a win is celebrated only once the cars have come to rest" {
+  tab = open_tab("/")
+  drive(tab, "RRLL")
+  expect not tab.is_visible("Next town")
+  wait(2s)
+  expect tab.is_visible("Next town")
+}
+
+test "with reduced motion, the cars go straight to where they end up" {
+  tab = open_tab("/")
+  tab.set_reduced_motion(true)
+  drive(tab, "R")
+  wait(100ms)
+  expect place_of(tab, "you") == "297.0 172.0 at 270.0"
 }

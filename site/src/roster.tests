@@ -31,6 +31,19 @@ test "each of five drivers has their own choices and warnings" {
   expect tab.texts(css("li.parked b")) == ["Minty"]
 }
 
+test "a driver has the same color and mark in the roster as in the list" {
+  tab = open_tab("/#town-11")
+  drive(tab, "R")
+  expect tab.texts(css(".mark")) == ["★", "B", "G", "V", "M"]
+  for index, color in [
+    "229, 56, 63", "47, 125, 240", "255, 196, 37", "162, 89, 230", "55, 220, 180",
+  ] {
+    for part in ["li:nth-child({index + 1}) .mark", "i:nth-child({index + 1})"] {
+      expect (tab.attribute(css(part), "style") else "").contains("color: rgb({color})")
+    }
+  }
+}
+
 test "the satnav and its list say what each of five drivers did" {
   tab = open_tab("/#town-11")
   drive(tab, "RRLRSLLSL")

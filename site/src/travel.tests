@@ -73,3 +73,21 @@ test "a bad link says so, and leaves a town to play" {
   expect tab.is_visible("That link doesn't lead to a town.")
   expect title(tab)[0] == "Little Echo" and tab.address() == "/#town-1"
 }
+
+test "each postcard shows its own town, and the open one is marked" {
+  tab = open_tab("/#town-2")
+  roads = tab.attribute(css(".road"), "d")
+  tab.click("Towns")
+  expect tab.attribute(css("[aria-label='Soggy Bottom'] .road"), "d") == roads
+  expect tab.attribute(css("[aria-label='Little Echo'] .road"), "d") != roads
+  expect tab.texts(css(".postcard[aria-current] strong")) == ["2. Soggy Bottom"]
+}
+
+test "the page opens at the last town if only that is left, and at the first if none is" {
+  (solved, address) = each((11, "/#town-12"), (12, "/#town-1"))
+  entries = List.filled_by(solved, index => "\"town-{index + 1}\":1")
+  tab = open_blank_tab()
+  tab.store(:local, "scores", "\{\"best\":\{{entries.join(",")}}}")
+  tab.visit("/")
+  expect tab.address() == address
+}
