@@ -61,6 +61,7 @@ test "a splash stops the trip until it's undone" {
   tab = open_tab("/")
   drive(tab, "RL")
   expect display(tab) == ["Splash!", "You have arrived at the lake. Undo, and try another way."]
+  expect tab.count(css(".display.splashed")) == 1
   expect ["Left", "Straight on", "Right"].all(it => tab.is_disabled(it))
   tab.click("Undo")
   drive(tab, "RLL")

@@ -130,3 +130,36 @@ test "a drag out and back that's let go on an arrow stays undone" {
   tab.pointer_up()
   expect tally(tab) == "0 so far · par 4"
 }
+
+test "each of three arrows points down its own street, and a tap on it takes that one" {
+  // In the last town, the player's car faces west at 372 172, and can go any way.
+  (turn, signpost, x, y) = each(
+    (Turn.left, "translate(372.0 272.0) rotate(180.0)", 372.0, 209.0),
+    (Turn.straight, "translate(272.0 172.0) rotate(270.0)", 335.0, 172.0),
+    (Turn.right, "translate(372.0 72.0) rotate(0.0)", 372.0, 135.0),
+  )
+
+  tab = open_tab("/#town-12")
+  expect tab.attribute(css("[data-turn={turn.name}]"), "transform") == signpost
+  press_at(tab, x, y)
+  tab.pointer_up()
+  expect (tab.attribute(css("ol li button"), "aria-label") else "").starts_with("1. {turn.spoken}")
+}
+
+test "a right click doesn't drive" {
+  tab = open_tab("/")
+  tab.point_at(map, 272.0, 172.0)
+  tab.right_click(map)
+  expect tally(tab) == "0 so far · par 4"
+  tab.point_at(map, 272.0, 172.0)
+  tab.pointer_down()
+  expect tally(tab) == "1 so far · par 4"
+}
+
+test "a touch that's interrupted doesn't keep the next one from drawing" {
+  tab = open_tab("/")
+  tab.finger_down(map, 372.0, 172.0)
+  tab.cancel_touch()
+  tab.finger_down(map, 272.0, 172.0, finger: 2)
+  expect tally(tab) == "1 so far · par 4"
+}

@@ -53,6 +53,16 @@ test "hints are free" {
   expect display(tab)[0] == "Where to?"
 }
 
+test "a player who ignores a hint gets the next from where they are" {
+  tab = open_tab("/")
+  drive(tab, "RRL")
+  tab.click("Hint")
+  expect display(tab) == ["Try going left.", "Everyone can be parked in 1 more direction."]
+  drive(tab, "S")
+  tab.click("Hint")
+  expect display(tab) == ["Try going left.", "Everyone can be parked in 2 more directions."]
+}
+
 test "a reload keeps the town, and not the route" {
   tab = open_tab("/#town-2")
   drive(tab, "RR")

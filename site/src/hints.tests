@@ -17,6 +17,13 @@ test "a hint says how far to undo a route that can't be saved" {
   expect hint_for(two_roads, "RL") == Hint.undo(1)
 }
 
+test "a hint undoes only the mistake, when the rest of a detour can be kept" {
+  var trip = Trip(tour.levels[1].puzzle)
+  for turn in turns_of("SRLSRR") { expect trip.give(turn) }
+  expect trip.outcome() == :splashed and trip.shared_with(trip.puzzle.solution) == 0
+  expect way_home(trip) == turns_of("SRLSRLR")
+}
+
 test "hints lead home from any route" (level: u8, wandering: List<Turn>) {
   var trip = Trip(tour.levels[Int(level) % tour.levels.size].puzzle)
   for turn in wandering { _ = trip.give(turn) }

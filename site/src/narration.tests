@@ -1,4 +1,6 @@
 import ./helpers { lakeside, trip_of, two_roads }
+import ./grid { Heading, Spot }
+import ./sketch
 
 test "verbs agree with whoever they're about" {
   expect subject([:bo], "is", "are") == "Bo is"
@@ -20,4 +22,38 @@ test "each ending names the right drivers" {
   expect message(trip_of(lakeside, "RSS")).detail.starts_with("You have arrived at the lake.")
   expect message(trip_of(two_roads, "RL")).detail.starts_with("Bo is still out")
   expect message(trip_of(lakeside, "RRL")).detail == "That took 3 directions, and nobody got wet."
+}
+
+test "a car that floats is told apart from one that parks" {
+  trip = trip_of(two_roads, "S")
+  expect reactions(trip, 0) == [:drove, :splashed] and account(trip, 0) == "Bo floats away."
+}
+
+fn announced(drawing: Str, letters: Str) -> Text { announcement(trip_of(drawing, letters)) }
+
+test announced {
+  lakeside, "R"   => "Turn right."
+  lakeside, "RS"  => "Go straight on."
+  lakeside, "RRL" => "Turn left. Everyone has arrived."
+  two_roads, "RL" => "Turn left. You parked too soon."
+  two_roads, "S"  => "Go straight on. Bo has arrived at the lake."
+}
+
+test "the lake is on the driver's own left or right" {
+  town = sketch.read("""
+      ~
+      |
+    P-+-~
+      |
+      +
+    """).town
+  (heading, warning, choices) = each(
+    (Heading.north, "Lake ahead and on the right!", "Can go left."),
+    (:east, "Lake on the left and ahead!", "Can go right."),
+    (:south, "Lake on the left!", "Can go straight or right."),
+    (:west, "Lake on the right!", "Can go left or straight."),
+  )
+
+  car = Car { spot: Spot { x: 1, y: 1 }, heading }
+  expect hazard(town, car) == warning and prospects(town, car) == choices
 }

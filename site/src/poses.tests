@@ -40,3 +40,11 @@ test "every car rests at its own junction, and none hides another" {
     }
   }
 }
+
+test "a car that waits doesn't move or turn while the others drive" {
+  // In Great Tangle, the first right isn't there for Bo or Goldie.
+  var trip = Trip(tour.levels[10].puzzle)
+  expect trip.give(:right)
+  index = each(1, 2)
+  expect during(trip, index, instant(trip, 0.5)) == during(trip, index, instant(trip, 0.0))
+}
