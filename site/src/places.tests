@@ -26,6 +26,18 @@ test "each day has a town of its own" {
   expect today.level()?.puzzle != parse("daily-2027-01-09")?.level()?.puzzle
 }
 
+test "every day of two years has a town, and no two are alike" {
+  set_time_limit(2m)
+  first = Date.of(2027, 1, 1) else panic("there's no such day")
+  var seen = Set<Text>()
+  for count in 0..731 {
+    day = first.plus_days(count) else panic("there's no such day")
+    puzzle = level_at("daily-{day}").puzzle
+    streets = puzzle.town.streets.map(it => "{it.from.x} {it.from.y} {it.runs_east}").sorted()
+    expect seen.add(streets.join(","))
+  }
+}
+
 fn level_at(slug: Str) -> Level { parse(slug)?.level() else panic("there's no such town") }
 
 // If either of the next two fails, links that people have shared now lead to other towns, and the
