@@ -42,32 +42,53 @@ Where the brief is silent, the page decides:
 
 ## What's proved
 
-These hold for every town and every list. They're about the game's state, and not its picture.
+These hold for every town and every list. They're about the game's state, and not its picture, and
+they say nothing of a call that panics.
 
 - A car that can take a turn moves one block, along a street, by its own left or right. One that
   can't stays exactly as it was. It turns round only at a dead end, and never drives to a junction
   that it can't leave. (`grid.stet`, `town.stet`)
 - In a trip, every car is always where the one shared list has taken it, and the red car can take
-  every turn in that list. A direction that's accepted is added at the end, and an undo keeps the
-  earlier ones. (`trip.stet`)
+  every turn in that list. A direction is accepted exactly when the red car can take it and nobody
+  is afloat. It's added at the end, and an undo keeps the earlier ones. (`trip.stet`)
 - Every puzzle holds a list that the red car can drive and that parks every car, and a trip accepts
-  that list turn by turn. Only a puzzle can be played. The search isn't proved: its answer is checked
-  on every call, by a check that is. (`puzzle.stet`, `trip.stet`)
-- A trip counts as solved, and wins stars, exactly when every car is parked. No car was afloat at
-  any point of a solution. A car that starts out on the road can park only at the picnic.
-  (`trip.stet`, `directions.stet`, `scores.stet`)
+  that list turn by turn. Only a puzzle can be played. That the search's answer is a solution isn't
+  proved: it's checked on every call, by a check that is. (`puzzle.stet`, `trip.stet`)
+- No solution is shorter than par. (`puzzle.stet`, `search.stet`, `proofs/search.stet`)
+- A trip counts as solved, and wins stars, exactly when every car is parked. They're then all at the
+  picnic, and none was afloat at any point. (`trip.stet`, `directions.stet`, `scores.stet`)
+- A solution wins three stars exactly when there's none shorter, two if it's longer than par by up
+  to half, and otherwise one. (`scores.stet`)
+- Recording a score keeps the better of that town's old and new stars, and leaves every other town's
+  alone. Which town the page records it under is only tested. (`scores.stet`)
 - Cars that meet at a junction, facing the same way, stay together. (`directions.stet`)
+- A car counts as having waited exactly when it was on the road and the turn wasn't there. The words
+  and lights that show this are only tested. (`narration.stet`)
 - The plan behind a hint is a solution, which is checked on every call. A hint names that plan's next
   turn, which the trip will accept, or a number of undos that gets back onto it. (`hints.stet`)
-- Recording a score never lowers the stars of any town. (`scores.stet`)
+- The word in a link reads back as the place that it was made for, so no two places share one, and
+  no two days share a seed. Which town comes of a seed is only tested. (`places.stet`)
+- A made-up town has as many cars as its size promises, and a par in that size's range.
+  (`planner.stet`)
+- Tracing a drag never changes a route that has won. Once a drag is undoing, the junction behind the
+  red car takes back one more direction, even in a dead end. Finding that junction under the pointer
+  is only tested. (`tracing.stet`)
 
 ## What's only tested
 
-- That par is the shortest. The search is compared with trying every list, on 200 small towns.
-- That a seed gives a town at all, with cars on different streets and one beside the lake. If one
-  didn't, the page would say so and stay where it was.
-- Turning a drag into directions, and everything that the page draws, says and saves. Page tests read
-  back the streets, cars, trails, list, roster and stars, and play the whole tour.
+- That the search finds a solution when there is one. It's compared with trying every list on 200
+  small towns, and with a plain search in the tour and in 36 made-up towns. It gives up after a set
+  amount of work, and that town isn't offered.
+- That a seed gives a town at all, for every day of 2027 and 2028 and for 25 seeds of each size. If
+  one didn't, the page would say so and stay where it was. Those 75 towns also have their cars on
+  different streets, and one beside the lake.
+- That old links lead to the same towns. Eleven are pinned by name and solution, seven of them daily,
+  and three by every street and car.
+- That each kind of town saves its stars under its own link, that hints are free, and that the daily
+  town goes by the device's date.
+- The rest of turning a drag into directions. Random routes in the tour are dragged out and back.
+- Everything that the page draws and says. Page tests read back the streets, the lake, the list and
+  the stars, and the places, trails, bays and roster lines of all five cars. They play the whole tour.
 - The words that are spoken are tested with a fake voice. Nobody has listened to the real one.
 
 ## The code
@@ -77,7 +98,7 @@ It's all in site/src, with each view's styles and each file's tests beside it.
 | Part | Files |
 |-|-|
 | The rules | `grid`, `town`, `directions`, `puzzle`, `trip`, `hints`, `scores` |
-| Finding towns | `search`, `planner`, `sketch`, `tour`, `places` |
+| Finding towns | `search`, `proofs/search`, `planner`, `sketch`, `tour`, `places` |
 | Working out what to show | `geometry`, `poses`, `playhead`, `tracing`, `landscape`, `narration`, `drivers` |
 | The state | `game`, `travel`, `keys`, `voice` |
 | The views | `app`, `board`, `terrain`, `scenery`, `cars`, `confetti`, `satnav`, `roster`, `finish`, `stars`, `atlas`, `help` |
