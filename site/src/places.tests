@@ -38,6 +38,12 @@ test "every day of two years has a town, and no two are alike" {
   }
 }
 
+// Each of these takes the planner over 500 attempts.
+test "an unlucky day or seed has a town too" {
+  slug = each("daily-2031-02-26", "daily-2044-02-05", "village-1874")
+  expect parse(slug)?.level() is not none
+}
+
 fn level_at(slug: Str) -> Level { parse(slug)?.level() else panic("there's no such town") }
 
 // If either of the next two fails, links that people have shared now lead to other towns, and the
