@@ -22,13 +22,17 @@ pub fn plan(scale: Scale, seed: Int) -> Puzzle? {
 
   var rng = random.new(seed)
   for _ in 0..most_attempts {
-    town = lay_out(edit rng, scale.width, scale.height) else continue
-    cars = place_cars(edit rng, town, scale.cars) else continue
-    puzzle = Puzzle.solve(town, cars, patience: patience) else continue
-    if scale.least <= puzzle.par() <= scale.most { return puzzle }
+    if attempt(edit rng, scale) is some(puzzle) { return puzzle }
   }
 
   none
+}
+
+fn attempt(edit rng: Rng, scale: Scale) -> Puzzle? {
+  town = try lay_out(edit rng, scale.width, scale.height)
+  cars = try place_cars(edit rng, town, scale.cars)
+  puzzle = try Puzzle.solve(town, cars, patience: patience)
+  if scale.least <= puzzle.par() <= scale.most { puzzle } else { none }
 }
 
 // Starts with every street that fits on the land, and then closes some.

@@ -21,3 +21,19 @@ test "a seed always gives the same town, and another seed gives another" {
   expect plan(:hamlet, 7) == plan(:hamlet, 7)
   expect plan(:hamlet, 7) != plan(:hamlet, 8)
 }
+
+// There are too many seeds to try, so this measures how often one attempt works. It then allows for
+// the true rate being only half of that.
+test "the odds are a million to one against any link having no town" {
+  set_time_limit(120s)
+  scale = each(Scale.all)
+  var rng = random.new(0), successes = 0
+  tries = 3000
+  for _ in 0..tries {
+    if attempt(edit rng, scale) is not none { successes += 1 }
+  }
+
+  chance = F64(successes) / F64(tries) / 2.0
+  links_with_no_town = F64(u32.max_value()) * (1.0 - chance).pow(F64(most_attempts))
+  expect links_with_no_town < 0.000001
+}
