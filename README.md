@@ -79,9 +79,10 @@ they say nothing of a call that panics.
 - That the search finds a solution when there is one. It's compared with trying every list on 200
   small towns, and with a plain search in the tour and in 36 made-up towns. It gives up after a set
   amount of work, and that town isn't offered.
-- That a seed gives a town at all, for every day of 2027 and 2028 and for 25 seeds of each size. If
-  one didn't, the page would say so and stay where it was. Those 75 towns also have their cars on
-  different streets, and one beside the lake.
+- That a seed gives a town at all. It's tried for every day of 2027 and 2028 and for 25 seeds of each
+  size. For the rest, a test measures how often the planner's attempts work, and puts the odds at over
+  a million to one against any link having no town. If one had none, the page would say so and stay
+  where it was. Those 75 towns also have their cars on different streets, and one beside the lake.
 - That old links lead to the same towns. Eleven are pinned by name and solution, seven of them daily,
   and three by every street and car.
 - That each kind of town saves its stars under its own link, that hints are free, and that the daily

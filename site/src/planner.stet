@@ -11,7 +11,8 @@ pub table Scale | width: Int | height: Int | cars: Int | least: Int | most: Int 
   city          | 7          | 5           | 5         | 15         | 22
 }
 
-const most_attempts = 500
+// About one attempt in 60 works, so no seed should come anywhere near this.
+const most_attempts = 10_000
 
 // It's quicker to try another town than to search a stubborn one to the end.
 const patience = 8000
