@@ -18,10 +18,25 @@ test "a hint says how far to undo a route that can't be saved" {
 }
 
 test "a hint undoes only the mistake, when the rest of a detour can be kept" {
-  var trip = Trip(tour.levels[1].puzzle)
-  for turn in turns_of("SRLSRR") { expect trip.give(turn) }
+  trip = trip_in(2, "SRLSRR")
   expect trip.outcome() == :splashed and trip.shared_with(trip.puzzle.solution) == 0
   expect way_home(trip) == turns_of("SRLSRLR")
+}
+
+fn trip_in(number: Int, letters: Str) -> Trip {
+  var trip = Trip(tour.levels[number - 1].puzzle)
+  for turn in turns_of(letters) { expect trip.give(turn) }
+  trip
+}
+
+test "a hint doesn't undo a route that can still win, however hard the rest is to find" {
+  trip = trip_in(12, "RRRRSRSLLRRRLRSSLLRRRSRLSLLLR")
+  expect next_move(trip, way_home(trip)) == Hint.go(:left, 31)
+}
+
+test "a hint undoes only as far as the mistake, however long ago that was" {
+  trip = trip_in(7, "SLLLLLLLLLSSSSSSRLRRSLRSSSL")
+  expect next_move(trip, way_home(trip)) == Hint.undo(9)
 }
 
 test "hints lead home from any route" (level: u8, wandering: List<Turn>) {
