@@ -72,7 +72,7 @@ pub fn ask_for_hint() {
   way = if @plan is some(known) and @trip.shared_with(known) == @trip.turns.size {
     known
   } else {
-    hints.way_home(@trip)
+    hints.way_home(@trip).turns
   }
 
   @hint = hints.next_move(@trip, way)

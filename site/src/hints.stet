@@ -8,20 +8,36 @@ import ./trip { Trip, solutions_can_be_played }
 const most_steps_back = 4
 const patience = 20_000
 
-// A whole solution, which keeps as much of the player's route as it readily can.
-pub fn way_home(trip: Trip) -> List<Turn> {
-  claim is_solution(trip.puzzle.town, trip.puzzle.cars, result)
+// A whole solution. It's `is_thorough` if no other keeps more of the route that it was made for.
+pub data Plan { turns: List<Turn>, is_thorough: Bool }
+
+// No solution begins with more than `count` of the player's directions.
+spec fn none_keeps_more(trip: Trip, count: Int) -> Bool {
+  require count >= 0
+
+  count >= trip.turns.size or every turns: List<Turn> {
+    if is_solution(trip.puzzle.town, trip.puzzle.cars, turns) and turns.size > count {
+      turns[..count + 1] != trip.turns[..count + 1]
+    }
+  }
+}
+
+pub fn way_home(trip: Trip) -> Plan {
+  claim is_solution(trip.puzzle.town, trip.puzzle.cars, result.turns)
+
+  // A player is never told that they have to undo a direction that they could have won with.
+  claim if result.is_thorough { none_keeps_more(trip, trip.shared_with(result.turns)) }
 
   town = trip.puzzle.town
   on_course = trip.shared_with(trip.puzzle.solution)
   for kept in reverse max(on_course + 1, trip.turns.size - most_steps_back)..=trip.turns.size {
     rest = search.shortest(town, trip.cars_after(kept), patience) else continue
-    var plan: List<Turn> = trip.turns[..kept]
-    plan.extend(rest)
-    if directions.solves(town, trip.puzzle.cars, plan) { return plan }
+    var turns: List<Turn> = trip.turns[..kept]
+    turns.extend(rest)
+    if directions.solves(town, trip.puzzle.cars, turns) { return Plan { turns, is_thorough: true } }
   }
 
-  trip.puzzle.solution
+  Plan { turns: trip.puzzle.solution, is_thorough: true }
 }
 
 // `left` counts this direction and the rest of the plan.

@@ -3,11 +3,11 @@ import ./tour
 
 fn hint_for(drawing: Str, letters: Str) -> Hint? {
   trip = trip_of(drawing, letters)
-  next_move(trip, way_home(trip))
+  next_move(trip, way_home(trip).turns)
 }
 
 test "a hint builds on the player's route, even if it isn't the town's own solution" {
-  expect way_home(trip_of(lakeside, "RR")) == turns_of("RRL")
+  expect way_home(trip_of(lakeside, "RR")).turns == turns_of("RRL")
   expect hint_for(lakeside, "RR") == Hint.go(:left, 1)
   expect hint_for(lakeside, "RRL") is none
 }
@@ -20,7 +20,7 @@ test "a hint says how far to undo a route that can't be saved" {
 test "a hint undoes only the mistake, when the rest of a detour can be kept" {
   trip = trip_in(2, "SRLSRR")
   expect trip.outcome() == :splashed and trip.shared_with(trip.puzzle.solution) == 0
-  expect way_home(trip) == turns_of("SRLSRLR")
+  expect way_home(trip).turns == turns_of("SRLSRLR")
 }
 
 fn trip_in(number: Int, letters: Str) -> Trip {
@@ -31,18 +31,18 @@ fn trip_in(number: Int, letters: Str) -> Trip {
 
 test "a hint doesn't undo a route that can still win, however hard the rest is to find" {
   trip = trip_in(12, "RRRRSRSLLRRRLRSSLLRRRSRLSLLLR")
-  expect next_move(trip, way_home(trip)) == Hint.go(:left, 31)
+  expect next_move(trip, way_home(trip).turns) == Hint.go(:left, 31)
 }
 
 test "a hint undoes only as far as the mistake, however long ago that was" {
   trip = trip_in(7, "SLLLLLLLLLSSSSSSRLRRSLRSSSL")
-  expect next_move(trip, way_home(trip)) == Hint.undo(9)
+  expect next_move(trip, way_home(trip).turns) == Hint.undo(9)
 }
 
 test "hints lead home from any route" (level: u8, wandering: List<Turn>) {
   var trip = Trip(tour.levels[Int(level) % tour.levels.size].puzzle)
   for turn in wandering { _ = trip.give(turn) }
-  plan = way_home(trip)
+  plan = way_home(trip).turns
   while next_move(trip, plan) is some(hint) {
     match hint {
       :go(turn, _) => expect trip.give(turn)
