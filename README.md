@@ -54,7 +54,8 @@ they say nothing of a call that panics.
 - Every puzzle holds a list that the red car can drive and that parks every car, and a trip accepts
   that list turn by turn. Only a puzzle can be played. That the search's answer is a solution isn't
   proved: it's checked on every call, by a check that is. (`puzzle.stet`, `trip.stet`)
-- No solution is shorter than par. (`puzzle.stet`, `search.stet`, `proofs/search.stet`)
+- No solution is shorter than par, and the search says that there's none only when that's so.
+  (`puzzle.stet`, `search.stet`, `proofs/search.stet`)
 - A trip counts as solved, and wins stars, exactly when every car is parked. They're then all at the
   picnic, and none was afloat at any point. (`trip.stet`, `directions.stet`, `scores.stet`)
 - A solution wins three stars exactly when there's none shorter, two if it's longer than par by up
@@ -65,7 +66,8 @@ they say nothing of a call that panics.
 - A car counts as having waited exactly when it was on the road and the turn wasn't there. The words
   and lights that show this are only tested. (`narration.stet`)
 - The plan behind a hint is a solution, which is checked on every call. A hint names that plan's next
-  turn, which the trip will accept, or a number of undos that gets back onto it. (`hints.stet`)
+  turn, which the trip will accept, or a number of undos that gets back onto it. Unless the search
+  gave up, no fewer undos would leave a route that can win. (`hints.stet`, `search.stet`)
 - The word in a link reads back as the place that it was made for, so no two places share one, and
   no two days share a seed. Which town comes of a seed is only tested. (`places.stet`)
 - A made-up town has as many cars as its size promises, and a par in that size's range.
@@ -79,6 +81,8 @@ they say nothing of a call that panics.
 - That the search finds a solution when there is one. It's compared with trying every list on 200
   small towns, and with a plain search in the tour and in 36 made-up towns. It gives up after a set
   amount of work, and that town isn't offered.
+- That a hint's search doesn't give up in the tour, on random routes. It can in a rare city, and the
+  satnav then says that it couldn't try every way.
 - That a seed gives a town at all. It's tried for every day of 2027 and 2028 and for 25 seeds of each
   size. For the rest, a test measures how often the planner's attempts work, and puts the odds at over
   a million to one against any link having no town. If one had none, the page would say so and stay

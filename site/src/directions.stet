@@ -93,3 +93,35 @@ pub proof fn gathered_cars_stay_together(town: Town, a: Car, b: Car, turns: [Tur
     gathered_cars_stay_together(town, a, b, turns[..turns.size - 1], step)
   }
 }
+
+// A car does the same whether it hears a list all at once, or in two parts.
+proof fn lists_can_be_split(town: Town, car: Car, turns: [Turn], step: Int) {
+  require 0 <= step <= turns.size
+  claim after(town, car, turns) == after(town, after(town, car, turns[..step]), turns[step..])
+
+  if step < turns.size { lists_can_be_split(town, car, turns[..turns.size - 1], step) }
+}
+
+// The rest of a solution solves the town from wherever its start has left the cars.
+pub proof fn the_rest_of_a_solution_is_one(
+  town: Town,
+  cars: [Car],
+  turns: [Turn],
+  step: Int,
+  midway: [Car],
+) {
+  require is_solution(town, cars, turns), 0 <= step <= turns.size, midway.size == cars.size
+  require every index, car in cars { midway[index] == after(town, car, turns[..step]) }
+  claim is_solution(town, midway, turns[step..])
+
+  spec rest = turns[step..]
+  prove every index in 0..cars.size { after(town, midway[index], rest).status == :parked } by {
+    lists_can_be_split(town, cars[index], turns, step)
+  }
+
+  prove every done in 0..rest.size {
+    town.can_take(after(town, midway[0], rest[..done]), rest[done])
+  } by {
+    lists_can_be_split(town, cars[0], turns[..step + done], step)
+  }
+}

@@ -4,7 +4,7 @@ import ./narration
 import ./voice
 import ./geometry { Point }
 import ./grid { Turn }
-import ./hints { Hint }
+import ./hints { Hint, Plan }
 import ./places { Place }
 import ./playhead { Playhead }
 import ./scores { Scores, stars_for }
@@ -20,7 +20,7 @@ pub var playhead = Playhead(Trip(tour.levels[0].puzzle))
 // A hint shows until the next move. The plan behind it is kept while the player follows it, so that
 // one hint doesn't contradict the last.
 pub var hint: Hint? = none
-var plan: List<Turn>? = none
+var plan: Plan? = none
 
 var winning_route: List<Turn> = []
 
@@ -69,10 +69,10 @@ pub fn trace(so_far: Motion, from: Point, to: Point) -> Motion {
 
 pub fn ask_for_hint() {
   if @trip.outcome() == :solved or replay.running { return }
-  way = if @plan is some(known) and @trip.shared_with(known) == @trip.turns.size {
+  way = if @plan is some(known) and @trip.shared_with(known.turns) == @trip.turns.size {
     known
   } else {
-    hints.way_home(@trip).turns
+    hints.way_home(@trip)
   }
 
   @hint = hints.next_move(@trip, way)

@@ -75,9 +75,16 @@ pub fn advice(hint: Hint) -> Message {
       headline: "Try going {turn.label.lower_ascii()}.",
       detail: "Everyone can be parked in {left.with_noun("more direction", "more directions")}.",
     }
-    :undo(count) => Message {
-      headline: "Recalculating…",
-      detail: "Undo {count.with_noun("direction", "directions")}, and ask me again.",
+    :undo(count, is_needed) => {
+      undo = "Undo {count.with_noun("direction", "directions")}"
+      Message {
+        headline: "Recalculating…",
+        detail: if is_needed {
+          "{undo}, and ask me again."
+        } else {
+          "I couldn't try every way. {undo} to get back to one that I know."
+        },
+      }
     }
   }
 }

@@ -57,3 +57,9 @@ test "the lake is on the driver's own left or right" {
   car = Car { spot: Spot { x: 1, y: 1 }, heading }
   expect hazard(town, car) == warning and prospects(town, car) == choices
 }
+
+test "a hint to undo says so if it may be more than is needed" {
+  expect advice(:undo(2, true)).detail == "Undo 2 directions, and ask me again."
+  expect advice(:undo(2, false)).detail
+    == "I couldn't try every way. Undo 2 directions to get back to one that I know."
+}

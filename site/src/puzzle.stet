@@ -22,7 +22,7 @@ pub fn Puzzle.solve(town: Town, cars: [Car], patience: Int = 50_000) -> Puzzle? 
   claim if result is some(puzzle) { puzzle.town == town and puzzle.cars == cars }
 
   if cars.any(car => car.status != :driving or town.lake.has(car.spot)) { return none }
-  solution = try search.shortest(town, cars, patience)
+  :found(solution) = search.shortest(town, cars, patience) else return none
   if not directions.solves(town, cars, solution) { return none }
   Puzzle { town, cars, solution }
 }

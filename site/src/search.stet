@@ -1,6 +1,6 @@
 // Looks for a shortest solution, by trying every list in order of length. It's proved that no
-// solution is shorter than its answer. That the answer is a solution isn't, so whoever uses one
-// checks it with `directions.solves`.
+// solution is shorter than its answer, and that there's none when it says so. That the answer is a
+// solution isn't, so whoever uses one checks it with `directions.solves`.
 import ./directions { after, is_solution }
 import ./grid { Turn }
 import ./town { Car, Town }
@@ -54,12 +54,17 @@ fn Chart.drive(self, traffic: [Int], turn: Turn) -> List<Int>? {
 // How the search first came to an arrangement of the cars.
 data Link { from: Int, turn: Turn }
 
-// Gives none if there's no solution, or if it has seen `patience` arrangements without finding one.
-pub fn shortest(town: Town, cars: [Car], patience: Int) -> List<Turn>? {
-  claim if result is some(found) { directions.none_is_shorter(town, cars, found.size) }
+pub type Answer = found(List<Turn>) | impossible | gave_up
 
-  if cars.is_empty() { return none }
-  if cars.all(car => car.status == :parked) { return some([]) }
+// Gives up once it has tried `patience` arrangements.
+pub fn shortest(town: Town, cars: [Car], patience: Int) -> Answer {
+  claim if result is :found(found) { directions.none_is_shorter(town, cars, found.size) }
+  claim if result is :impossible {
+    every turns: List<Turn> { not is_solution(town, cars, turns) }
+  }
+
+  if cars.is_empty() { return :impossible }
+  if cars.all(car => car.status == :parked) { return :found([]) }
   chart = Chart(town, cars)
 
   // A Set keeps its order, so `seen` is also the queue. `links` has an item for each but its first.
@@ -71,7 +76,11 @@ pub fn shortest(town: Town, cars: [Car], patience: Int) -> List<Turn>? {
   for from in 0..patience {
     invariant chart.has_searched(town, cars, seen, depths, from) and are_depths(links, depths)
 
-    if from == seen.size { break }
+    if from == seen.size {
+      proof nothing_is_home(chart, town, cars, seen, depths)
+      return :impossible
+    }
+
     for at, turn in Turn.all {
       invariant from < seen.size and depths.size == seen.size
       invariant are_depths(links, depths) and is_in_order(depths, from)
@@ -91,12 +100,12 @@ pub fn shortest(town: Town, cars: [Car], patience: Int) -> List<Turn>? {
 
       if is_home {
         proof depths_count_links(links, depths, links.size)
-        return retrace(links)
+        return :found(retrace(links))
       }
     }
   }
 
-  none
+  :gave_up
 }
 
 // The directions that led to the latest arrangement.

@@ -5,7 +5,8 @@ part of search
 // The search takes arrangements in order of their depth, which is how many directions it took to
 // reach them. So by the time that it's at one of depth d, every list of up to d directions that
 // could begin a solution leads to an arrangement that it has seen. None of those is home, so every
-// solution has at least d + 1 directions.
+// solution has at least d + 1 directions. If it runs out of arrangements, the same goes for lists
+// of any length, so there's no solution.
 
 spec fn Chart.is_charted(self, number: Int) -> Bool { 0 <= number < @cars.size }
 
@@ -125,7 +126,7 @@ spec fn Chart.has_searched(
 ) -> Bool {
   @is_chart_of(town)
     and 0 <= front <= seen.size
-    and depths.size == seen.size
+    and depths.size == seen.size > 0
     and depths[0] == 0
     and @shows(seen.key_at(0), town, cars, [])
     and is_in_order(depths, front)
@@ -186,7 +187,7 @@ proof fn has_seen_the_start_of(
   done: Int,
 ) {
   require chart.has_searched(town, cars, seen, depths, front), is_solution(town, cars, turns)
-  require front < seen.size, 0 <= done <= turns.size, done <= depths[front]
+  require 0 <= done <= turns.size, front == seen.size or done <= depths[front]
   claim chart.has_seen(town, cars, seen, depths, turns[..done])
   decreases done
 
@@ -221,6 +222,24 @@ proof fn nothing_nearer_is_home(
   } by {
     if turns.size <= depths[front] {
       has_seen_the_start_of(chart, town, cars, seen, depths, front, turns, turns.size)
+    }
+  }
+}
+
+// Once every arrangement has been tried, any solution would have been seen to get home.
+proof fn nothing_is_home(
+  chart: Chart,
+  town: Town,
+  cars: [Car],
+  seen: Set<List<Int>>,
+  depths: [Int],
+) {
+  require chart.has_searched(town, cars, seen, depths, seen.size)
+  claim every turns: List<Turn> { not is_solution(town, cars, turns) }
+
+  prove every turns: List<Turn> { not is_solution(town, cars, turns) } by {
+    if is_solution(town, cars, turns) {
+      has_seen_the_start_of(chart, town, cars, seen, depths, seen.size, turns, turns.size)
     }
   }
 }
