@@ -81,8 +81,8 @@ they say nothing of a call that panics.
 - That the search finds a solution when there is one. It's compared with trying every list on 200
   small towns, and with a plain search in the tour and in 36 made-up towns. It gives up after a set
   amount of work, and that town isn't offered.
-- That a hint's search doesn't give up in the tour, on random routes. It can in a rare city, and the
-  satnav then says that it couldn't try every way.
+- That each hint keeps to the plan of the last, and that a hint's search doesn't give up, on random
+  routes in the tour. It can in a rare city, and the satnav then says that it couldn't try every way.
 - That a seed gives a town at all. It's tried for every day of 2027 and 2028 and for 25 seeds of each
   size. For the rest, a test measures how often the planner's attempts work, and puts the odds at over
   a million to one against any link having no town. If one had none, the page would say so and stay

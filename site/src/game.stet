@@ -4,7 +4,7 @@ import ./narration
 import ./voice
 import ./geometry { Point }
 import ./grid { Turn }
-import ./hints { Hint, Plan }
+import ./hints { Hint }
 import ./places { Place }
 import ./playhead { Playhead }
 import ./scores { Scores, stars_for }
@@ -17,10 +17,8 @@ pub var level = tour.levels[0]
 pub var trip = Trip(tour.levels[0].puzzle)
 pub var playhead = Playhead(Trip(tour.levels[0].puzzle))
 
-// A hint shows until the next move. The plan behind it is kept while the player follows it, so that
-// one hint doesn't contradict the last.
+// A hint shows until the next move.
 pub var hint: Hint? = none
-var plan: Plan? = none
 
 var winning_route: List<Turn> = []
 
@@ -41,7 +39,6 @@ fn reset() {
   @trip = Trip(@level.puzzle)
   @playhead = Playhead(@trip)
   @hint = none
-  @plan = none
 }
 
 pub fn give(turn: Turn) {
@@ -69,14 +66,7 @@ pub fn trace(so_far: Motion, from: Point, to: Point) -> Motion {
 
 pub fn ask_for_hint() {
   if @trip.outcome() == :solved or replay.running { return }
-  way = if @plan is some(known) and @trip.shared_with(known.turns) == @trip.turns.size {
-    known
-  } else {
-    hints.way_home(@trip)
-  }
-
-  @hint = hints.next_move(@trip, way)
-  @plan = way
+  @hint = hints.next_move(@trip, hints.way_home(@trip))
 }
 
 pub fn is_hinted(turn: Turn) -> Bool { @hint is some(:go(hinted, _)) and hinted == turn }
@@ -103,7 +93,6 @@ fn move_to(next: Trip) {
 fn show(next: Trip) {
   is_undo = next.shared_with(@trip.turns) < @trip.turns.size
   voice.say(if is_undo { "Recalculating." } else { narration.announcement(next) })
-  if is_undo { @plan = none }
   @trip = next
   @playhead.chase(next)
   @hint = none

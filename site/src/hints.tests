@@ -50,7 +50,10 @@ test "no search gives up on a route in the tour" (level: u8, wandering: List<Tur
   expect way_home(trip).is_thorough
 }
 
-test "hints lead home from any route" (level: u8, wandering: List<Turn>) {
+test "hints lead home from any route, and each keeps to the plan of the last" (
+  level: u8,
+  wandering: List<Turn>,
+) {
   var trip = Trip(tour.levels[Int(level) % tour.levels.size].puzzle)
   for turn in wandering { _ = trip.give(turn) }
   plan = way_home(trip)
@@ -59,6 +62,8 @@ test "hints lead home from any route" (level: u8, wandering: List<Turn>) {
       :go(turn, _) => expect trip.give(turn)
       :undo(count, _) => trip.rewind(trip.turns.size - count)
     }
+
+    expect way_home(trip).turns == plan.turns
   }
 
   expect trip.outcome() == :solved
