@@ -23,7 +23,7 @@ pub fn Puzzle.solve(town: Town, cars: [Car], patience: Int = 50_000) -> Puzzle? 
 
   if cars.any(car => car.status != :driving or town.lake.has(car.spot)) { return none }
   :found(solution) = search.shortest(town, cars, patience) else return none
-  if not directions.solves(town, cars, solution) { return none }
+  if not directions.solves(town, cars, solution) { panic("the search's answer isn't a solution") }
   Puzzle { town, cars, solution }
 }
 
