@@ -1,7 +1,7 @@
 // These are in the first town, where the player's car starts at the junction at 372 172.
-import test_tabs { BrowserTab, css, open_tab }
+import test_tabs { BrowserTab, css, open_tab, wait }
 import ./tour
-import ./playing { display, tally }
+import ./playing { display, drive, tally }
 
 with test_tabs
 
@@ -162,4 +162,17 @@ test "a touch that's interrupted doesn't keep the next one from drawing" {
   tab.cancel_touch()
   tab.finger_down(map, 272.0, 172.0, finger: 2)
   expect tally(tab) == "1 so far · par 4"
+}
+
+test "a drag during a replay doesn't undo the win" {
+  tab = open_tab("/")
+  tab.set_frame_rate(5)
+  drive(tab, "RRLSLL")
+  tab.click("Replay")
+  wait(2500ms)
+  press_at(tab, 272.0, 72.0)
+  tab.point_at(map, 272.0, 172.0)
+  tab.pointer_up()
+  wait(6s)
+  expect display(tab) == ["Everyone has arrived.", "That took 6 directions, and nobody got wet."]
 }
