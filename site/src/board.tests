@@ -176,3 +176,35 @@ test "a drag during a replay doesn't undo the win" {
   wait(6s)
   expect display(tab) == ["Everyone has arrived.", "That took 6 directions, and nobody got wet."]
 }
+
+// A tap at one of these is on a junction, or on the arrow that stands in a street.
+const targets = [
+  (372.0, 172.0), (335.0, 172.0), (272.0, 172.0), (272.0, 135.0), (272.0, 209.0), (272.0, 72.0),
+  (235.0, 72.0), (172.0, 72.0), (172.0, 109.0), (135.0, 72.0), (172.0, 172.0),
+]
+
+test "nothing that's done on the map spoils a win, at any stage of its replay" {
+  set_time_limit(2m)
+  tab = open_tab("/")
+  tab.set_frame_rate(2)
+  drive(tab, "RRLL")
+  is_one_drag = each(false, true)
+
+  // The drag is already under way as the replay starts.
+  if is_one_drag { press_at(tab, 172.0, 172.0) }
+  tab.press_in("Replay", "enter")
+  for played in 0..=4 {
+    for (x, y) in targets {
+      tab.point_at(map, x, y)
+      if not is_one_drag {
+        tab.pointer_down()
+        tab.pointer_up()
+      }
+    }
+
+    expect tally(tab) == "{played} so far · par 4"
+    wait(1100ms)
+  }
+
+  expect display(tab)[0] == "Everyone has arrived."
+}
