@@ -32,7 +32,8 @@ Where the brief is silent, the page decides:
 - A dead end swings a car round. It leaves at the next "straight on".
 - Dragging back undoes a route, through any dead ends in it. But the way out of a dead end is also
   the way back, so from there only a drag that's already undoing goes on undoing, and any other
-  drives out. A drag never undoes a win. The Undo button has neither limit.
+  drives out. A drag never undoes a win, so the map ignores the pointer during a replay. The Undo
+  button has neither limit.
 - A splash stops the trip until it's undone. Cars never collide.
 - Par is the length of a shortest solution, and wins three stars. Up to half as many directions again
   wins two, and any other solution one. Hints are free.
@@ -74,7 +75,7 @@ they say nothing of a call that panics.
   (`planner.stet`)
 - Tracing a drag never changes a route that has won. Once a drag is undoing, the junction behind the
   red car takes back one more direction, even in a dead end. Finding that junction under the pointer
-  is only tested. (`tracing.stet`)
+  is only tested, and so is leaving a replay alone. (`tracing.stet`)
 
 ## What's only tested
 

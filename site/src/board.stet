@@ -40,7 +40,7 @@ pub view Board() {
   // A stroke that has changed nothing and ends on an arrow counts as a tap on that arrow.
   fn end(event: PointerEvent) {
     is_idle = @stroke?.pointer == event.id and @stroke?.motion == Motion.idle
-    if is_idle and tracing.arrow_at(game.trip, on_map(event)) is some(turn) { game.give(turn) }
+    if is_idle { game.tap(on_map(event)) }
     cancel(event)
   }
 
@@ -61,7 +61,9 @@ pub view Board() {
       on.pointercancel={cancel(event)}
     >
       <cars.Trails trip={game.playhead.reel} time={game.playhead.time}/>
-      for turn in Turn.all if game.trip.can_give(turn) { <Signpost turn={turn}/> }
+      for turn in Turn.all if game.can_trace and game.trip.can_give(turn) {
+        <Signpost turn={turn}/>
+      }
       <cars.Traffic trip={game.playhead.reel} time={game.playhead.time}/>
       if game.is_won {
         <Confetti from={center(@puzzle.town.picnic)} colors={@puzzle.cars.size}/>

@@ -202,7 +202,7 @@ test "nothing that's done on the map spoils a win, at any stage of its replay" {
       }
     }
 
-    expect tally(tab) == "{played} so far · par 4"
+    expect tally(tab) == "{played} so far · par 4" and tab.count(css(".signpost")) == 0
     wait(1100ms)
   }
 

@@ -56,12 +56,20 @@ pub fn rewind(count: Int) {
 
 pub fn undo() { rewind(@trip.turns.size - 1) }
 
+// The map is only for watching during a replay, so that a stray touch can't spoil the win.
+pub live can_trace = not replay.running
+
 // Follows a piece of a stroke, and returns what that stroke has now last done.
 pub fn trace(so_far: Motion, from: Point, to: Point) -> Motion {
+  if not @can_trace { return so_far }
   var next = copy @trip, motion = so_far
   tracing.trace(edit next, edit motion, from, to)
   if next.turns != @trip.turns { move_to(next) }
   motion
+}
+
+pub fn tap(point: Point) {
+  if @can_trace and tracing.arrow_at(@trip, point) is some(turn) { give(turn) }
 }
 
 pub fn ask_for_hint() {
@@ -71,7 +79,7 @@ pub fn ask_for_hint() {
 
 pub fn is_hinted(turn: Turn) -> Bool { @hint is some(:go(hinted, _)) and hinted == turn }
 
-// Plays the route again from the start, slowly enough to hear. Any move by the player takes over.
+// Plays the route again from the start, slowly enough to hear. A button or a key takes over.
 pub action replay() {
   restart if running
 
