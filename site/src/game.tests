@@ -63,11 +63,20 @@ test "a player who ignores a hint gets the next from where they are" {
   expect display(tab) == ["Try going left.", "Everyone can be parked in 2 more directions."]
 }
 
-test "a reload keeps the town, and not the route" {
+test "a reload keeps the town and the route" {
   tab = open_tab("/#town-2")
   drive(tab, "RR")
   tab.reload()
-  expect tab.is_visible("Soggy Bottom") and tally(tab) == "0 so far · par 5"
+  expect tab.is_visible("Soggy Bottom") and tally(tab) == "2 so far · par 5"
+}
+
+test "a route is still there after a look at another town" {
+  tab = open_tab("/")
+  drive(tab, "R")
+  tab.click("Towns")
+  tab.click("Soggy Bottom")
+  tab.back()
+  expect tally(tab) == "1 so far · par 4" and place_of(tab, "you") == "297.0 172.0 at 270.0"
 }
 
 test "a browser with no room to save can still be played to a win" {
