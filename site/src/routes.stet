@@ -1,0 +1,1 @@
+// Keeps the route that has been drawn in each town.
