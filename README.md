@@ -37,8 +37,9 @@ Where the brief is silent, the page decides:
 - A splash stops the trip until it's undone. Cars never collide.
 - Par is the length of a shortest solution, and wins three stars. Up to half as many directions again
   wins two, and any other solution one. Hints are free.
-- The browser keeps the best stars for each town, and whether the voice is on. It doesn't keep a
-  route that's half drawn.
+- The browser keeps the best stars for each town, the route in each as it was left, even a win, and
+  whether the voice is on. If it refuses to keep a route, the game goes on without saying so. If two
+  tabs are in one town, the later move is kept.
 - The daily town goes by the date on the player's device.
 
 ## What's proved
@@ -51,7 +52,8 @@ they say nothing of a call that panics.
   that it can't leave. (`grid.stet`, `town.stet`)
 - In a trip, every car is always where the one shared list has taken it, and the red car can take
   every turn in that list. A direction is accepted exactly when the red car can take it and nobody
-  is afloat. It's added at the end, and an undo keeps the earlier ones. (`trip.stet`)
+  is afloat. It's added at the end, and an undo keeps the earlier ones. A saved list is driven by
+  the same rules, up to the first direction that they refuse. (`trip.stet`)
 - Every puzzle holds a list that the red car can drive and that parks every car, and a trip accepts
   that list turn by turn. Only a puzzle can be played. That the search's answer is a solution isn't
   proved: it's checked on every call, by a check that is. (`puzzle.stet`, `trip.stet`)
@@ -92,6 +94,7 @@ they say nothing of a call that panics.
   and three by every street and car.
 - That each kind of town saves its stars under its own link, that hints are free, and that the daily
   town goes by the device's date.
+- That a town's route is saved, and comes back after a reload, a link or Back.
 - The rest of turning a drag into directions. Random routes in the tour are dragged out and back.
 - Everything that the page draws and says. Page tests read back the streets, the lake, the list and
   the stars, and the places, trails, bays and roster lines of all five cars. They play the whole tour.
@@ -106,7 +109,7 @@ It's all in site/src, with each view's styles and each file's tests beside it.
 | The rules | `grid`, `town`, `directions`, `puzzle`, `trip`, `hints`, `scores` |
 | Finding towns | `search`, `proofs/search`, `planner`, `sketch`, `tour`, `places` |
 | Working out what to show | `geometry`, `poses`, `playhead`, `tracing`, `landscape`, `narration`, `drivers` |
-| The state | `game`, `travel`, `keys`, `voice` |
+| The state | `game`, `routes`, `travel`, `keys`, `voice` |
 | The views | `app`, `board`, `terrain`, `scenery`, `cars`, `confetti`, `satnav`, `roster`, `finish`, `stars`, `atlas`, `help` |
 
 The page uses Stet's look, icons, dialog, toasts, tooltips and shortcuts. It leaves out two parts

@@ -1,6 +1,7 @@
 // The game that's being played. Every control changes it through the functions here.
 import storage
 import ./narration
+import ./routes
 import ./voice
 import ./geometry { Point }
 import ./grid { Turn }
@@ -32,11 +33,11 @@ pub fn start(next_place: Place, next_level: Level) {
   @place = next_place
   @level = next_level
   replay.stop()
-  reset()
+  jump_to(routes.load(next_place, next_level.puzzle))
 }
 
-fn reset() {
-  @trip = Trip(@level.puzzle)
+fn jump_to(next: Trip) {
+  @trip = next
   @playhead = Playhead(@trip)
   @hint = none
 }
@@ -85,7 +86,7 @@ pub action replay() {
 
   // A second press mustn't cut the route down to the part that has been played so far.
   if @trip.outcome() == :solved { @winning_route = @trip.turns }
-  reset()
+  jump_to(Trip(@level.puzzle))
   for turn in copy @winning_route {
     await sleep(1100ms)
     var next = copy @trip
@@ -93,8 +94,10 @@ pub action replay() {
   }
 }
 
+// Only the player's own moves come here, so a replay leaves the whole win saved.
 fn move_to(next: Trip) {
   replay.stop()
+  routes.save(@place, next)
   show(next)
 }
 

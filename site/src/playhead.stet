@@ -8,12 +8,15 @@ pub type Playhead {
   // The trip that's drawn. After an undo it still has the old directions, to reverse along.
   pub readonly reel: Trip,
   // Counted in directions.
-  pub readonly time: F64 = 0.0,
-  goal: Int = 0,
+  pub readonly time: F64,
+  goal: Int,
 }
   claim 0 <= @goal <= @reel.turns.size
 
-pub fn Playhead.new(trip: Trip) -> Playhead { Playhead { reel: trip } }
+// It starts at rest, at the end of the trip.
+pub fn Playhead.new(trip: Trip) -> Playhead {
+  Playhead { reel: trip, time: F64(trip.turns.size), goal: trip.turns.size }
+}
 
 pub fn Playhead.is_still(self) -> Bool { @time == F64(@goal) }
 

@@ -1,1 +1,28 @@
-// Keeps the route that has been drawn in each town.
+// Keeps the route that has been drawn in each town. Each has a key of its own, so tabs that are in
+// different towns can't overwrite each other.
+import ./grid { Turn }
+import ./places { Place }
+import ./puzzle { Puzzle }
+import ./trip { Trip }
+
+// If the browser refuses, the game goes on. A notice at every move would only be in the way.
+pub fn save(place: Place, trip: Trip) {
+  text: Text? = if trip.turns.is_empty() { none } else { written(trip.turns) }
+  _ = Storage.set(:local, key_of(place), text)
+}
+
+// Saved text can be damaged, so its directions are given by the same rules as a player's.
+pub fn load(place: Place, puzzle: Puzzle) -> Trip {
+  Trip.along(puzzle, read(Storage.get(:local, key_of(place)) else ""))
+}
+
+fn key_of(place: Place) -> Text { "route/{place.slug()}" }
+
+fn written(turns: [Turn]) -> Text { turns.map(turn => turn.name).join(" ") }
+
+// Stops at the first word that isn't a direction.
+fn read(text: Str) -> List<Turn> {
+  var turns = List<Turn>()
+  for word in text.words() { turns.push(Turn.from_name(word) else break) }
+  turns
+}

@@ -1,6 +1,7 @@
-import test_tabs { BrowserTab, css, open_tab, wait }
+import random
+import test_tabs { BrowserTab, css, open_blank_tab, open_tab, wait }
 import ./grid { Turn }
-import ./playing { drive }
+import ./playing { drive, tally }
 
 table Stop | slug: Str  | solution: Str {
   first    | "town-1"   | "RRLL"
@@ -9,20 +10,29 @@ table Stop | slug: Str  | solution: Str {
 }
 
 type Step = steer(Turn) | undo | win | go(Stop) | look_away | reload | reload_in_replay | bad_link
-type Steps = List<Step> where it.size <= 12
+
+// Every kind of step, in an order that the seed chooses, and then a look at each town.
+fn outing(seed: Int) -> List<Step> {
+  visits = Stop.all.map(stop => Step.go(stop))
+  var steps: List<Step> = [:undo, :win, :win, :look_away, :reload, :reload_in_replay, :bad_link]
+  steps += visits + Turn.all.flat_map(turn => List.filled(2, Step.steer(turn)))
+  var rng = random.new(seed)
+  rng.shuffle(edit steps)
+  steps + visits + [:win, :reload_in_replay]
+}
 
 fn settled_screen(tab: BrowserTab) -> Text {
   wait(3s)
   tab.texts(css("main")).join("") + (tab.attribute(css(".trail.lead"), "points") else "")
 }
 
-test "every town is just as the player left it, however they come back" (steps: Steps)
-    with test_tabs {
-  set_time_limit(2m)
-  var tab = open_tab("/#town-1"), here = Stop.first, left = Map<Stop, Text>()
+test "every town is just as the player left it, however they come back" with test_tabs {
+  set_time_limit(3m)
+  tab = open_tab("/#town-1")
   tab.set_frame_rate(2)
+  var here = Stop.first, left = Map<Stop, Text>()
   left[here] = settled_screen(tab)
-  for step in steps + [:steer(:right), :go(:first), :go(:second), :go(:made_up), :reload] {
+  for step in outing(each(0..4)) {
     match step {
       :steer(turn) => if tab.is_visible(turn.label) and tab.is_enabled(turn.label) {
         tab.click(turn.label)
@@ -54,4 +64,41 @@ test "every town is just as the player left it, however they come back" (steps: 
     if step is :steer(_) | :undo | :win or not left.has(here) { left[here] = screen }
     expect screen == left[here]
   }
+}
+
+test "a route reads back as it was written" (turns: List<Turn>) {
+  expect read(written(turns)) == turns
+}
+
+test "a damaged route is kept as far as it makes sense" with test_tabs {
+  (text, count) = each(
+    ("right right left", 3),
+    ("right right sideways left", 2),
+    ("right right right left", 2),
+    ("right left left", 2),
+    ("\{}", 0),
+  )
+
+  tab = open_blank_tab()
+  tab.store(:local, "route/town-1", text)
+  tab.visit("/")
+  expect tally(tab) == "{count} so far · par 4"
+}
+
+test "two tabs keep each other's routes" with test_tabs {
+  (first, second) = (open_tab("/#town-1"), open_tab("/#town-2"))
+  drive(first, "R")
+  drive(second, "RRR")
+  drive(first, "R")
+  first.visit("/#town-2")
+  second.visit("/#town-1")
+  expect tally(first) == "3 so far · par 5" and tally(second) == "2 so far · par 4"
+}
+
+test "a route that can't be saved outlasts a bad link" with test_tabs {
+  tab = open_tab("/")
+  tab.set_storage_full(true)
+  drive(tab, "RR")
+  tab.visit("/#nowhere")
+  expect tab.address() == "/#town-1" and tally(tab) == "2 so far · par 4"
 }

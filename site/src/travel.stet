@@ -40,6 +40,9 @@ fn first_unsolved() -> Place {
   :on_tour(1)
 }
 
+// Until the address has been followed, the game has the first town, without its saved route.
+var has_started = false
+
 task follow_address {
   restart on router.fragment()
 
@@ -47,8 +50,9 @@ task follow_address {
   if slug.is_empty() {
     router.replace("#{first_unsolved().slug()}")
   } else if places.parse(slug) is some(place) and place.level() is some(level) {
-    // The town that's already open keeps its route.
-    if place != game.place { game.start(place, level) }
+    // The town that's already open keeps its route, even if that couldn't be saved.
+    if place != game.place or not @has_started { game.start(place, level) }
+    @has_started = true
   } else {
     toasts.show("That link doesn't lead to a town.", kind: :warning)
     router.replace("#{game.place.slug()}")

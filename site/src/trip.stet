@@ -35,6 +35,22 @@ pub fn Trip.new(puzzle: Puzzle) -> Trip {
   Trip { puzzle, turns: [], journeys: puzzle.cars.map(car => [car]) }
 }
 
+// The trip that has given these directions, up to the first that it can't.
+pub fn Trip.along(puzzle: Puzzle, turns: [Turn]) -> Trip {
+  spec given = result.turns.size
+  claim result.puzzle == puzzle and given <= turns.size and result.turns == turns[..given]
+  claim given == turns.size or not result.can_give(turns[given])
+
+  var trip = Trip(puzzle)
+  for step, turn in turns {
+    invariant trip.puzzle == puzzle and trip.turns == turns[..step]
+
+    if not trip.give(turn) { break }
+  }
+
+  trip
+}
+
 // Where the cars are now.
 pub fn Trip.cars(self) -> List<Car> {
   claim result.size == @puzzle.cars.size
@@ -91,8 +107,8 @@ pub fn Trip.give(edit self, turn: Turn) -> Bool {
   claim @puzzle == old @puzzle
 
   if not @can_give(turn) { return false }
+  for edit stops in @journeys { stops.push(@puzzle.town.obey(stops[@turns.size], turn)) }
   @turns.push(turn)
-  @journeys = follow(@puzzle, @turns)
   true
 }
 
