@@ -204,3 +204,12 @@ test "the arrows in the list point the way that each direction went" {
     expect drawing.contains(ending)
   }
 }
+
+test "the directions that a tap in the list takes off can be put back" {
+  tab = open_tab("/")
+  drive(tab, "RRLS")
+  tab.tap("1. Turn right. Every car on the road obeys.")
+  expect tally(tab) == "1 so far · par 4"
+  tab.click("Put back 3 directions")
+  expect tally(tab) == "4 so far · par 4"
+}
