@@ -102,3 +102,36 @@ test "a route that can't be saved outlasts a bad link" with test_tabs {
   tab.visit("/#nowhere")
   expect tab.address() == "/#town-1" and tally(tab) == "2 so far · par 4"
 }
+
+type Cut = undo_button | undo_key | restart_button | restart_key | first_in_list | replay_and_undo
+
+test "however a route is cut short, even twice over, all of it can be put back" with test_tabs {
+  set_time_limit(3m)
+  tab = open_tab("/")
+  tab.set_frame_rate(2)
+  drive(tab, "RRLSLL")
+  whole = settled_screen(tab)
+  cuts_again = each(false, true)
+  for cut in Cut.all {
+    match cut {
+      :undo_button => tab.click("Undo")
+      :undo_key => tab.press("backspace")
+      :restart_button => tab.click("Restart")
+      :restart_key => tab.press("r")
+      :first_in_list => tab.click(css("ol li:first-child button"))
+      :replay_and_undo => {
+        tab.click("Replay")
+        wait(2500ms)
+        tab.press("down")
+      }
+    }
+
+    if cuts_again { tab.press("down") }
+    expect settled_screen(tab) != whole
+    tab.click(css(".put-back"))
+    expect settled_screen(tab) == whole
+  }
+
+  tab.reload()
+  expect settled_screen(tab) == whole
+}
