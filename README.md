@@ -34,6 +34,8 @@ Where the brief is silent, the page decides:
   the way back, so from there only a drag that's already undoing goes on undoing, and any other
   drives out. A drag never undoes a win, so the map ignores the pointer during a replay. The Undo
   button has neither limit.
+- Choosing a direction in the list goes back to just after it. Whatever that, an undo or a restart
+  takes off can be put back, until the player goes a different way.
 - A splash stops the trip until it's undone. Cars never collide.
 - Par is the length of a shortest solution, and wins three stars. Up to half as many directions again
   wins two, and any other solution one. Hints are free.
@@ -94,7 +96,8 @@ they say nothing of a call that panics.
   and three by every street and car.
 - That each kind of town saves its stars under its own link, that hints are free, and that the daily
   town goes by the device's date.
-- That a town's route is saved, and comes back after a reload, a link or Back.
+- That a town's route is saved, and comes back after a reload, a link or Back, and that directions
+  can be put back.
 - The rest of turning a drag into directions. Random routes in the tour are dragged out and back.
 - Everything that the page draws and says. Page tests read back the streets, the lake, the list and
   the stars, and the places, trails, bays and roster lines of all five cars. They play the whole tour.

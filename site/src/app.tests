@@ -213,3 +213,16 @@ test "the directions that a tap in the list takes off can be put back" {
   tab.click("Put back 3 directions")
   expect tally(tab) == "4 so far · par 4"
 }
+
+test "directions can be put back in their own town, until the player goes a different way" {
+  tab = open_tab("/")
+  drive(tab, "RRLS")
+  tab.press("r")
+  drive(tab, "RRL")
+  tab.visit("/#town-2")
+  expect tab.count(css(".put-back")) == 0
+  tab.back()
+  expect tab.texts(css(".put-back")) == ["Put back 1 direction"]
+  drive(tab, "L")
+  expect tab.count(css(".put-back")) == 0
+}

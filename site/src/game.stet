@@ -21,7 +21,12 @@ pub var playhead = Playhead(Trip(tour.levels[0].puzzle))
 // A hint shows until the next move.
 pub var hint: Hint? = none
 
-var winning_route: List<Turn> = []
+// The player's route, with whatever has been taken off its end since they last went a new way.
+var drawn: List<Turn> = []
+tested claim @trip.shared_with(@drawn) == @trip.turns.size
+
+// How many directions can be put back. A replay puts them back by itself.
+pub live taken_off = if replay.running { 0 } else { @drawn.size - @trip.turns.size }
 
 live saved = storage.slot("scores", Scores {})
 pub live best = @saved.value
@@ -33,7 +38,9 @@ pub fn start(next_place: Place, next_level: Level) {
   @place = next_place
   @level = next_level
   replay.stop()
-  jump_to(routes.load(next_place, next_level.puzzle))
+  (as_left, all_drawn) = routes.load(next_place, next_level.puzzle)
+  jump_to(as_left)
+  @drawn = all_drawn
 }
 
 fn jump_to(next: Trip) {
@@ -56,6 +63,8 @@ pub fn rewind(count: Int) {
 }
 
 pub fn undo() { rewind(@trip.turns.size - 1) }
+
+pub fn put_back() { move_to(Trip.along(@level.puzzle, @drawn)) }
 
 // The map is only for watching during a replay, so that a stray touch can't spoil the win.
 pub live can_trace = not replay.running
@@ -84,20 +93,20 @@ pub fn is_hinted(turn: Turn) -> Bool { @hint is some(:go(hinted, _)) and hinted 
 pub action replay() {
   restart if running
 
-  // A second press mustn't cut the route down to the part that has been played so far.
-  if @trip.outcome() == :solved { @winning_route = @trip.turns }
   jump_to(Trip(@level.puzzle))
-  for turn in copy @winning_route {
+  for turn in copy @drawn {
     await sleep(1100ms)
     var next = copy @trip
-    if next.give(turn) { show(next) }
+    if not next.give(turn) { panic("the route was driven before") }
+    show(next)
   }
 }
 
 // Only the player's own moves come here, so a replay leaves the whole win saved.
 fn move_to(next: Trip) {
   replay.stop()
-  routes.save(@place, next)
+  if next.shared_with(@drawn) < next.turns.size { @drawn = next.turns }
+  routes.save(@place, next, @drawn)
   show(next)
 }
 

@@ -14,6 +14,7 @@ pub view Help(on.close) {
       <li>
         "Drag from your red car along the streets, or tap a ringed junction. Drag back to undo."
       </li>
+      <li>"Tap a direction in the list to go back to it. What that takes off can be put back."</li>
       <li>
         "Each white dot is a junction. Whatever you do at yours, the others try at theirs, by their own left and right."
       </li>

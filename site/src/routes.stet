@@ -5,15 +5,19 @@ import ./places { Place }
 import ./puzzle { Puzzle }
 import ./trip { Trip }
 
+// The first line has the trip's directions, and the second has the rest of those that were `drawn`.
 // If the browser refuses, the game goes on. A notice at every move would only be in the way.
-pub fn save(place: Place, trip: Trip) {
-  text: Text? = if trip.turns.is_empty() { none } else { written(trip.turns) }
+pub fn save(place: Place, trip: Trip, drawn: [Turn]) {
+  text = "{written(trip.turns)}\n{written(drawn[trip.turns.size..])}"
   _ = Storage.set(:local, key_of(place), text)
 }
 
-// Saved text can be damaged, so its directions are given by the same rules as a player's.
-pub fn load(place: Place, puzzle: Puzzle) -> Trip {
-  Trip.along(puzzle, read(Storage.get(:local, key_of(place)) else ""))
+// Gives the trip, and all that was drawn. Saved text can be damaged, so its directions are given by
+// the same rules as a player's.
+pub fn load(place: Place, puzzle: Puzzle) -> (Trip, List<Turn>) {
+  text = Storage.get(:local, key_of(place)) else ""
+  whole = Trip.along(puzzle, read(text))
+  (Trip.along(puzzle, read(text.cut('\n').0)), whole.turns)
 }
 
 fn key_of(place: Place) -> Text { "route/{place.slug()}" }

@@ -76,6 +76,8 @@ test "a damaged route is kept as far as it makes sense" with test_tabs {
     ("right right sideways left", 2),
     ("right right right left", 2),
     ("right left left", 2),
+    ("right\nright right left", 1),
+    ("right sideways\nleft", 1),
     ("\{}", 0),
   )
 

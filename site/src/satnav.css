@@ -75,6 +75,9 @@ li button:hover { background: #435062 }
 li:last-child button { background: #4b596d }
 li :global(svg) { width: 1.25rem; height: 1.25rem; stroke-width: 2.6 }
 
+.put-back { flex: none; margin-top: auto; border: 0; background: #343e4c }
+.put-back:hover { background: #435062 }
+
 .lights { display: flex; gap: 1.5px }
 i { width: 7px; height: 7px; border: 1.3px solid; border-radius: 50%; background: currentColor }
 i.waited { background: none }

@@ -89,6 +89,12 @@ view Directions() {
     <ol tabindex="-1" follow={@count}>
       for step, turn in game.trip.turns key step { <Direction step={step} turn={turn}/> }
     </ol>
+    if game.taken_off > 0 {
+      <button class="put-back" on.click={game.put_back()}>
+        <Icon name={icons.redo_2}/>
+        "Put back {game.taken_off.with_noun("direction", "directions")}"
+      </button>
+    }
   </div>
 }
 
