@@ -1,4 +1,4 @@
-import test_tabs { open_tab }
+import test_tabs { css, open_tab }
 import ./playing { drive }
 
 data Mute {}
@@ -33,4 +33,16 @@ test "the browser's own voice can be turned on, and stays on" with test_tabs {
   tab.reload()
   drive(tab, "R")
   expect tab.attribute("Voice", "aria-pressed") == "true"
+}
+
+test "a flick back through a junction and on into the lake is announced"
+    with test_tabs, Speaker = Mute {} {
+  tab = open_tab("/")
+  drive(tab, "RR")
+  tab.click("Voice")
+  tab.point_at(css(".map"), 272.0, 72.0)
+  tab.pointer_down()
+  tab.point_at(css(".map"), 272.0, 272.0)
+  expect Speaker.say.calls.map(call => call.args.words).last()
+    == "Turn left. You have arrived at the lake."
 }
