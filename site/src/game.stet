@@ -111,8 +111,7 @@ fn move_to(next: Trip) {
 }
 
 fn show(next: Trip) {
-  is_undo = next.shared_with(@trip.turns) < @trip.turns.size
-  voice.say(if is_undo { "Recalculating." } else { narration.announcement(next) })
+  voice.say(narration.remark(@trip, next))
   @trip = next
   @playhead.chase(next)
   @hint = none

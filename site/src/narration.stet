@@ -55,8 +55,14 @@ pub fn message(trip: Trip) -> Message {
   }
 }
 
+// What's said aloud when the list changes.
+pub fn remark(before: Trip, now: Trip) -> Text {
+  is_undo = now.shared_with(before.turns) < before.turns.size
+  if is_undo { "Recalculating." } else { announcement(now) }
+}
+
 // What's said aloud when a direction has just been given.
-pub fn announcement(trip: Trip) -> Text {
+fn announcement(trip: Trip) -> Text {
   turn = trip.turns.last() else return ""
   match trip.outcome() {
     :underway => turn.spoken

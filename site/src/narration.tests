@@ -63,3 +63,18 @@ test "a hint to undo says so if it may be more than is needed" {
   expect advice(:undo(2, false)).detail
     == "I couldn't try every way. Undo 2 directions to get back to one that I know."
 }
+
+test "a new direction is always spoken, whatever was undone with it" (
+  first: List<Turn>,
+  undos: u8,
+  second: List<Turn>,
+) {
+  var before = trip_of(two_roads, "")
+  for turn in first { _ = before.give(turn) }
+  var now = copy before
+  now.rewind(Int(undos) % (before.turns.size + 1))
+  for turn in second { _ = now.give(turn) }
+  if now.turns == before.turns { return }
+  is_only_shorter = before.turns.starts_with(now.turns)
+  expect remark(before, now) == if is_only_shorter { "Recalculating." } else { announcement(now) }
+}
