@@ -55,10 +55,10 @@ pub fn message(trip: Trip) -> Message {
   }
 }
 
-// What's said aloud when the list changes.
+// What's said aloud when the list changes. A quick drag can undo and go a new way in one change.
 pub fn remark(before: Trip, now: Trip) -> Text {
-  is_undo = now.shared_with(before.turns) < before.turns.size
-  if is_undo { "Recalculating." } else { announcement(now) }
+  is_only_undo = now.shared_with(before.turns) == now.turns.size
+  if is_only_undo { "Recalculating." } else { announcement(now) }
 }
 
 // What's said aloud when a direction has just been given.
