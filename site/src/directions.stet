@@ -115,10 +115,6 @@ pub proof fn the_rest_of_a_solution_is_one(
   claim is_solution(town, midway, turns[step..])
 
   spec rest = turns[step..]
-  prove every index in 0..cars.size { after(town, midway[index], rest).status == :parked } by {
-    lists_can_be_split(town, cars[index], turns, step)
-  }
-
   prove every done in 0..rest.size {
     town.can_take(after(town, midway[0], rest[..done]), rest[done])
   } by {

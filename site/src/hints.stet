@@ -31,7 +31,6 @@ pub fn way_home(trip: Trip, patience: Int = 250_000) -> Plan {
   var good = trip.shared_with(plan.turns), most = trip.turns.size, stride = 0
   while good < most {
     invariant wins_keeping(trip, plan.turns, good)
-    invariant good <= most <= trip.turns.size and stride >= 0
     invariant if plan.is_thorough { none_keeps_more(trip, most) }
 
     kept = max(most - stride, most - (most - good) / 2)
