@@ -16,6 +16,17 @@ It's written in Stet, whose pages are experimental. It has only been tried in Ch
     stet test           # runs the tests, some of them in Chromium
     stet release        # writes the site to site/dist
 
+## Questions for the owner
+
+- Should dragging back out of a dead end undo? It drives out, which adds a direction, since the two
+  are the same gesture. If it undid, leaving a dead end would take a tap or a button.
+- Should a town that has been won open at its winning route? It does, and Restart clears it. It could
+  open empty, with the win waiting to be put back.
+- Should a turn's button or key take over from a replay? It does, and a turn that leaves the winning
+  route replaces it, though the stars stay. They could be off until the replay ends, as the map is.
+- Should the best stars in a daily or new town be shown? They're saved, but Towns shows only the
+  tour's.
+
 ## The rules
 
 From the brief:
@@ -71,8 +82,9 @@ they say nothing of a call that panics.
 - A car counts as having waited exactly when it was on the road and the turn wasn't there. The words
   and lights that show this are only tested. (`narration.stet`)
 - The plan behind a hint is a solution, which is checked on every call. A hint names that plan's next
-  turn, which the trip will accept, or a number of undos that gets back onto it. Unless the search
-  gave up, no fewer undos would leave a route that can win. (`hints.stet`, `search.stet`)
+  turn, which the trip will accept, or a number of undos that gets back onto it. If it calls those undos
+  needed, no fewer would leave a route that can win. That it does so whenever its search didn't give
+  up is only tested. (`hints.stet`, `search.stet`)
 - The word in a link reads back as the place that it was made for, so no two places share one, and
   no two days share a seed. Which town comes of a seed is only tested. (`places.stet`)
 - A made-up town has as many cars as its size promises, and a par in that size's range.
