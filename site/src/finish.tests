@@ -95,3 +95,35 @@ test "two tabs keep each other's stars" {
   first.click("Towns")
   expect first.count(css(".postcard [aria-label='3 of 3 stars']")) == 2
 }
+
+test "a stray arrow key during a replay doesn't destroy the win" {
+  tab = open_tab("/#town-1")
+  tab.set_frame_rate(5)
+  drive(tab, "RRLL")
+  tab.click("Replay")
+  wait(1500ms)
+  expect tally(tab) == "1 so far · par 4"
+  tab.press("left")
+  wait(3s)
+  expect prize(tab) == "3 of 3 stars" and tally(tab) == "4 so far · par 4"
+  tab.reload()
+  expect prize(tab) == "3 of 3 stars" and tally(tab) == "4 so far · par 4"
+}
+
+test "the turns are off during a replay, and an undo stops it with the win to put back" {
+  tab = open_tab("/#town-2")
+  tab.set_frame_rate(5)
+  drive(tab, "RRRRL")
+  tab.click("Replay")
+  for played in 0..=2 {
+    if played > 0 { wait(1200ms) }
+    expect ["Left", "Straight on", "Right"].all(it => tab.is_disabled(it))
+    for key in ["left", "up", "right"] { tab.press(key) }
+    expect tally(tab) == "{played} so far · par 5"
+  }
+
+  tab.click("Undo")
+  expect tally(tab) == "1 so far · par 5" and tab.is_enabled("Right")
+  tab.click("Put back 4 directions")
+  expect prize(tab) == "3 of 3 stars" and tally(tab) == "5 so far · par 5"
+}
