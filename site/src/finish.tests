@@ -1,5 +1,6 @@
 import test_tabs { BrowserTab, css, open_tab, wait }
-import ./playing { drive, tally }
+import ./keys
+import ./playing { display, drive, tally }
 import ./tour
 
 with test_tabs
@@ -126,4 +127,47 @@ test "the turns are off during a replay, and an undo stops it with the win to pu
   expect tally(tab) == "1 so far · par 5" and tab.is_enabled("Right")
   tab.click("Put back 4 directions")
   expect prize(tab) == "3 of 3 stars" and tally(tab) == "5 so far · par 5"
+}
+
+// Replays the win until it has given this many directions.
+fn replay_as_far_as(tab: BrowserTab, played: Int) {
+  tab.click("Replay")
+  wait(1100ms * played + 100ms)
+  expect tally(tab).starts_with("{played} so far")
+}
+
+type Control = press(key: Text) | click(target: Text)
+
+// Every key, and every button that the satnav has on offer just now.
+fn controls(tab: BrowserTab) -> List<Control> {
+  labels = tab.texts(css(".satnav button:enabled:not(li *)"))
+  listed = tab.count(css(".satnav li button"))
+  keys.commands.map(command => Control.press(command.keys))
+    + labels.map(label => Control.click(label))
+    + List.filled_by(listed, index => Control.click(css("li:nth-child({index + 1}) button")))
+}
+
+fn use(tab: BrowserTab, control: Control) {
+  match control {
+    :press(key) => tab.press(key)
+    :click(target) => tab.click(target)
+  }
+}
+
+test "no key or button loses a win, at any stage of its replay" {
+  set_time_limit(3m)
+  tab = open_tab("/#town-1")
+  tab.set_frame_rate(1)
+  drive(tab, "RRLL")
+  played = each(0..4)
+  replay_as_far_as(tab, played)
+  for control in controls(tab) {
+    replay_as_far_as(tab, played)
+    use(tab, control)
+    wait(5s)
+    saved = tab.stored(:local, "route/town-1") else ""
+    expect saved.words().list() == ["right", "right", "left", "left"]
+    if tab.is_visible(css(".put-back")) { tab.click(css(".put-back")) }
+    expect display(tab) == ["Everyone has arrived.", "That took 4 directions, and nobody got wet."]
+  }
 }
