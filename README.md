@@ -22,8 +22,6 @@ It's written in Stet, whose pages are experimental. It has only been tried in Ch
   are the same gesture. If it undid, leaving a dead end would take a tap or a button.
 - Should a town that has been won open at its winning route? It does, and Restart clears it. It could
   open empty, with the win waiting to be put back.
-- Should a turn's button or key take over from a replay? It does, and a turn that leaves the winning
-  route replaces it, though the stars stay. They could be off until the replay ends, as the map is.
 - Should the best stars in a daily or new town be shown? They're saved, but Towns shows only the
   tour's.
 
@@ -43,8 +41,11 @@ Where the brief is silent, the page decides:
 - A dead end swings a car round. It leaves at the next "straight on".
 - Dragging back undoes a route, through any dead ends in it. But the way out of a dead end is also
   the way back, so from there only a drag that's already undoing goes on undoing, and any other
-  drives out. A drag never undoes a win, so the map ignores the pointer during a replay. The Undo
-  button has neither limit.
+  drives out. A drag never undoes a win. The Undo button has neither limit.
+- Nothing that's done during a replay loses the winning route. The map ignores the pointer, the three
+  turn buttons are disabled, and their keys do nothing. Undo, Restart and a tap in the list stop the
+  replay, and the whole win can then be put back. Once it has ended or been stopped, steering works
+  as usual.
 - Choosing a direction in the list goes back to just after it. Whatever that, an undo or a restart
   takes off can be put back, until the player goes a different way.
 - A splash stops the trip until it's undone. Cars never collide.

@@ -61,7 +61,7 @@ pub view Board() {
       on.pointercancel={cancel(event)}
     >
       <cars.Trails trip={game.playhead.reel} time={game.playhead.time}/>
-      for turn in Turn.all if game.can_trace and game.trip.can_give(turn) {
+      for turn in Turn.all if game.can_give(turn) {
         <Signpost turn={turn}/>
       }
       <cars.Traffic trip={game.playhead.reel} time={game.playhead.time}/>

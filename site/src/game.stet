@@ -49,7 +49,13 @@ fn jump_to(next: Trip) {
   @hint = none
 }
 
+// A replay is only for watching, so that a stray key or touch can't spoil the win.
+live can_steer = not replay.running
+
+pub fn can_give(turn: Turn) -> Bool { @can_steer and @trip.can_give(turn) }
+
 pub fn give(turn: Turn) {
+  if not @can_steer { return }
   var next = copy @trip
   if next.give(turn) { move_to(next) }
 }
@@ -66,12 +72,9 @@ pub fn undo() { rewind(@trip.turns.size - 1) }
 
 pub fn put_back() { move_to(Trip.along(@level.puzzle, @drawn)) }
 
-// The map is only for watching during a replay, so that a stray touch can't spoil the win.
-pub live can_trace = not replay.running
-
 // Follows a piece of a stroke, and returns what that stroke has now last done.
 pub fn trace(so_far: Motion, from: Point, to: Point) -> Motion {
-  if not @can_trace { return so_far }
+  if not @can_steer { return so_far }
   var next = copy @trip, motion = so_far
   tracing.trace(edit next, edit motion, from, to)
   if next.turns != @trip.turns { move_to(next) }
@@ -79,7 +82,7 @@ pub fn trace(so_far: Motion, from: Point, to: Point) -> Motion {
 }
 
 pub fn tap(point: Point) {
-  if @can_trace and tracing.arrow_at(@trip, point) is some(turn) { give(turn) }
+  if tracing.arrow_at(@trip, point) is some(turn) { give(turn) }
 }
 
 pub fn ask_for_hint() {
@@ -89,7 +92,7 @@ pub fn ask_for_hint() {
 
 pub fn is_hinted(turn: Turn) -> Bool { @hint is some(:go(hinted, _)) and hinted == turn }
 
-// Plays the route again from the start, slowly enough to hear. A button or a key takes over.
+// Plays the route again from the start, slowly enough to hear. Going back stops it.
 pub action replay() {
   restart if running
 

@@ -39,7 +39,7 @@ view Turns() {
     for turn in Turn.all {
       <button
         class.hinted={game.is_hinted(turn)}
-        disabled={not game.trip.can_give(turn)}
+        disabled={not game.can_give(turn)}
         on.click={game.give(turn)}
       >
         <Arrow turn={turn}/>
