@@ -171,3 +171,13 @@ test "no key or button loses a win, at any stage of its replay" {
     expect display(tab) == ["Everyone has arrived.", "That took 4 directions, and nobody got wet."]
   }
 }
+
+test "a tap on the direction that a replay has just given stops it there" {
+  tab = open_tab("/#town-1")
+  tab.set_frame_rate(2)
+  drive(tab, "RRLL")
+  replay_as_far_as(tab, 2)
+  tab.click("2. Turn right. Bo can't, and waits.")
+  wait(5s)
+  expect tally(tab) == "2 so far · par 4" and tab.is_visible("Put back 2 directions")
+}
