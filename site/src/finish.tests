@@ -138,13 +138,14 @@ fn replay_as_far_as(tab: BrowserTab, played: Int) {
 
 type Control = press(key: Text) | click(target: Text)
 
+fn listed(number: Int) -> Text { css(".satnav li:nth-child({number}) button") }
+
 // Every key, and every button that the satnav has on offer just now.
 fn controls(tab: BrowserTab) -> List<Control> {
   labels = tab.texts(css(".satnav button:enabled:not(li *)"))
-  listed = tab.count(css(".satnav li button"))
   keys.commands.map(command => Control.press(command.keys))
     + labels.map(label => Control.click(label))
-    + List.filled_by(listed, index => Control.click(css("li:nth-child({index + 1}) button")))
+    + List.filled_by(tab.count(css(".satnav li button")), index => Control.click(listed(index + 1)))
 }
 
 fn use(tab: BrowserTab, control: Control) {
@@ -180,4 +181,32 @@ test "a tap on the direction that a replay has just given stops it there" {
   tab.click("2. Turn right. Bo can't, and waits.")
   wait(5s)
   expect tally(tab) == "2 so far · par 4" and tab.is_visible("Put back 2 directions")
+}
+
+test "every way of going back stops a replay at any stage, and steering then works" {
+  set_time_limit(3m)
+  tab = open_tab("/#town-1")
+  tab.set_frame_rate(1)
+  drive(tab, "RRLL")
+  played = each(0..4)
+
+  // Each has how many directions it leaves.
+  undone = max(played - 1, 0)
+  var ways: List<(Control, Int)> = [
+    (:press("down"), undone),
+    (:press("backspace"), undone),
+    (:click("Undo"), undone),
+    (:press("r"), 0),
+    (:click("Restart"), 0),
+  ]
+  for number in 1..=played { ways.push((:click(listed(number)), number)) }
+  for (control, left) in ways {
+    replay_as_far_as(tab, played)
+    use(tab, control)
+    wait(2s)
+    expect tally(tab) == "{left} so far · par 4"
+    expect tab.is_visible("Put back {(4 - left).with_noun("direction", "directions")}")
+    drive(tab, "RRLL"[left..])
+    expect display(tab)[0] == "Everyone has arrived."
+  }
 }
