@@ -44,8 +44,8 @@ Where the brief is silent, the page decides:
   drives out. A drag never undoes a win. The Undo button has neither limit.
 - Nothing that's done during a replay loses the winning route. The map ignores the pointer, the three
   turn buttons are disabled, and their keys do nothing. Undo, Restart and a tap in the list stop the
-  replay, and the whole win can then be put back. Once it has ended or been stopped, steering works
-  as usual.
+  replay, even if they have nothing to take off, and the whole win can then be put back. Once it has
+  ended or been stopped, steering works as usual.
 - Choosing a direction in the list goes back to just after it. Whatever that, an undo or a restart
   takes off can be put back, until the player goes a different way.
 - A splash stops the trip until it's undone. Cars never collide.

@@ -60,15 +60,18 @@ pub fn give(turn: Turn) {
   if next.give(turn) { move_to(next) }
 }
 
+// Going back also stops a replay, even where there's nothing to take off.
+pub fn can_rewind(count: Int) -> Bool { count < @trip.turns.size or replay.running }
+
 // Keeps only the first `count` directions.
-pub fn rewind(count: Int) {
-  if count < 0 or count >= @trip.turns.size { return }
+pub fn rewind(count: Size) {
+  if not can_rewind(count) { return }
   var next = copy @trip
   next.rewind(count)
   move_to(next)
 }
 
-pub fn undo() { rewind(@trip.turns.size - 1) }
+pub fn undo() { rewind(max(@trip.turns.size - 1, 0)) }
 
 pub fn put_back() { move_to(Trip.along(@level.puzzle, @drawn)) }
 

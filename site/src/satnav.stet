@@ -51,11 +51,11 @@ view Turns() {
 
 view Tools() {
   <div class="tools">
-    <button disabled={game.trip.turns.is_empty()} on.click={game.undo()}>
+    <button disabled={not game.can_rewind(0)} on.click={game.undo()}>
       <Icon name={icons.undo_2}/>
       "Undo"
     </button>
-    <button disabled={game.trip.turns.is_empty()} on.click={game.rewind(0)}>
+    <button disabled={not game.can_rewind(0)} on.click={game.rewind(0)}>
       <Icon name={icons.rotate_ccw}/>
       "Restart"
     </button>
