@@ -137,3 +137,21 @@ test "however a route is cut short, even twice over, all of it can be put back" 
   tab.reload()
   expect settled_screen(tab) == whole
 }
+
+const notice = "Your route couldn't be saved on this device."
+
+test "a route that can't be saved gets a notice, once for each load of the page" with test_tabs {
+  tab = open_tab("/#town-1")
+  tab.set_storage_full(true)
+  drive(tab, "R")
+  expect tab.is_visible(notice)
+  tab.click("Dismiss")
+  drive(tab, "R")
+  expect tally(tab) == "2 so far · par 4" and not tab.is_visible(notice)
+  tab.visit("/#town-2")
+  drive(tab, "R")
+  expect tally(tab) == "1 so far · par 5" and not tab.is_visible(notice)
+  tab.reload()
+  drive(tab, "R")
+  expect tab.is_visible(notice)
+}
