@@ -155,3 +155,39 @@ test "a route that can't be saved gets a notice, once for each load of the page"
   drive(tab, "R")
   expect tab.is_visible(notice)
 }
+
+type Move = button | key | tap | drag | undo | restart | in_list | put_back | stop_replay
+
+test "every kind of move is either saved, or said not to be" with test_tabs {
+  set_time_limit(3m)
+  (move, is_full) = (each(Move.all), each(false, true))
+  saved = if move == :stop_replay { "right right left left\n" } else { "right right\nleft" }
+  tab = open_blank_tab()
+  tab.store(:local, "route/town-1", saved)
+  tab.visit("/#town-1")
+  tab.set_storage_full(is_full)
+  expect not tab.is_visible(notice)
+  match move {
+    :button => tab.click("Left")
+    :key => tab.press("left")
+    :tap | :drag => {
+      tab.point_at(css(".map"), if move == :tap { 235.0 } else { 272.0 }, 72.0)
+      tab.pointer_down()
+      if move == :drag { tab.point_at(css(".map"), 172.0, 72.0) }
+      tab.pointer_up()
+    }
+    :undo => tab.click("Undo")
+    :restart => tab.click("Restart")
+    :in_list => tab.click(css("ol li:first-child button"))
+    :put_back => tab.click("Put back 1 direction")
+    :stop_replay => {
+      tab.click("Replay")
+      tab.click("Undo")
+    }
+  }
+
+  expect tab.is_visible(notice) == is_full
+  as_left = tally(tab)
+  tab.reload()
+  expect (tally(tab) == as_left) == not is_full
+}
