@@ -52,8 +52,10 @@ Where the brief is silent, the page decides:
 - Par is the length of a shortest solution, and wins three stars. Up to half as many directions again
   wins two, and any other solution one. Hints are free.
 - The browser keeps the best stars for each town, the route in each as it was left, even a win, and
-  whether the voice is on. If it refuses to keep a route, the game goes on without saying so. If two
-  tabs are in one town, the later move is kept.
+  whether the voice is on. If two tabs are in one town, the later move is kept.
+- The first time that the browser refuses to keep a route, a notice says so, and the game goes on.
+  The notice stays until it's dismissed, and there's no other until the page is loaded again. Such a
+  route lasts only until the player leaves its town. Stars that can't be kept have their own notice.
 - The daily town goes by the date on the player's device.
 
 ## What's proved

@@ -20,3 +20,6 @@
 @media (prefers-color-scheme: dark) {
   :root { --scenery-opacity: 0.6 }
 }
+
+/* The notice about stars is also at the foot of the window, where it would cover a toast. */
+:root:has(#notices button) .toasts { --toasts-inset: auto 1rem 5.5rem auto }

@@ -1,15 +1,25 @@
 // Keeps the route that has been drawn in each town. Each has a key of its own, so tabs that are in
 // different towns can't overwrite each other.
+import widgets/toasts
 import ./grid { Turn }
 import ./places { Place }
 import ./puzzle { Puzzle }
 import ./trip { Trip }
 
+// A notice at every move would only be in the way, so there's one until the page is loaded again.
+var has_warned = false
+
 // The first line has the trip's directions, and the second has the rest of those that were `drawn`.
-// If the browser refuses, the game goes on. A notice at every move would only be in the way.
+// If the browser refuses, the player is told, and the game goes on.
 pub fn save(place: Place, trip: Trip, drawn: [Turn]) {
   text = "{written(trip.turns)}\n{written(drawn[trip.turns.size..])}"
-  _ = Storage.set(:local, key_of(place), text)
+  is_saved = Storage.set(:local, key_of(place), text)
+  if not is_saved and not @has_warned {
+    @has_warned = true
+
+    // It stays until it's dismissed, since a player who misses it gets no other.
+    toasts.show("Your route couldn't be saved on this device.", kind: :warning, duration: 0s)
+  }
 }
 
 // Gives the trip, and all that was drawn. Saved text can be damaged, so its directions are given by

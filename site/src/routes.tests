@@ -191,3 +191,36 @@ test "every kind of move is either saved, or said not to be" with test_tabs {
   tab.reload()
   expect (tally(tab) == as_left) == not is_full
 }
+
+test "the notice doesn't take the focus or interrupt a drag" with test_tabs {
+  tab = open_tab("/#town-1")
+  tab.resize(each(1280, 360), 740)
+  tab.set_storage_full(true)
+  if each(false, true) {
+    tab.press_in("Right", "enter")
+    expect tab.is_visible(notice) and tab.is_focused("Right")
+    for key in ["right", "left", "left"] { tab.press(key) }
+  } else {
+    tab.finger_down(css(".map"), 372.0, 172.0)
+    tab.finger_move(css(".map"), 272.0, 172.0)
+    expect tab.is_visible(notice)
+    for (x, y) in [(272.0, 72.0), (172.0, 72.0), (172.0, 172.0)] {
+      tab.finger_move(css(".map"), x, y)
+    }
+
+    tab.finger_up()
+  }
+
+  expect tally(tab) == "4 so far · par 4"
+}
+
+test "the notice about stars shows too, and doesn't cover the route's" with test_tabs {
+  tab = open_tab("/#town-1")
+  tab.resize(each(800, 360), 740)
+  tab.set_storage_full(true)
+  drive(tab, "RRLL")
+  wait(1m)
+  expect tab.is_visible(notice)
+  expect tab.has_text(css("#notices"), "Your changes couldn't be saved on this device.")
+  expect not tab.bounding_box(css(".toast")).overlaps(tab.bounding_box(css("#notices")))
+}
