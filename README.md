@@ -56,6 +56,8 @@ Where the brief is silent, the page decides:
 - The first time that the browser refuses to keep a route, a notice says so, and the game goes on.
   The notice stays until it's dismissed, and there's no other until the page is loaded again. Such a
   route lasts only until the player leaves its town. Stars that can't be kept have their own notice.
+- A postcard's name, for a screen reader, has all that it shows: "1. Little Echo, 2 cars, par 4, 2 of
+  3 stars".
 - The daily town goes by the date on the player's device.
 
 ## What's proved

@@ -1,6 +1,6 @@
 // The first town is drawn in tour.stet. Its junctions are 100 apart, and the top left is at 72 72.
 import test_tabs { css, open_tab, wait }
-import ./playing { display, drive, place_of, tally }
+import ./playing { display, drive, place_of, postcard, tally }
 
 with test_tabs
 
@@ -100,7 +100,7 @@ test "in the lake, a hint says to undo, and it doesn't follow you to another tow
   tab.press("h")
   expect display(tab) == ["Recalculating…", "Undo 1 direction, and ask me again."]
   tab.click("Towns")
-  tab.click("Soggy Bottom")
+  tab.click(postcard("Soggy Bottom"))
   expect display(tab)[0] == "Where to?"
   tab.press("h")
   expect display(tab) == ["Try going right.", "Everyone can be parked in 5 more directions."]

@@ -2,7 +2,7 @@
 import icons { Icon }
 import widgets/dialog { Dialog }
 import ./game
-import ./stars { StarRow }
+import ./stars { StarRow, in_words }
 import ./geometry
 import ./places { Place }
 import ./planner { Scale }
@@ -50,10 +50,14 @@ pub view Atlas(on.close) {
 
 view Postcard(number: Int, level: Level, on.choose) {
   live place = Place.on_tour(number)
+  live title = "{number}. {level.name}"
+  live cars = "{level.puzzle.cars.size} cars"
+  live par = "par {level.puzzle.par()}"
+  live best = game.best.stars(@place.slug())
 
   <button
     class="plain postcard"
-    aria-label={level.name}
+    aria-label="{@title}, {@cars}, {@par}, {in_words(@best)}"
     aria-current={if @place == game.place { "page" }}
     on.click={
       travel.go_to(@place)
@@ -67,8 +71,8 @@ view Postcard(number: Int, level: Level, on.choose) {
     >
       <Terrain town={level.puzzle.town}/>
     </svg>
-    <StarRow class="rating" stars={game.best.stars(@place.slug())}/>
-    <strong>"{number}. {level.name}"</strong>
-    <small>"{level.puzzle.cars.size} cars · par {level.puzzle.par()}"</small>
+    <StarRow class="rating" stars={@best}/>
+    <strong>{@title}</strong>
+    <small>"{@cars} · {@par}"</small>
   </button>
 }

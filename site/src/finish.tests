@@ -1,6 +1,6 @@
 import test_tabs { BrowserTab, css, open_tab, wait }
 import ./keys
-import ./playing { display, drive, tally }
+import ./playing { display, drive, postcard, tally }
 import ./tour
 
 with test_tabs
@@ -32,8 +32,8 @@ test "the best score is kept, and the page opens at the first town that has none
   tab.visit("/")
   expect tab.is_visible("Soggy Bottom")
   tab.click("Towns")
-  expect tab.attribute(css("[aria-label='Little Echo'] .stars"), "aria-label") == "3 of 3 stars"
-  expect tab.attribute(css("[aria-label='Soggy Bottom'] .stars"), "aria-label") == "0 of 3 stars"
+  expect tab.attribute(css("[aria-label*='Little Echo'] .stars"), "aria-label") == "3 of 3 stars"
+  expect tab.attribute(css("[aria-label*='Soggy Bottom'] .stars"), "aria-label") == "0 of 3 stars"
 }
 
 test "parking too soon wins nothing" {
@@ -64,7 +64,7 @@ test "a replay stops when the player takes over, or leaves town" {
   leaves = each(false, true)
   if leaves {
     tab.click("Towns")
-    tab.click("Soggy Bottom")
+    tab.click(postcard("Soggy Bottom"))
   } else {
     tab.click("Undo")
   }

@@ -1,5 +1,5 @@
 import test_tabs { css, open_blank_tab, open_tab, wait }
-import ./playing { display, drive, place_of, tally }
+import ./playing { display, drive, place_of, postcard, tally }
 
 with test_tabs
 
@@ -74,7 +74,7 @@ test "a route is still there after a look at another town" {
   tab = open_tab("/")
   drive(tab, "R")
   tab.click("Towns")
-  tab.click("Soggy Bottom")
+  tab.click(postcard("Soggy Bottom"))
   tab.back()
   expect tally(tab) == "1 so far · par 4" and place_of(tab, "you") == "297.0 172.0 at 270.0"
 }

@@ -7,6 +7,9 @@ pub fn drive(tab: BrowserTab, letters: Str) {
   for turn in turns_of(letters) { tab.click(turn.label) }
 }
 
+// A town's postcard in Towns, whatever its stars.
+pub fn postcard(name: Str) -> Text { css(".postcard[aria-label*='. {name},']") }
+
 // The satnav's headline, and the sentence below it.
 pub fn display(tab: BrowserTab) -> List<Text> { tab.texts(css(".display > *")) }
 

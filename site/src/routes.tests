@@ -1,7 +1,7 @@
 import random
 import test_tabs { BrowserTab, css, open_blank_tab, open_tab, wait }
 import ./grid { Turn }
-import ./playing { drive, tally }
+import ./playing { drive, postcard, tally }
 
 table Stop | slug: Str  | solution: Str {
   first    | "town-1"   | "RRLL"
@@ -48,7 +48,7 @@ test "every town is just as the player left it, however they come back" with tes
       }
       :look_away => {
         tab.click("Towns")
-        tab.click("Last Orders")
+        tab.click(postcard("Last Orders"))
         tab.back()
       }
       :reload => tab.reload()

@@ -1,6 +1,6 @@
 import test_tabs { BrowserTab, css, open_blank_tab, open_tab, wait }
 import time
-import ./playing { drive, tally }
+import ./playing { drive, postcard, tally }
 
 with test_tabs
 
@@ -11,7 +11,7 @@ test "choosing a town starts afresh there, and Back returns" {
   drive(tab, "R")
   tab.click("Towns")
   expect tab.texts(css(".postcard small"))[8] == "4 cars · par 15"
-  tab.click("Much Muddling")
+  tab.click(postcard("Much Muddling"))
   expect title(tab) == ["Much Muddling", "Town 9 of 12"] and tab.address() == "/#town-9"
   expect tally(tab) == "0 so far · par 15" and tab.count(css(".car")) == 4
   tab.back()
@@ -22,7 +22,7 @@ test "choosing the town that's open keeps its route" {
   tab = open_tab("/")
   drive(tab, "R")
   tab.click("Towns")
-  tab.click("Little Echo")
+  tab.click(postcard("Little Echo"))
   expect tally(tab) == "1 so far · par 4" and not tab.is_visible("Today's town")
 }
 
@@ -78,8 +78,8 @@ test "each postcard shows its own town, and the open one is marked" {
   tab = open_tab("/#town-2")
   roads = tab.attribute(css(".road"), "d")
   tab.click("Towns")
-  expect tab.attribute(css("[aria-label='Soggy Bottom'] .road"), "d") == roads
-  expect tab.attribute(css("[aria-label='Little Echo'] .road"), "d") != roads
+  expect tab.attribute(css("[aria-label*='Soggy Bottom'] .road"), "d") == roads
+  expect tab.attribute(css("[aria-label*='Little Echo'] .road"), "d") != roads
   expect tab.texts(css(".postcard[aria-current] strong")) == ["2. Soggy Bottom"]
 }
 
