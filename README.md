@@ -16,15 +16,6 @@ It's written in Stet, whose pages are experimental. It has only been tried in Ch
     stet test           # runs the tests, some of them in Chromium
     stet release        # writes the site to site/dist
 
-## Questions for the owner
-
-- Should dragging back out of a dead end undo? It drives out, which adds a direction, since the two
-  are the same gesture. If it undid, leaving a dead end would take a tap or a button.
-- Should a town that has been won open at its winning route? It does, and Restart clears it. It could
-  open empty, with the win waiting to be put back.
-- Should the best stars in a daily or new town be shown? They're saved, but Towns shows only the
-  tour's.
-
 ## The rules
 
 From the brief:
@@ -51,11 +42,16 @@ Where the brief is silent, the page decides:
 - A splash stops the trip until it's undone. Cars never collide.
 - Par is the length of a shortest solution, and wins three stars. Up to half as many directions again
   wins two, and any other solution one. Hints are free.
-- The browser keeps the best stars for each town, the route in each as it was left, even a win, and
-  whether the voice is on. If two tabs are in one town, the later move is kept.
+- The browser keeps the best stars for each town, the route in each as it was left, and whether the
+  voice is on. So a town that was left won opens at its winning route. If two tabs are in one town,
+  the later move is kept.
 - The first time that the browser refuses to keep a route, a notice says so, and the game goes on.
   The notice stays until it's dismissed, and there's no other until the page is loaded again. Such a
   route lasts only until the player leaves its town. Stars that can't be kept have their own notice.
+- The stars shown as a town's best are the most that the player has won there, and never another
+  town's. Every town has them beside its name, all three empty if it was never won, and a screen
+  reader hears "Best: 2 of 3 stars". In Towns, "Today's town" has those for the device's date, and is
+  called "Today's town, 2 of 3 stars".
 - A postcard's name, for a screen reader, has all that it shows: "1. Little Echo, 2 cars, par 4, 2 of
   3 stars".
 - The daily town goes by the date on the player's device.
