@@ -44,6 +44,7 @@ hgroup {
 h2 { margin: 0; font-size: 1.5rem }
 hgroup p { margin: 0; font-size: 1rem; color: var(--muted-foreground) }
 hgroup .caption { font-size: 0.85rem }
+hgroup .best { display: flex; align-self: center; font-size: 1.1rem }
 .advice { width: 100% }
 
 @media (width < 800px) and (orientation: portrait), (width < 600px) {

@@ -9,6 +9,7 @@ import ./game
 import ./help { Help }
 import ./keys
 import ./satnav { Satnav }
+import ./stars { StarRow }
 import ./travel
 import ./voice
 
@@ -23,6 +24,7 @@ view Page() {
     <main>
       <hgroup>
         <h2>{game.level.name}</h2>
+        <p class="best"><StarRow stars={game.best_here} prefix="Best: "/></p>
         <p class="caption">{game.place.caption()}</p>
         <p class="advice">{game.level.advice}</p>
       </hgroup>

@@ -30,6 +30,7 @@ pub live taken_off = if replay.running { 0 } else { @drawn.size - @trip.turns.si
 
 live saved = storage.slot("scores", Scores {})
 pub live best = @saved.value
+pub live best_here = @best.stars(@place.slug())
 
 // The last car has come to rest in its bay.
 pub live is_won = @trip.outcome() == :solved and @playhead.is_still()

@@ -15,6 +15,9 @@ pub fn display(tab: BrowserTab) -> List<Text> { tab.texts(css(".display > *")) }
 
 pub fn tally(tab: BrowserTab) -> Text { tab.texts(css(".tally")).join("") }
 
+// What a screen reader hears for the stars beside the town's name.
+pub fn best(tab: BrowserTab) -> Text { tab.name_of(css("hgroup .stars")) }
+
 // Where a driver's car is drawn and how it's turned, as in "372.0 147.0 at 180.0".
 pub fn place_of(tab: BrowserTab, driver: Str) -> Text {
   point = tab.attribute(css("[data-driver={driver}]"), "transform") else ""

@@ -1,0 +1,75 @@
+import random
+import test_tabs { css, open_blank_tab, open_tab, wait }
+import ./playing { best, drive }
+
+with test_tabs
+
+test "a new town has its best stars beside its name, after Back and a reload too" {
+  tab = open_tab("/#hamlet-7")
+  drive(tab, "RRLLSLLSSSSLLRR")
+  expect best(tab) == "Best: 1 of 3 stars"
+  tab.visit("/#town-1")
+  expect best(tab) == "Best: 0 of 3 stars"
+  tab.back()
+  expect best(tab) == "Best: 1 of 3 stars"
+  tab.reload()
+  expect best(tab) == "Best: 1 of 3 stars"
+}
+
+test "stars from an earlier visit show in every kind of town, and in no other" {
+  tab = open_blank_tab()
+  tab.store(:local, "scores", `{"best":{"town-1":2,"daily-2027-01-08":3,"hamlet-7":1}}`)
+  for (slug, stars) in [
+    ("town-1", 2),
+    ("town-12", 0),
+    ("daily-2027-01-08", 3),
+    ("daily-2027-01-09", 0),
+    ("hamlet-7", 1),
+    ("village-7", 0),
+  ] {
+    tab.visit("/#{slug}")
+    expect best(tab) == "Best: {stars} of 3 stars"
+    expect tab.count(css(".best svg")) == 3 and tab.count(css(".best .won")) == stars
+  }
+}
+
+const attempts = [
+  ("town-1", "RRLSLSLL", 1), ("town-1", "RRLSLL", 2), ("town-1", "RRLL", 3), ("town-1", "RL", 0),
+  ("town-2", "RRRSSSLLS", 1), ("town-2", "SRLSRLR", 2), ("hamlet-7", "RRLLSLRRS", 3),
+]
+
+test "a town's best is the most that's been won there, in any order and in either tab" {
+  set_time_limit(3m)
+  tabs = [open_tab("/"), open_tab("/")]
+  for tab in tabs { tab.set_frame_rate(2) }
+  var order = attempts.map(it => it), rng = random.new(each(0..3)), most = Map<Text, Int>()
+  rng.shuffle(edit order)
+  for (slug, route, stars) in order {
+    for tab in tabs { tab.visit("/#{slug}") }
+    player = tabs[rng.below(2)]
+    player.press("r")
+    expect best(player) == "Best: {most.get(slug) else 0} of 3 stars"
+    drive(player, route)
+    most[slug] = max(stars, most.get(slug) else 0)
+    wait(100ms)
+    for tab in tabs { expect best(tab) == "Best: {most[slug]} of 3 stars" }
+  }
+}
+
+test "stars that can't be saved still show as the best" {
+  tab = open_tab("/#town-1")
+  tab.set_storage_full(true)
+  drive(tab, "RRLSLL")
+  tab.press("r")
+  expect best(tab) == "Best: 2 of 3 stars"
+}
+
+test "the best stars fit beside a long name on a phone" {
+  tab = open_tab("/#hamlet-1590")
+  tab.resize(360, 740)
+  expect tab.texts(css("hgroup h2")) == ["Nether Drizzlethorpe"]
+  (name, stars) = (tab.bounding_box(css("hgroup h2")), tab.bounding_box(css(".best")))
+  expect name.x >= 0.0 and name.x + name.width <= stars.x and stars.x + stars.width <= 360.0
+  expect name.y <= stars.y and stars.y + stars.height <= name.y + name.height
+  expect not tab.overflows_horizontally(css("html"))
+}
