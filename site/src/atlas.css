@@ -14,6 +14,7 @@ ol, .elsewhere {
 li { margin: 0 }
 .elsewhere { margin-top: 12px }
 .elsewhere button { height: auto; min-height: 2.75rem; padding-inline: 6px; white-space: normal }
+.today { flex-wrap: wrap; align-content: center; row-gap: 2px }
 
 .postcard {
   position: relative;

@@ -24,15 +24,7 @@ pub view Atlas(on.close) {
       }
     </ol>
     <div class="elsewhere">
-      <button
-        on.click={
-          travel.go_to_daily()
-          on.close()
-        }
-      >
-        <Icon name={icons.calendar_days}/>
-        "Today's town"
-      </button>
+      <TodaysTown on.choose={on.close()}/>
       for scale in Scale.all {
         <button
           on.click={
@@ -46,6 +38,32 @@ pub view Atlas(on.close) {
       }
     </div>
   </Dialog>
+}
+
+view TodaysTown(on.choose) {
+  var today = travel.todays_town()
+  live best = if @today is some(place) { game.best.stars(place.slug()) } else { 0 }
+
+  // The date can change while Towns is open, at midnight or when the device's clock is set.
+  task follow_date {
+    loop {
+      await sleep(1s)
+      @today = travel.todays_town()
+    }
+  }
+
+  <button
+    class="today"
+    aria-label="Today's town, {in_words(@best)}"
+    on.click={
+      travel.go_to_daily()
+      on.choose()
+    }
+  >
+    <Icon name={icons.calendar_days}/>
+    "Today's town"
+    <StarRow stars={@best}/>
+  </button>
 }
 
 view Postcard(number: Int, level: Level, on.choose) {

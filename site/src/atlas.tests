@@ -1,6 +1,6 @@
-import test_tabs { css, open_blank_tab, open_tab }
+import test_tabs { BrowserTab, css, open_blank_tab, open_tab, wait }
 import ./tour
-import ./playing { drive }
+import ./playing { best, drive }
 
 with test_tabs
 
@@ -27,4 +27,60 @@ test "every postcard's name has all the words and stars that it shows" {
     expect stars == index % 4
     expect tab.name_of(css(card)) == "{lines.join(", ").replace(" · ", ", ")}, {stars} of 3 stars"
   }
+}
+
+// Opens Towns, and reads the button for today's town. Its name has to agree with its picture.
+fn today(tab: BrowserTab) -> Text {
+  tab.click("Towns")
+  name = tab.name_of(css(".today"))
+  expect name.ends_with(", {tab.count(css(".today .won"))} of 3 stars")
+  tab.click("Close")
+  name
+}
+
+// The test's clock starts just after 09:00 UTC on 2027-03-01.
+test "today's town shows its best stars, which the next day's doesn't inherit" {
+  set_time_limit(3m)
+  tab = open_tab("/")
+  tab.set_frame_rate(2)
+  tab.click("Towns")
+  tab.click("Today's town, 0 of 3 stars")
+  expect best(tab) == "Best: 0 of 3 stars"
+  for (route, stars) in [("RLLRRLLSRLLRRS", 2), ("RLLRRLLSRLRL", 3), ("RLLRRLLSRLLRRS", 3)] {
+    drive(tab, route)
+    expect best(tab) == "Best: {stars} of 3 stars"
+    tab.click("Restart")
+    expect best(tab) == "Best: {stars} of 3 stars"
+    expect today(tab) == "Today's town, {stars} of 3 stars"
+  }
+
+  wait(24h)
+  expect today(tab) == "Today's town, 0 of 3 stars"
+  expect tab.address() == "/#daily-2027-03-01" and best(tab) == "Best: 3 of 3 stars"
+}
+
+// In Honolulu, the test's clock starts just after 23:00 on February 28.
+test "today's stars go by the device's date, even if midnight comes while Towns is open" {
+  tab = open_blank_tab()
+  tab.set_time_zone("Pacific/Honolulu")
+  tab.store(:local, "scores", `{"best":{"town-1":3,"daily-2027-02-28":2,"daily-2027-03-01":1}}`)
+  tab.visit("/#town-1")
+  wait(59m)
+  tab.click("Towns")
+  expect tab.name_of(css(".today")) == "Today's town, 2 of 3 stars"
+  wait(62s)
+  tab.click("Today's town, 1 of 3 stars")
+  expect tab.address() == "/#daily-2027-03-01" and best(tab) == "Best: 1 of 3 stars"
+}
+
+test "today's town has room for its stars on a phone" {
+  tab = open_tab("/")
+  tab.resize(360, 740)
+  tab.click("Towns")
+  (button, stars) = (tab.bounding_box(css(".today")), tab.bounding_box(css(".today .stars")))
+  expect button.x >= 0.0 and button.x + button.width <= 360.0
+  expect button.x <= stars.x and stars.x + stars.width <= button.x + button.width
+  expect button.y <= stars.y and stars.y + stars.height <= button.y + button.height
+  expect not tab.overflows_horizontally(css(".today"))
+  expect not tab.overflows_horizontally(css(".atlas"))
 }

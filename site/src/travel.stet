@@ -10,7 +10,10 @@ import ./tour
 
 pub fn go_to(next: Place) { router.push("#{next.slug()}") }
 
-pub fn go_to_daily() { go_to(:daily(locale.local_date(Clock.now()) else return)) }
+// The daily town for the date on the player's device.
+pub fn todays_town() -> Place? { Place.daily(try locale.local_date(Clock.now())) }
+
+pub fn go_to_daily() { go_to(todays_town() else return) }
 
 pub fn go_somewhere_new(scale: Scale) { go_to(:made_up(scale, u32(Random.below(1_000_000)))) }
 

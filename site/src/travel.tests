@@ -23,7 +23,7 @@ test "choosing the town that's open keeps its route" {
   drive(tab, "R")
   tab.click("Towns")
   tab.click(postcard("Little Echo"))
-  expect tally(tab) == "1 so far · par 4" and not tab.is_visible("Today's town")
+  expect tally(tab) == "1 so far · par 4" and not tab.is_visible(css(".atlas"))
 }
 
 test "a friend who follows the link to a new town gets the same one" {
@@ -43,7 +43,7 @@ test "today's town is named by its date" {
   tab.set_time_zone("UTC")
   tab.visit("/")
   tab.click("Towns")
-  tab.click("Today's town")
+  tab.click("Today's town, 0 of 3 stars")
   expect title(tab)[1] == "Daily town, {time.date(Clock.now())}" and tab.count(css(".car")) == 4
 }
 
@@ -54,7 +54,7 @@ test "the daily town goes by the date on the player's device" {
   tab.set_time_zone(zone)
   tab.visit("/")
   tab.click("Towns")
-  tab.click("Today's town")
+  tab.click("Today's town, 0 of 3 stars")
   expect tab.address() == "/#daily-{day}" and title(tab)[1] == "Daily town, {day}"
 }
 
