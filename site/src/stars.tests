@@ -73,3 +73,21 @@ test "the best stars fit beside a long name on a phone" {
   expect name.y <= stars.y and stars.y + stars.height <= name.y + name.height
   expect not tab.overflows_horizontally(css("html"))
 }
+
+// A nearly full browser can have room for a route and none for its stars.
+test "a saved win counts as the best, even if its stars weren't saved" {
+  (route, stars) = each(
+    ("right right left straight left left\n", 2),
+    ("right\nright left left", 3),
+    ("right right left straight left straight left left\n", 1),
+    ("right right left\n", 1),
+  )
+
+  tab = open_blank_tab()
+  tab.store(:local, "scores", `{"best":{"town-1":1}}`)
+  tab.store(:local, "route/town-1", route)
+  tab.visit("/#town-2")
+  tab.visit("/#town-1")
+  expect best(tab) == "Best: {stars} of 3 stars"
+  expect tab.stored(:local, "scores") == "\{\"best\":\{\"town-1\":{stars}}}"
+}
