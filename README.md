@@ -48,6 +48,8 @@ Where the brief is silent, the page decides:
 - The first time that the browser refuses to keep a route, a notice says so, and the game goes on.
   The notice stays until it's dismissed, and there's no other until the page is loaded again. Such a
   route lasts only until the player leaves its town. Stars that can't be kept have their own notice.
+  They show until a reload, or until another tab saves its stars. If the winning route was kept, they
+  come back when its town is opened.
 - The stars shown as a town's best are the most that the player has won there, and never another
   town's. Every town has them beside its name, all three empty if it was never won, and a screen
   reader hears "Best: 2 of 3 stars". In Towns, "Today's town" has those for the device's date, and is

@@ -8,7 +8,7 @@ import ./grid { Turn }
 import ./hints { Hint }
 import ./places { Place }
 import ./playhead { Playhead }
-import ./scores { Scores, stars_for }
+import ./scores { Scores, Stars, stars_for }
 import ./tour { Level }
 import ./tracing { Motion }
 import ./trip { Trip }
@@ -42,6 +42,10 @@ pub fn start(next_place: Place, next_level: Level) {
   (as_left, all_drawn) = routes.load(next_place, next_level.puzzle)
   jump_to(as_left)
   @drawn = all_drawn
+
+  // The browser may have had room for a win and none for its stars.
+  stars = stars_for(Trip.along(next_level.puzzle, @drawn))
+  if stars > @best_here { record(stars) }
 }
 
 fn jump_to(next: Trip) {
@@ -122,8 +126,13 @@ fn show(next: Trip) {
   @trip = next
   @playhead.chase(next)
   @hint = none
-  (slug, stars) = (@place.slug(), stars_for(next))
-  if stars > 0 { @saved.change(it => it.record(slug, stars)) }
+  stars = stars_for(next)
+  if stars > 0 { record(stars) }
+}
+
+fn record(stars: Stars) {
+  slug = @place.slug()
+  @saved.change(it => it.record(slug, stars))
 }
 
 task animate {
