@@ -112,7 +112,12 @@ they say nothing of a call that panics.
 - That each kind of town saves its stars under its own link, that hints are free, and that the daily
   town goes by the device's date.
 - That a town's route is saved, and comes back after a reload, a link or Back, and that directions
-  can be put back.
+  can be put back. Each kind of move is tried with storage full, where it has to bring the notice.
+- That a replay can't lose a win. Every key, every button on the satnav, and taps and drags over the
+  map are tried at each stage of one.
+- That the best stars on show are that town's own. Wins are shuffled among three towns and two tabs,
+  and the date changes with Towns open and closed.
+- The names that a screen reader is given. They're read from the page, and no real one has been tried.
 - The rest of turning a drag into directions. Random routes in the tour are dragged out and back.
 - Everything that the page draws and says. Page tests read back the streets, the lake, the list and
   the stars, and the places, trails, bays and roster lines of all five cars. They play the whole tour.

@@ -91,3 +91,16 @@ test "a saved win counts as the best, even if its stars weren't saved" {
   expect best(tab) == "Best: {stars} of 3 stars"
   expect tab.stored(:local, "scores") == "\{\"best\":\{\"town-1\":{stars}}}"
 }
+
+test "leaving town during a replay keeps the win, and takes no stars along" {
+  tab = open_tab("/#town-1")
+  tab.set_frame_rate(2)
+  drive(tab, "RRLL")
+  tab.click("Replay")
+  wait(each(100ms, 4300ms))
+  tab.visit("/#town-2")
+  wait(5s)
+  expect best(tab) == "Best: 0 of 3 stars"
+  tab.back()
+  expect best(tab) == "Best: 3 of 3 stars" and tab.is_visible("None shorter!")
+}
