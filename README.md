@@ -7,7 +7,8 @@ car obeys that list from its own street. Park them all at the picnic, with nobod
 Drag from the red car along the streets, and drag back to undo (the rules below give its two limits).
 You can also tap the next junction, or steer with the satnav's buttons or the arrow keys, by the
 driver's own left and right. There's a tour of twelve towns, a daily town, and new ones in three
-sizes. Each has a link to share. The satnav can give hints, replay a win and speak aloud.
+sizes. Each has a link to share. The satnav can give hints, replay a win and speak aloud. In the
+workshop you can build a town of your own, play it and send it to a friend.
 
 It's written in Stet, whose pages are experimental. It has only been tried in Chromium.
 
@@ -57,6 +58,51 @@ Where the brief is silent, the page decides:
 - A postcard's name, for a screen reader, has all that it shows: "1. Little Echo, 2 cars, par 4, 2 of
   3 stars".
 - The daily town goes by the date on the player's device.
+- Where the red car's own turn leads into the lake, its arrow and ring look like a warning.
+
+### Home-made towns
+
+These must always hold:
+
+- A link opens exactly the town that was built, on any device.
+- No town can be played until a list that brings its cars home has been found, however its link was
+  made.
+
+Building:
+
+- Towns has "Build a town", which opens the draft, and "Edit a copy of this town", which replaces the
+  draft with the open town's name and starting layout. The workshop is at `#workshop`. The town that
+  was being played stays open behind it, and a replay there skips to its end.
+- A town is 3 to 7 spots across and 3 to 5 down, and A1 is its top left. It has one picnic, on land,
+  and no street joins two lake spots. Each of up to five cars stands on an open street of its own,
+  with neither end in the lake or at the picnic. It waits at the end that it faces, and a dead end
+  swings it round. The first is red, and removing one moves the later ones up.
+- A car, a street or a picnic that would break those rules is refused, with the reason. So the picnic
+  can't be flooded, or put at the end of a car's street. Any other edit removes what it leaves no
+  place for, and says so.
+- A new car faces right or down, and choosing it again turns it round. A drag opens every street that
+  it passes over if the first was closed, and otherwise closes them.
+- On the map, the arrow keys move between spots and streets, and Enter or Space uses the tool. No key
+  drives while the workshop is open.
+- A name has up to 24 characters, counted as a reader would, so an accented letter or an emoji is one.
+  Any more are cut off. A blank name means "My town".
+- Undo and Redo take one whole edit, such as a drag, a copy or a spell of typing. They remember 1,000,
+  until the page is reloaded or another tab changes the draft, which all tabs share.
+- The verdict is the first that applies of "Add a picnic.", "Add at least two cars.", "Bo can't reach
+  the picnic.", "No list brings everyone home.", "Too tangled to check." and "Ready: par 4." Until
+  it's known, it's "Checking…". The search gives up after a set number of steps, and not a set time,
+  so every device agrees. Play and Copy link work only while the present draft is ready.
+
+Playing and sharing:
+
+- A built town is captioned "A home-made town", and "Next town" leads to a new village. Its stars and
+  its route belong to its layout, which is everything but its name, and includes its size and the order
+  of its cars. A copy of a tour, daily or new town starts with neither.
+- Play puts the town first in My towns, which has one postcard for each layout, under the name that it
+  had at its latest Play. Remove takes a postcard off, and keeps its stars and its route.
+- The browser keeps the draft and My towns, and the page says so when it can't.
+- A link holds the whole town, and opening one leaves the draft and My towns alone. One that's damaged,
+  breaks a rule or isn't ready gets "That link doesn't lead to a town.", and what was open stays.
 
 ## What's proved
 
