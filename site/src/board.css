@@ -22,6 +22,13 @@ svg { display: block; width: 100% }
 .signpost.hinted path { fill: #ffd34d }
 .signpost.hinted circle { stroke-width: 5; fill: #ffd34d66 }
 
+/* A turn into the lake is marked like roadworks, and doesn't beckon. */
+.signpost.wet { stroke: #1d2129 }
+.signpost.wet path { fill: #ff8a1f }
+.signpost.wet circle { stroke: #ff8a1f; stroke-width: 7; fill: #fff; animation: none }
+.signpost.wet .stripes { stroke: #1d2129; stroke-dasharray: 8.9; fill: none }
+.signpost text { font-size: 23px; font-weight: 900; text-anchor: middle; dominant-baseline: central; fill: #1d2129; stroke: none }
+
 @keyframes beckon { from { scale: 0.82 } }
 
 @media (prefers-reduced-motion: reduce) {

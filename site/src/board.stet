@@ -72,18 +72,25 @@ pub view Board() {
   </div>
 }
 
-// Rings a junction that the player's car can reach next, and points the way there.
+// Rings a junction that the player's car can reach next, and points the way there. If that's in the
+// lake, the ring has a warning sign in it, so that nobody has to go by its color.
 view Signpost(turn: Turn) {
   live way = game.trip.lead().heading.after(turn)
   live place = center(game.trip.destination(turn))
+  live is_wet = game.trip.puzzle.town.lake.has(game.trip.destination(turn))
 
   <g
     class="signpost"
     class.hinted={game.is_hinted(turn)}
+    class.wet={@is_wet}
     data-turn={turn.name}
     transform="translate({@place.svg()}) rotate({geometry.angle_of(@way).to_fixed(1)})"
   >
     <circle r="17"/>
     <path d="M0 {geometry.block - tracing.arrow_distance - 7.0}l10 15l-10 -3l-10 3z"/>
+    if @is_wet {
+      <circle class="stripes" r="17"/>
+      <text transform="rotate({(-geometry.angle_of(@way)).to_fixed(1)})">"!"</text>
+    }
   </g>
 }

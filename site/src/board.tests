@@ -208,3 +208,15 @@ test "nothing that's done on the map spoils a win, at any stage of its replay" {
 
   expect display(tab)[0] == "Everyone has arrived."
 }
+
+test "only a turn that would put the red car in the lake is marked with a warning" {
+  tab = open_tab("/")
+  expect tab.count(css(".signpost")) == 1 and tab.count(css(".wet")) == 0
+  drive(tab, "R")
+  expect tab.count(css(".signpost")) == 2 and tab.attribute(css(".wet"), "data-turn") == "left"
+  expect tab.texts(css(".signpost text")) == ["!"]
+
+  // Here a left would float Bo, and leave the red car dry.
+  tab.visit("/#town-2")
+  expect tab.count(css(".signpost[data-turn=left]")) == 1 and tab.count(css(".wet")) == 0
+}
