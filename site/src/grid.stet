@@ -69,6 +69,8 @@ pub fn Street.heading(self) -> Heading {
 
 pub fn Street.to(self) -> Spot { @from.next(@heading()) }
 
+pub fn Street.ends_at(self, spot: Spot) -> Bool { @from == spot or @to() == spot }
+
 // The street that leaves a spot joins it to its neighbor, and is the street that leads back.
 pub proof fn streets_run_both_ways(spot: Spot, heading: Heading) {
   spec (street, neighbor) = (spot.street(heading), spot.next(heading))
