@@ -42,3 +42,15 @@ pub fn little_echo() -> Layout {
   down = "A1-A2 B1-B2 C1-C2 D1-D2 A2-A3 B2-B3 C2-C3"
   layout_of(parts_of(4, 3, "{across} {down}", lake: "C3 D3", picnic: "B2", cars: "D1>D2 D2>C2"))
 }
+
+// Has every street open, and the picnic in the far corner.
+pub fn open_city(cars: Str) -> Layout {
+  var parts = parts_of(7, 5, "", picnic: "G5", cars: cars)
+  for spot in layout_of(parts_of(7, 5, "")).town().spots() {
+    for street in [spot.street(:east), spot.street(:south)] {
+      if parts.has_room_for(street) { parts.streets.add(street) }
+    }
+  }
+
+  layout_of(parts)
+}

@@ -100,6 +100,46 @@ pub fn Layout.of(parts: Parts) -> Layout? {
   Layout { parts }
 }
 
+// The layout that starts these cars in this town, or none if the workshop couldn't have built it.
+pub fn Layout.copy_of(town: Town, cars: [Car]) -> Layout? {
+  Layout.of(Parts {
+    width: try Width.of(town.width),
+    height: try Height.of(town.height),
+    streets: town.streets,
+    lake: town.lake,
+    picnic: town.picnic,
+    cars: cars.map(car => start_of(town, car)),
+  })
+}
+
+// A car with no street behind it has been swung round by a dead end, and came by the one ahead.
+fn start_of(town: Town, car: Car) -> Start {
+  back = car.heading.reversed()
+  street = car.spot.street(if town.has_street(car.spot, back) { back } else { car.heading })
+  Start { street, faces_from: street.from == car.spot }
+}
+
+// Until it has a picnic, the town's is off the map, where no street leads.
+pub fn Layout.town(self) -> Town {
+  claim (result.width, result.height) == (@parts.width, @parts.height)
+  claim result.streets == @parts.streets and result.lake == @parts.lake
+  claim if @parts.picnic is some(spot) { result.picnic == spot }
+
+  Parts { width, height, streets, lake, picnic, .. } = @parts
+  Town { width, height, streets, lake, picnic: picnic else Spot { x: -9, y: -9 } }
+}
+
+// The cars as they wait for the first direction.
+pub fn Layout.cars(self) -> List<Car> {
+  claim result.size == @parts.cars.size
+  claim every index, car in result {
+    car.status == :driving and car.spot == @parts.cars[index].ahead()
+  }
+
+  town = @town()
+  @parts.cars.map(car => town.arrive(car.ahead(), car.heading()))
+}
+
 // Which car is on this street.
 pub fn Layout.car_on(self, street: Street) -> Int? {
   @parts.cars.find_where(car => car.street == street)

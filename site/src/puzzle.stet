@@ -22,9 +22,31 @@ pub fn Puzzle.solve(town: Town, cars: [Car], patience: Int = 50_000) -> Puzzle? 
   claim if result is some(puzzle) { puzzle.town == town and puzzle.cars == cars }
 
   if cars.any(car => car.status != :driving or town.lake.has(car.spot)) { return none }
-  :found(solution) = search.shortest(town, cars, patience) else return none
-  if not directions.solves(town, cars, solution) { panic("the search's answer isn't a solution") }
-  Puzzle { town, cars, solution }
+  :solved(puzzle) = attempt(town, cars, patience) else return none
+  puzzle
+}
+
+pub type Attempt = solved(Puzzle) | impossible | gave_up
+
+// The same, for those who need to know why there's no puzzle.
+pub fn attempt(town: Town, cars: [Car], patience: Int) -> Attempt {
+  require cars.all(car => car.status == :driving and not town.lake.has(car.spot))
+  claim if result is :solved(puzzle) { puzzle.town == town and puzzle.cars == cars }
+  claim if result is :impossible {
+    every turns: List<Turn> { not is_solution(town, cars, turns) }
+  }
+
+  match search.shortest(town, cars, patience) {
+    :found(solution) => {
+      if not directions.solves(town, cars, solution) {
+        panic("the search's answer isn't a solution")
+      }
+
+      :solved(Puzzle { town, cars, solution })
+    }
+    :impossible => :impossible
+    :gave_up => :gave_up
+  }
 }
 
 // The fewest directions that will do.
