@@ -1,4 +1,5 @@
 // What the tests of home-made towns share. They name things as the workshop does.
+import random
 import ./grid { Heading, Spot, Street }
 import ./layout { Height, Layout, Parts, Start, Width }
 
@@ -53,4 +54,27 @@ pub fn open_city(cars: Str) -> Layout {
   }
 
   layout_of(parts)
+}
+
+// What comes of up to 300 edits at random, of which many are refused.
+pub fn jumbled(seed: Int) -> Layout {
+  var rng = random.new(seed), built = Layout.empty()
+  for _ in 0..rng.below(300) {
+    spot = rng.choice(built.town().spots()) else panic("the town has no spots")
+    car = Start.arriving(spot, Heading.all[rng.below(4)])
+    if not built.parts.has_room_for(car.street) { continue }
+    {
+      match rng.below(40) {
+        0 => built.resize(3 + rng.below(5), 3 + rng.below(3))
+        1 => built.place_picnic(spot)
+        2 | 3 => built.flood(spot)
+        4 => built.drain(spot)
+        5 => built.close_street(car.street)
+        6..=15 => built.place_car(car)
+        else => built.open_street(car.street)
+      }
+    } catch _ { continue }
+  }
+
+  built
 }

@@ -9,6 +9,13 @@ pub const most_cars = 5
 // A car as it was placed: on a street, and facing one end of it.
 pub data Start { street: Street, faces_from: Bool = false }
 
+// The car that has driven up to `spot`, going this way.
+pub fn Start.arriving(spot: Spot, heading: Heading) -> Start {
+  claim result.ahead() == spot and result.heading() == heading
+
+  Start { street: spot.street(heading.reversed()), faces_from: heading is :north | :west }
+}
+
 pub fn Start.ahead(self) -> Spot {
   if @faces_from { @street.from } else { @street.to() }
 }
@@ -115,8 +122,7 @@ pub fn Layout.copy_of(town: Town, cars: [Car]) -> Layout? {
 // A car with no street behind it has been swung round by a dead end, and came by the one ahead.
 fn start_of(town: Town, car: Car) -> Start {
   back = car.heading.reversed()
-  street = car.spot.street(if town.has_street(car.spot, back) { back } else { car.heading })
-  Start { street, faces_from: street.from == car.spot }
+  Start.arriving(car.spot, if town.has_street(car.spot, back) { car.heading } else { back })
 }
 
 // Until it has a picnic, the town's is off the map, where no street leads.
