@@ -41,7 +41,7 @@ hgroup {
   margin: 0;
   text-align: center;
 }
-h2 { margin: 0; font-size: 1.5rem }
+h2 { margin: 0; font-size: 1.5rem; overflow-wrap: anywhere }
 hgroup p { margin: 0; font-size: 1rem; color: var(--muted-foreground) }
 hgroup .caption { font-size: 0.85rem }
 hgroup .best { display: flex; align-self: center; font-size: 1.1rem }

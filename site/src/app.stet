@@ -23,7 +23,7 @@ view Page() {
     <Banner/>
     <main>
       <hgroup>
-        <h2>{game.level.name}</h2>
+        <h2 dir="auto">{game.level.name}</h2>
         <p class="best"><StarRow stars={game.best_here} prefix="Best: "/></p>
         <p class="caption">{game.place.caption()}</p>
         <p class="advice">{game.level.advice}</p>

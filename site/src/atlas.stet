@@ -42,7 +42,7 @@ pub view Atlas(on.close) {
 
 view TodaysTown(on.choose) {
   var today = travel.todays_town()
-  live best = if @today is some(place) { game.best.stars(place.slug()) } else { 0 }
+  live best = if @today is some(place) { game.best.stars(place.save_key()) } else { 0 }
 
   // The date can change while Towns is open, at midnight or when the device's clock is set.
   task follow_date {
@@ -71,7 +71,7 @@ view Postcard(number: Int, level: Level, on.choose) {
   live title = "{number}. {level.name}"
   live cars = "{level.puzzle.cars.size} cars"
   live par = "par {level.puzzle.par()}"
-  live best = game.best.stars(@place.slug())
+  live best = game.best.stars(@place.save_key())
 
   <button
     class="plain postcard"

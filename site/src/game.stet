@@ -30,7 +30,7 @@ pub live taken_off = if replay.running { 0 } else { @drawn.size - @trip.turns.si
 
 live saved = storage.slot("scores", Scores {})
 pub live best = @saved.value
-pub live best_here = @best.stars(@place.slug())
+pub live best_here = @best.stars(@place.save_key())
 
 // The last car has come to rest in its bay.
 pub live is_won = @trip.outcome() == :solved and @playhead.is_still()
@@ -131,8 +131,8 @@ fn show(next: Trip) {
 }
 
 fn record(stars: Stars) {
-  slug = @place.slug()
-  @saved.change(it => it.record(slug, stars))
+  save_key = @place.save_key()
+  @saved.change(it => it.record(save_key, stars))
 }
 
 task animate {

@@ -1,18 +1,27 @@
 // Every town that can be played, and the word that names it in a link.
 import random
 import time { Date }
+import ./draft { Draft }
 import ./planner { Scale }
+import ./spelling
 import ./tour { Level }
+import ./verdict
 
 // A tour's towns are numbered from 1.
-pub type Place = on_tour(number: Int) | daily(day: Date) | made_up(scale: Scale, seed: u32)
+pub type Place = on_tour(number: Int) | daily(day: Date) | made_up(scale: Scale, seed: u32) | home_made(Draft)
 
 pub fn Place.slug(self) -> Text {
   match self {
     :on_tour(number) => "town-{number}"
     :daily(day) => "daily-{day}"
     :made_up(scale, seed) => "{scale.name}-{seed}"
+    :home_made(built) => "home-{spelling.write(built)}"
   }
+}
+
+// What a town's stars and route are saved under. A home-made town keeps them when it's renamed.
+pub fn Place.save_key(self) -> Text {
+  if self is :home_made(built) { "home-{spelling.write_layout(built.layout)}" } else { @slug() }
 }
 
 pub fn parse(slug: Str) -> Place? {
@@ -20,12 +29,12 @@ pub fn parse(slug: Str) -> Place? {
   match kind {
     "town" => Place.on_tour(try rest.to_int())
     "daily" => Place.daily(try Date.parse(rest))
+    "home" => Place.home_made(try spelling.read(rest))
     else => Place.made_up(try Scale.from_name(kind), try u32.of(try rest.to_int()))
   }
 }
 
-// A link leads back to the place that it was made for. Stars are saved by slug, so this also keeps
-// two places from sharing theirs.
+// A link leads back to the place that it was made for.
 pub proof fn links_read_back(place: Place) { claim parse(place.slug()) == place }
 
 // What kind of town it is, to show beside its name.
@@ -34,16 +43,33 @@ pub fn Place.caption(self) -> Text {
     :on_tour(number) => "Town {number} of {tour.levels.size}"
     :daily(day) => "Daily town, {day}"
     :made_up(scale, _) => "A new {scale.name}"
+    :home_made(_) => "A home-made town"
   }
 }
 
-// Gives none if there's no such town, or if no town with a solution came of its seed.
+// Gives none if there's no such town, if no town with a solution came of its seed, or if it's
+// home-made and isn't ready.
 pub fn Place.level(self) -> Level? {
+  claim if self is :home_made(built) and result is some(level) {
+    level.name == built.title()
+      and level.puzzle.town == built.layout.town()
+      and level.puzzle.cars == built.layout.cars()
+  }
+
   match self {
     :on_tour(number) => if 1 <= number <= tour.levels.size { tour.levels[number - 1] } else { none }
     :daily(day) => invent(:village, seed_of(day))
     :made_up(scale, seed) => invent(scale, seed)
+    :home_made(built) => {
+      :ready(puzzle) = verdict.judge(built.layout) else return none
+      Level { name: built.title(), advice: advice_for(puzzle.cars.size), puzzle }
+    }
   }
+}
+
+fn advice_for(cars: Int) -> Text {
+  which = if cars == 2 { "both" } else { "all {cars}" }
+  "Park {which} cars at the picnic, and keep them out of the lake."
 }
 
 // The date's digits, as in 20270108.
@@ -67,7 +93,7 @@ fn invent(scale: Scale, seed: Int) -> Level? {
   name = "{adjective} {stems[rng.below(stems.size)]}{endings[rng.below(endings.size)]}"
   Level {
     name,
-    advice: "Park all {scale.cars} cars at the picnic, and keep them out of the lake.",
+    advice: advice_for(scale.cars),
     puzzle: try planner.plan(scale, seed),
   }
 }

@@ -13,6 +13,9 @@ pub fn postcard(name: Str) -> Text { css(".postcard[aria-label*='. {name},']") }
 // The satnav's headline, and the sentence below it.
 pub fn display(tab: BrowserTab) -> List<Text> { tab.texts(css(".display > *")) }
 
+// The town's name, and its caption.
+pub fn title(tab: BrowserTab) -> List<Text> { tab.texts(css("hgroup h2, hgroup .caption")) }
+
 pub fn tally(tab: BrowserTab) -> Text { tab.texts(css(".tally")).join("") }
 
 // What a screen reader hears for the stars beside the town's name.

@@ -30,7 +30,7 @@ pub fn load(place: Place, puzzle: Puzzle) -> (Trip, List<Turn>) {
   (Trip.along(puzzle, read(text.cut('\n').0)), whole.turns)
 }
 
-fn key_of(place: Place) -> Text { "route/{place.slug()}" }
+fn key_of(place: Place) -> Text { "route/{place.save_key()}" }
 
 fn written(turns: [Turn]) -> Text { turns.map(turn => turn.name).join(" ") }
 

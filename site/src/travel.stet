@@ -22,7 +22,7 @@ pub fn go_onward() {
   match game.place {
     :on_tour(number) if number < tour.levels.size => go_to(:on_tour(number + 1))
     :on_tour(_) => go_somewhere_new(:city)
-    :daily(_) => go_somewhere_new(:village)
+    :daily(_) | :home_made(_) => go_somewhere_new(:village)
     :made_up(scale, _) => go_somewhere_new(scale)
   }
 }
@@ -37,7 +37,7 @@ pub fn copy_link() {
 
 fn first_unsolved() -> Place {
   for number in 1..=tour.levels.size {
-    if game.best.stars(Place.on_tour(number).slug()) == 0 { return :on_tour(number) }
+    if game.best.stars(Place.on_tour(number).save_key()) == 0 { return :on_tour(number) }
   }
 
   :on_tour(1)
@@ -46,17 +46,23 @@ fn first_unsolved() -> Place {
 // Until the address has been followed, the game has the first town, without its saved route.
 var has_started = false
 
+// Returns false if there's no town to play there.
+fn open(place: Place) -> Bool {
+  // The town that's already open keeps its route, even if that couldn't be saved.
+  if @has_started and place == game.place { return true }
+  level = place.level() else return false
+  game.start(place, level)
+  @has_started = true
+  true
+}
+
 task follow_address {
   restart on router.fragment()
 
   slug = router.fragment()
   if slug.is_empty() {
     router.replace("#{first_unsolved().slug()}")
-  } else if places.parse(slug) is some(place) and place.level() is some(level) {
-    // The town that's already open keeps its route, even if that couldn't be saved.
-    if place != game.place or not @has_started { game.start(place, level) }
-    @has_started = true
-  } else {
+  } else if not (places.parse(slug) is some(place) and open(place)) {
     toasts.show("That link doesn't lead to a town.", kind: :warning)
     router.replace("#{game.place.slug()}")
   }
