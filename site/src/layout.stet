@@ -46,7 +46,7 @@ pub fn Parts.has_room_for(self, street: Street) -> Bool {
   @has_spot(street.from) and @has_spot(street.to())
 }
 
-fn Parts.is_under_water(self, street: Street) -> Bool {
+pub fn Parts.is_under_water(self, street: Street) -> Bool {
   @lake.has(street.from) and @lake.has(street.to())
 }
 

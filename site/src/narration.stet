@@ -153,7 +153,7 @@ fn subject(who: [Driver], one: Str, several: Str) -> Text {
   "{listed(who.map(driver => driver.title), "and")} {verb}"
 }
 
-fn listed(words: [Str], conjunction: Str) -> Text {
+pub fn listed(words: [Str], conjunction: Str) -> Text {
   last = words.size - 1
   if last == 0 { words[0] } else { "{words[..last].join(", ")} {conjunction} {words[last]}" }
 }
