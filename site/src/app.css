@@ -29,7 +29,7 @@ main {
   gap: 12px 20px;
   align-items: start;
 }
-main > :global(.satnav) { grid-area: 1 / 2 / 3; align-self: stretch }
+main > :global(.satnav), main > :global(.bench) { grid-area: 1 / 2 / 3; align-self: stretch }
 
 hgroup {
   display: flex;

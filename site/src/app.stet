@@ -4,10 +4,12 @@ import site
 import widgets/toasts
 import widgets/tooltips
 import ./atlas { Atlas }
+import ./bench { Bench, Toolbox }
 import ./board { Board }
 import ./game
 import ./help { Help }
 import ./keys
+import ./plot { Plot }
 import ./satnav { Satnav }
 import ./stars { StarRow }
 import ./travel
@@ -19,17 +21,23 @@ const config = site.Config { base: "./" }
 with voice.Speaker = voice.BrowserSpeaker {}
 
 view Page() {
-  <div class="page" on.keydown={keys.press(event)}>
+  <div class="page" on.keydown={if not travel.is_in_workshop { keys.press(event) }}>
     <Banner/>
     <main>
-      <hgroup>
-        <h2 dir="auto">{game.level.name}</h2>
-        <p class="best"><StarRow stars={game.best_here} prefix="Best: "/></p>
-        <p class="caption">{game.place.caption()}</p>
-        <p class="advice">{game.level.advice}</p>
-      </hgroup>
-      <Board key={game.place.slug()}/>
-      <Satnav/>
+      if travel.is_in_workshop {
+        <Toolbox/>
+        <Plot/>
+        <Bench/>
+      } else {
+        <hgroup>
+          <h2 dir="auto">{game.level.name}</h2>
+          <p class="best"><StarRow stars={game.best_here} prefix="Best: "/></p>
+          <p class="caption">{game.place.caption()}</p>
+          <p class="advice">{game.level.advice}</p>
+        </hgroup>
+        <Board key={game.place.slug()}/>
+        <Satnav/>
+      }
     </main>
     <toasts.ToastList/>
     <tooltips.Tooltips/>
@@ -47,10 +55,12 @@ view Banner() {
       if voice.is_on { <Icon name={icons.volume_2}/> } else { <Icon name={icons.volume_x}/> }
       <span class="wide-only">"Voice"</span>
     </button>
-    <button class="ghost" aria-label="Copy link" on.click={await travel.copy_link()}>
-      <Icon name={icons.link}/>
-      <span class="wide-only">"Copy link"</span>
-    </button>
+    if not travel.is_in_workshop {
+      <button class="ghost" aria-label="Copy link" on.click={await travel.copy_link()}>
+        <Icon name={icons.link}/>
+        <span class="wide-only">"Copy link"</span>
+      </button>
+    }
     <button class="ghost" aria-label="How to play" on.click={@shows_help = true}>
       <Icon name={icons.circle_question_mark}/>
       <span class="wide-only">"How to play"</span>

@@ -3,7 +3,7 @@
 header { display: flex; justify-content: space-between; align-items: center }
 h2 { margin: 0 }
 
-ol, .elsewhere {
+ol, .elsewhere, .building {
   display: grid;
   grid-template-columns: repeat(auto-fill, minmax(min(11rem, 45%), 1fr));
   gap: 10px;
@@ -13,7 +13,8 @@ ol, .elsewhere {
 }
 li { margin: 0 }
 .elsewhere { margin-top: 12px }
-.elsewhere button { height: auto; min-height: 2.75rem; padding-inline: 6px; white-space: normal }
+.building { margin-bottom: 12px; grid-template-columns: 1fr 1fr }
+.elsewhere button, .building button { height: auto; min-height: 2.75rem; padding-inline: 6px; white-space: normal }
 .today { flex-wrap: wrap; align-content: center; row-gap: 2px }
 
 .postcard {

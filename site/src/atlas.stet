@@ -18,6 +18,17 @@ pub view Atlas(on.close) {
         <Icon name={icons.x}/>
       </button>
     </header>
+    <div class="building">
+      <button
+        on.click={
+          travel.go_to_workshop()
+          on.close()
+        }
+      >
+        <Icon name={icons.hammer}/>
+        "Build a town"
+      </button>
+    </div>
     <ol>
       for index, level in tour.levels key index {
         <li><Postcard number={index + 1} level={level} on.choose={on.close()}/></li>

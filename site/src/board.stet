@@ -48,7 +48,7 @@ pub view Board() {
     <svg class="backdrop" viewBox="0 0 {@corner.svg()}" aria-hidden="true">
       <Terrain town={@puzzle.town}/>
       <Scenery town={@puzzle.town}/>
-      <cars.Bays puzzle={@puzzle}/>
+      <cars.Bays town={@puzzle.town} count={@puzzle.cars.size}/>
     </svg>
     <svg
       class="map"

@@ -3,13 +3,12 @@ import ./drivers { Driver }
 import ./geometry { Point }
 import ./narration
 import ./poses { Instant, Pose }
-import ./puzzle { Puzzle }
-import ./town { Status }
+import ./town { Car, Status, Town }
 import ./trip { Trip }
 
-pub view Bays(puzzle: Puzzle) {
-  for index in 0..puzzle.cars.size {
-    pose = poses.bay(puzzle.town, index, puzzle.cars.size)
+pub view Bays(town: Town, count: Int) {
+  for index in 0..count {
+    pose = poses.bay(town, index, count)
     <rect
       class="bay"
       x="-10"
@@ -47,6 +46,18 @@ pub view Traffic(trip: Trip, time: F64) {
       pose={poses.during(trip, index, now)}
       status={trip.journeys[index][now.step].status}
       is_waiting={is_waiting(trip, index, now)}
+    />
+  }
+}
+
+// Cars that have yet to hear a direction.
+pub view Waiting(town: Town, cars: [Car]) {
+  for index in reverse 0..cars.size {
+    <Sprite
+      driver={Driver.all[index]}
+      pose={poses.resting(town, cars, index)}
+      status={cars[index].status}
+      is_waiting={false}
     />
   }
 }

@@ -113,6 +113,12 @@ pub action replay() {
   }
 }
 
+pub fn skip_replay() {
+  if not replay.running { return }
+  replay.stop()
+  jump_to(Trip.along(@level.puzzle, @drawn))
+}
+
 // Only the player's own moves come here, so a replay leaves the whole win saved.
 fn move_to(next: Trip) {
   replay.stop()

@@ -17,8 +17,9 @@ pub table Kind | room: F64 {
 // `variety` picks a color, a size or a way to face.
 pub data Feature { kind: Kind, point: Point, variety: Int }
 
-pub fn features(town: Town) -> List<Feature> {
-  var rng = random.new(town.streets.size * 1000 + town.picnic.x * 10 + town.picnic.y)
+// A draft has a `seed` of its own, so that its trees don't all move at each edit.
+pub fn features(town: Town, seed: Int? = none) -> List<Feature> {
+  var rng = random.new(seed else (town.streets.size * 1000 + town.picnic.x * 10 + town.picnic.y))
   var placed = List<Feature>()
   for spot in town.spots() {
     middle = center(spot).plus(Point { x: block / 2.0, y: block / 2.0 })

@@ -29,3 +29,24 @@ pub fn place_of(tab: BrowserTab, driver: Str) -> Text {
 }
 
 fn first_argument(transform: Str) -> Str { (transform.cut('(').1 else "").cut(')').0 }
+
+pub fn open_workshop(tab: BrowserTab) {
+  tab.click("Towns")
+  tab.click("Build a town")
+}
+
+// The button over a spot or a street of the draft, such as "B2" or "B2-C2".
+pub fn cell(name: Str) -> Text { css(".plot [aria-label^='{name.replace("-", "–")},']") }
+
+// Picks a tool, and clicks on each of the cells, which have spaces between their names.
+pub fn build(tab: BrowserTab, tool: Str, names: Str) {
+  tab.click(tool)
+  for name in names.words() { tab.click(cell(name)) }
+}
+
+// What a screen reader hears for each of the cells.
+pub fn labels(tab: BrowserTab, names: Str) -> List<Text> {
+  names.words().list().map(name => tab.name_of(cell(name)))
+}
+
+pub fn note(tab: BrowserTab) -> Text { tab.texts(css(".note")).join("") }

@@ -6,8 +6,8 @@ const roofs: List<Literal> = ["#dd8f73", "#c7a58a", "#93a7b8", "#e0b27c", "#bf8b
 const leaves: List<Literal> = ["#6fb268", "#82bf6b", "#5ea46b"]
 const petals: List<Literal> = ["#fff", "#fff1a8", "#ffd3e0"]
 
-pub view Scenery(town: Town) {
-  for index, feature in landscape.features(town) key index {
+pub view Scenery(town: Town, seed: Int? = none) {
+  for index, feature in landscape.features(town, seed: seed) key index {
     variety = feature.variety
     <g class={feature.kind.name} transform="translate({feature.point.svg()})">
       match feature.kind {

@@ -1,4 +1,4 @@
-// Which town is open. The address says, so every town has a link and Back works.
+// Which town is open, and whether the workshop is in front of it. The address says, so every town has a link and Back works.
 import browser
 import locale
 import router
@@ -7,6 +7,12 @@ import ./game
 import ./places { Place }
 import ./planner { Scale }
 import ./tour
+
+const workshop_slug = "workshop"
+
+pub var is_in_workshop = false
+
+pub fn go_to_workshop() { router.push("#{workshop_slug}") }
 
 pub fn go_to(next: Place) { router.push("#{next.slug()}") }
 
@@ -62,8 +68,14 @@ task follow_address {
   slug = router.fragment()
   if slug.is_empty() {
     router.replace("#{first_unsolved().slug()}")
-  } else if not (places.parse(slug) is some(place) and open(place)) {
+  } else if slug == workshop_slug {
+    if not @has_started { _ = open(first_unsolved()) }
+    game.skip_replay()
+    @is_in_workshop = true
+  } else if places.parse(slug) is some(place) and open(place) {
+    @is_in_workshop = false
+  } else {
     toasts.show("That link doesn't lead to a town.", kind: :warning)
-    router.replace("#{game.place.slug()}")
+    router.replace("#{if @is_in_workshop { workshop_slug } else { game.place.slug() }}")
   }
 }

@@ -1,0 +1,93 @@
+import test_tabs { css, open_tab, wait }
+import ./playing { build, cell, drive, labels, note, open_workshop, place_of, tally }
+
+with test_tabs
+
+test "the first draft is empty and 5 by 4, with lettered columns and numbered rows" {
+  tab = open_tab("/")
+  open_workshop(tab)
+  expect tab.texts(css(".plot .column")) == ["A", "B", "C", "D", "E"]
+  expect tab.texts(css(".plot .line")) == ["1", "2", "3", "4"]
+  expect tab.count(css("[aria-label$=', land']")) == 20
+  expect tab.count(css("[aria-label$=', closed']")) == 31
+  expect tab.count(css(".picnic, .car, .junction")) == 0
+}
+
+test "the draft is drawn as a town, and is still there after a reload" {
+  tab = open_tab("/#workshop")
+  build(tab, "Street", "A1-B1 B1-C1 B1-B2 C1-C2 D1-E1 D1-E1")
+  build(tab, "Lake", "C2 E4 E4")
+  build(tab, "Picnic", "A3 B2")
+  build(tab, "Car", "A1-B1 B1-C1 B1-C1")
+  tab.reload()
+  expect labels(tab, "A1-B1 B1-C1 D1-E1")
+    == ["A1–B1, the red car, facing B1", "B1–C1, Bo, facing B1", "D1–E1, closed"]
+  expect labels(tab, "C2 E4 A3 B2") == ["C2, lake", "E4, land", "A3, land", "B2, picnic"]
+  expect tab.attribute(css(".picnic"), "transform") == "translate(172.0 172.0)"
+  expect tab.count(css(".junction")) == 3 and tab.count(css(".slipway")) == 1
+  expect place_of(tab, "you") == "147.0 72.0 at 90.0"
+  expect place_of(tab, "bo") == "197.0 72.0 at 270.0"
+}
+
+test "a car that faces a dead end is swung round, and can be chosen where it's drawn" {
+  tab = open_tab("/#workshop")
+  build(tab, "Street", "A1-B1 A1-A2")
+  build(tab, "Car", "A1-B1")
+  expect place_of(tab, "you") == "176.0 72.0 at 270.0"
+  build(tab, "Car", "B1")
+  expect place_of(tab, "you") == "97.0 72.0 at 270.0"
+  build(tab, "Car", "B1")
+  expect note(tab) == "Choose a street for a car, or a car to turn it round."
+}
+
+test "no key drives in the workshop, and the town behind it is left as it was" {
+  tab = open_tab("/#town-1")
+  drive(tab, "R")
+  open_workshop(tab)
+  for key in ["right", "up", "h", "backspace", "down", "r"] {
+    tab.press_in("Street", key)
+    tab.press_in(cell("B2"), key)
+  }
+
+  tab.click("Back to Little Echo")
+  expect tally(tab) == "1 so far · par 4" and tab.count(css(".hinted, .put-back")) == 0
+}
+
+test "going to the workshop during a replay keeps the win" {
+  tab = open_tab("/#town-1")
+  tab.set_frame_rate(2)
+  drive(tab, "RRLL")
+  tab.click("Replay")
+  wait(1500ms)
+  open_workshop(tab)
+  tab.back()
+  expect tally(tab) == "4 so far · par 4" and tab.is_visible("None shorter!")
+}
+
+test "a bad link leaves the workshop open" {
+  tab = open_tab("/#workshop")
+  tab.visit("/#home-4x3")
+  expect tab.is_visible("That link doesn't lead to a town.")
+  expect tab.address() == "/#workshop" and tab.is_visible("Workshop")
+}
+
+test "a draft that can't be saved says so, until it can be" {
+  warning = "Your draft couldn't be saved on this device."
+  tab = open_tab("/#workshop")
+  tab.set_storage_full(true)
+  build(tab, "Street", "A1-B1 B1-C1")
+  expect tab.is_visible(warning) and labels(tab, "A1-B1 B1-C1") == ["A1–B1, open", "B1–C1, open"]
+  tab.set_storage_full(false)
+  build(tab, "Street", "B1-C1")
+  expect not tab.is_visible(warning)
+  tab.reload()
+  expect labels(tab, "A1-B1 B1-C1") == ["A1–B1, open", "B1–C1, closed"]
+}
+
+test "a saved draft that makes no sense gives way to an empty one" {
+  tab = open_tab("/#workshop")
+  tab.store(:local, "draft", each("nonsense", `"9x9.Z1"`))
+  tab.reload()
+  build(tab, "Picnic", "E4")
+  expect labels(tab, "E4") == ["E4, picnic"]
+}
