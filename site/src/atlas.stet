@@ -9,6 +9,7 @@ import ./planner { Scale }
 import ./terrain { Terrain }
 import ./tour { Level }
 import ./travel
+import ./workshop
 
 pub view Atlas(on.close) {
   <Dialog class="atlas" aria-label="Towns" on.close={on.close()}>
@@ -27,6 +28,16 @@ pub view Atlas(on.close) {
       >
         <Icon name={icons.hammer}/>
         "Build a town"
+      </button>
+      <button
+        on.click={
+          workshop.copy_town(game.level)
+          travel.go_to_workshop()
+          on.close()
+        }
+      >
+        <Icon name={icons.pencil}/>
+        "Edit a copy of this town"
       </button>
     </div>
     <ol>

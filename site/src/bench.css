@@ -18,6 +18,20 @@ h2 { margin: 0; font-size: 1.5rem; outline: 0 }
 .note { margin: 4px 0 0; line-height: 1.35; font-weight: 600; color: #ffe08a }
 .alert { margin: 0 }
 
+.pair { display: flex; gap: 8px }
+.pair button { flex: 1; min-height: 2.5rem }
+.pair button, li button { border: 0; background: #343e4c; touch-action: manipulation }
+.pair button:hover:enabled, li button:hover { background: #435062 }
+
+.particulars { display: grid; grid-template-columns: minmax(0, 1fr) 4rem 4rem; gap: 8px }
+label { margin: 0 }
+input, select { width: 100%; min-width: 0 }
+
+ul { display: grid; gap: 6px; margin: 0; padding: 0; list-style: none; outline: 0 }
+li { display: grid; grid-template-columns: auto 1fr auto auto; align-items: center; gap: 8px; margin: 0; font-size: 0.85rem; line-height: 1.2 }
+li small { display: block; color: #aeb8c5 }
+.mark { display: grid; place-items: center; width: 1.5rem; height: 1.5rem; border-radius: 7px; font-weight: 800 }
+
 .leave { height: auto; min-height: 2.5rem; margin-top: auto; white-space: normal; overflow-wrap: anywhere }
 
 @media (width < 800px) and (orientation: portrait), (width < 600px) {

@@ -1,7 +1,10 @@
 // The workshop's controls: the tools above the map, and the panel beside it.
 import icons { Icon }
+import ./drivers { Driver }
 import ./game
+import ./layout { Height, Width }
 import ./travel
+import ./wording { capitalized, car_name }
 import ./workshop { Tool }
 
 pub view Toolbox() {
@@ -36,9 +39,92 @@ pub view Bench() {
     if workshop.is_unsaved {
       <p class="alert warning" role="alert">"Your draft couldn't be saved on this device."</p>
     }
+    <div class="pair">
+      <button disabled={not workshop.can_undo} on.click={workshop.undo()}>
+        <Icon name={icons.undo_2}/>
+        "Undo"
+      </button>
+      <button disabled={not workshop.can_redo} on.click={workshop.redo()}>
+        <Icon name={icons.redo_2}/>
+        "Redo"
+      </button>
+    </div>
+    <Particulars/>
+    <Garage/>
     <button class="ghost leave" on.click={travel.go_to(game.place)}>
       <Icon name={icons.arrow_left}/>
       <span>"Back to " <bdi>{game.level.name}</bdi></span>
     </button>
   </section>
+}
+
+view Particulars() {
+  live width = workshop.layout.parts.width
+  live height = workshop.layout.parts.height
+
+  fn resize(across: Width, down: Height) { workshop.change(it => it.resize(across, down)) }
+
+  <div class="particulars">
+    <label>
+      "Name"
+      <input
+        dir="auto"
+        autocomplete="off"
+        placeholder="My town"
+        value={workshop.draft.name[..]}
+        on.input={workshop.rename(value)}
+        on.blur={workshop.end_edit()}
+      />
+    </label>
+    <label>
+      "Across"
+      <select value={@width} on.change={resize(value, @height)}>
+        for count in 3..=7 { <option value={count}>"{count}"</option> }
+      </select>
+    </label>
+    <label>
+      "Down"
+      <select value={@height} on.change={resize(@width, value)}>
+        for count in 3..=5 { <option value={count}>"{count}"</option> }
+      </select>
+    </label>
+  </div>
+}
+
+view Garage() {
+  <ul aria-label="Cars" tabindex="-1">
+    for index, car in workshop.layout.parts.cars key car.street {
+      driver = Driver.all[index]
+      <li>
+        <span
+          class="mark"
+          aria-hidden="true"
+          style.background-color={driver.color}
+          style.color={driver.ink}
+        >
+          {driver.mark()}
+        </span>
+        <div>
+          <b>{capitalized(car_name(index))}</b>
+          <small>{wording.whereabouts(workshop.layout, index)}</small>
+        </div>
+        <button
+          class="icon"
+          aria-label="Turn {car_name(index)} round"
+          data-tip="Turn round"
+          on.click={workshop.change(it => it.turn_car(index))}
+        >
+          <Icon name={icons.arrow_left_right}/>
+        </button>
+        <button
+          class="icon"
+          aria-label="Remove {car_name(index)}"
+          data-tip="Remove"
+          on.click={workshop.change(it => it.remove_car(index))}
+        >
+          <Icon name={icons.x}/>
+        </button>
+      </li>
+    }
+  </ul>
 }

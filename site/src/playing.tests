@@ -35,6 +35,11 @@ pub fn open_workshop(tab: BrowserTab) {
   tab.click("Build a town")
 }
 
+pub fn edit_a_copy(tab: BrowserTab) {
+  tab.click("Towns")
+  tab.click("Edit a copy of this town")
+}
+
 // The button over a spot or a street of the draft, such as "B2" or "B2-C2".
 pub fn cell(name: Str) -> Text { css(".plot [aria-label^='{name.replace("-", "–")},']") }
 

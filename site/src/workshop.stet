@@ -1,9 +1,11 @@
 // The town that's being built. Every control in the workshop changes it through the functions here.
+import extra/undo { History }
 import storage
 import ./cells { Cell }
-import ./draft { Draft }
+import ./draft { Draft, most_characters, name_from }
 import ./layout { Layout, Refusal, Start }
 import ./spelling
+import ./tour { Level }
 import ./wording
 
 pub table Tool | label: Str | help: Str {
@@ -18,13 +20,74 @@ pub var tool = Tool.street
 // Why the latest edit was refused, or what it removed.
 pub var note = ""
 
-live saved = storage.slot("draft", "", shows_notice: false)
+live saved = storage.slot("draft", "", shows_notice: false, on.outside_change: forget_edits())
 pub live draft = spelling.read(@saved.value) else Draft { name: "", layout: Layout.empty() }
 pub live layout = @draft.layout
 pub live is_unsaved = @saved.has_failed
 
+var history = History<Draft>.new()
+
+// The draft as it was before an edit that's still going on, such as a spell of typing.
+var before_edit: Draft? = none
+live is_midway = @before_edit is some(before) and before != @draft
+
+pub live can_undo = @is_midway or @history.can_undo()
+pub live can_redo = not @is_midway and @history.can_redo()
+
 fn keep(next: Draft) {
   if next != @draft { @saved.set(spelling.write(next)) }
+}
+
+// Makes a change that belongs to the edit that's going on, or else begins one.
+fn extend_edit(next: Draft) {
+  if @before_edit is none { @before_edit = @draft }
+  keep(next)
+}
+
+pub fn end_edit() {
+  if @before_edit is some(before) and @is_midway { @history.record(before) }
+  @before_edit = none
+}
+
+fn make_whole_edit(next: Draft) {
+  end_edit()
+  extend_edit(next)
+  end_edit()
+}
+
+// Another tab has changed the draft, and an undo here would erase its work.
+fn forget_edits() {
+  @history.clear()
+  @before_edit = none
+  @note = ""
+}
+
+pub fn undo() {
+  end_edit()
+  var next = copy @draft
+  @history.undo(edit next)
+  keep(next)
+  @note = ""
+}
+
+pub fn redo() {
+  end_edit()
+  var next = copy @draft
+  @history.redo(edit next)
+  keep(next)
+  @note = ""
+}
+
+pub fn rename(typed: Str) {
+  name = name_from(typed)
+  @note = if name == typed { "" } else { "A name can have up to {most_characters} characters." }
+  extend_edit(Draft { ..@draft, name })
+}
+
+pub fn copy_town(level: Level) {
+  copied = Layout.copy_of(level.puzzle.town, level.puzzle.cars) else panic("it breaks a rule")
+  make_whole_edit(Draft { name: name_from(level.name), layout: copied })
+  @note = ""
 }
 
 pub fn change(make_edit: fn(edit Layout) fails Refusal) {
@@ -35,7 +98,7 @@ pub fn change(make_edit: fn(edit Layout) fails Refusal) {
   }
 
   @note = wording.losses(@layout, next.layout)
-  keep(next)
+  make_whole_edit(next)
 }
 
 pub fn pick(next: Tool) {
