@@ -36,3 +36,25 @@ pub fn Cell.next(self, heading: Heading) -> Cell {
     :street(street) => :street(Street { ..street, from: street.from.next(heading) })
   }
 }
+
+// The streets that a pointer passes over along a straight line, in order.
+pub fn streets_along(layout: Layout, from: Point, to: Point) -> List<Street> {
+  streets = all(layout).filter_map(cell => if cell is :street(street) { street } else { none })
+  strides = (from.distance(to) / 10.0).ceil().to_int_clamped(1, 400)
+  var passed = Set<Street>()
+  for count in 0..=strides {
+    point = from.mix(to, F64(count) / F64(strides))
+    if streets.first_where(street => is_over(street, point)) is some(street) { passed.add(street) }
+  }
+
+  passed.keys()
+}
+
+// What counts is a band across the street's middle. It's wide and thin, so a hand can stray well
+// off the road that it's following without catching the side streets.
+fn is_over(street: Street, point: Point) -> Bool {
+  middle = Cell.street(street).middle()
+  (dx, dy) = ((point.x - middle.x).abs(), (point.y - middle.y).abs())
+  (along, across) = if street.runs_east { (dx, dy) } else { (dy, dx) }
+  along <= 12.0 and across <= 35.0
+}

@@ -1,4 +1,4 @@
-import ./building { jumbled }
+import ./building { jumbled, street_at }
 
 test "the arrow keys reach every part of the map, and each is undone by its opposite" (seed: Int) {
   layout = jumbled(seed)
@@ -13,4 +13,17 @@ test "the arrow keys reach every part of the map, and each is undone by its oppo
   }
 
   expect reached == Set.of(all(layout))
+}
+
+test "a drag along a road takes just that road, however quick, and even well off its middle" {
+  stray = each(-34.0, 0.0, 34.0)
+  (from, to) = (Point { x: 372.0, y: 172.0 + stray }, Point { x: -300.0, y: 172.0 + stray })
+  expect streets_along(Layout.empty(), from, to)
+    == ["C2-D2", "B2-C2", "A2-B2"].map(it => street_at(it))
+}
+
+test "a drag across streets takes each one that it crosses" {
+  (from, to) = (Point { x: 72.0, y: 122.0 }, Point { x: 272.0, y: 122.0 })
+  expect streets_along(Layout.empty(), from, to)
+    == ["A1-A2", "B1-B2", "C1-C2"].map(it => street_at(it))
 }

@@ -9,6 +9,7 @@
   user-select: none;
   touch-action: manipulation;
 }
+.with-street { touch-action: none }
 
 svg { display: block; width: 100% }
 .faint { opacity: 0.5 }

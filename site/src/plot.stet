@@ -1,7 +1,7 @@
 // The draft's map. It's drawn as a town is in play, with a button over each spot and street.
 import ./cars
 import ./cells { Cell }
-import ./geometry { block, center, strokes }
+import ./geometry { Point, block, center, strokes }
 import ./grid { Heading, Spot }
 import ./scenery { Scenery }
 import ./terrain { Terrain }
@@ -18,14 +18,61 @@ table heading_of(key: Str) -> Heading? {
   else         => none
 }
 
+// The pointer that's down, and where on the map it last was. The first street that it passes over
+// decides whether it opens streets or closes them.
+data Stroke { pointer: Int, point: Point, opens: Bool? = none }
+
 pub view Plot() {
+  var stroke: Stroke? = none
+
+  // The browser sends a click at the end of some drags, which mustn't count as well.
+  var has_dragged = false
+
   // The Tab key stops at one button, and the arrow keys go on from there.
   var last_focused = top_left
   live cursor = if @last_focused.is_in(workshop.layout) { @last_focused } else { top_left }
   live town = workshop.layout.town()
   live corner = geometry.extent(@town)
 
-  fn move_cursor(event: KeyEvent) {
+  // This event is measured from the cell's own button, which is a block across.
+  fn begin(cell: Cell, event: PointerEvent) {
+    if event.button != 0 or @stroke is not none { return }
+    @has_dragged = false
+    if workshop.tool != :street { return }
+    (dx, dy) = (event.x / event.width - 0.5, event.y / event.height - 0.5)
+    point = cell.middle().plus(Point { x: dx * block, y: dy * block })
+    @stroke = Stroke { pointer: event.id, point }
+  }
+
+  fn extend(event: PointerEvent) {
+    last = @stroke else return
+    if last.pointer != event.id { return }
+    point = Point { x: event.x * @corner.x / event.width, y: event.y * @corner.y / event.height }
+    var opens = last.opens
+    for street in cells.streets_along(workshop.layout, last.point, point) {
+      if opens is none { workshop.begin_drag() }
+      mode = opens else (not workshop.layout.parts.streets.has(street))
+      workshop.drag_over(street, mode)
+      opens = mode
+      @has_dragged = true
+    }
+
+    @stroke = Stroke { ..last, point, opens }
+  }
+
+  fn end(event: PointerEvent) {
+    if @stroke?.pointer != event.id { return }
+    @stroke = none
+    workshop.end_edit()
+  }
+
+  fn choose(cell: Cell) {
+    if not @has_dragged { workshop.use_tool(cell) }
+    @has_dragged = false
+  }
+
+  fn press_key(event: KeyEvent) {
+    if @stroke is none { @has_dragged = false }
     heading = heading_of(event.key) else return
     if event.alt or event.ctrl or event.meta { return }
     event.prevent_default()
@@ -38,7 +85,10 @@ pub view Plot() {
     role="application"
     aria-label="Map of the draft. The arrow keys move, and Enter uses the tool."
     style.--shape="{@corner.x / @corner.y}"
-    on.keydown={move_cursor(event)}
+    on.keydown={press_key(event)}
+    on.pointermove={extend(event)}
+    on.pointerup={end(event)}
+    on.pointercancel={end(event)}
   >
     <svg viewBox="0 0 {@corner.svg()}" aria-hidden="true">
       <Terrain town={@town}/>
@@ -49,6 +99,7 @@ pub view Plot() {
       }
       <cars.Waiting town={@town} cars={workshop.layout.cars()}/>
     </svg>
+    // Having both pointer handlers makes a button follow a drag, even off the map.
     for cell in cells.all(workshop.layout) key wording.cell_name(cell) {
       <button
         id={id_of(cell)}
@@ -60,7 +111,9 @@ pub view Plot() {
         style.top="{100.0 * cell.middle().y / @corner.y}%"
         style.width="{100.0 * block / @corner.x}%"
         on.focus={@last_focused = cell}
-        on.click={workshop.use_tool(cell)}
+        on.click={choose(cell)}
+        on.pointerdown={begin(cell, event)}
+        on.pointermove={}
       ></button>
     }
   </div>

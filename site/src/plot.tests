@@ -1,5 +1,5 @@
-import test_tabs { css, open_tab, wait }
-import ./playing { build, cell, drive, labels, note, open_workshop, place_of, tally }
+import test_tabs { BrowserTab, css, open_tab, wait }
+import ./playing { build, cell, drive, edit_a_copy, labels, note, open_workshop, place_of, tally }
 
 with test_tabs
 
@@ -90,4 +90,94 @@ test "a saved draft that makes no sense gives way to an empty one" {
   tab.reload()
   build(tab, "Picnic", "E4")
   expect labels(tab, "E4") == ["E4, picnic"]
+}
+
+const map = css(".plot")
+
+// Drags with the mouse or a finger through the middle of each cell.
+fn drag(tab: BrowserTab, names: Str, by_touch: Bool = false) {
+  origin = tab.bounding_box(map)
+  for index, name in names.words().list() {
+    box = tab.bounding_box(cell(name))
+    (x, y) = (box.x + box.width / 2.0 - origin.x, box.y + box.height / 2.0 - origin.y)
+    if by_touch {
+      if index == 0 { tab.finger_down(map, x, y) } else { tab.finger_move(map, x, y) }
+    } else {
+      tab.point_at(map, x, y)
+      if index == 0 { tab.pointer_down() }
+    }
+  }
+
+  if by_touch { tab.finger_up() } else { tab.pointer_up() }
+}
+
+fn open_streets(tab: BrowserTab) -> Int { tab.count(css("[aria-label$=', open']")) }
+
+test "one drag opens several streets, by mouse or by touch on a phone, and is one edit" {
+  set_time_limit(2m)
+  by_touch = each(false, true)
+  tab = open_tab("/#workshop")
+  if by_touch { tab.resize(360, 740) }
+  tab.type("Across", "7")
+  build(tab, "Street", "B1-C1")
+  drag(tab, "A1 D1 D2 D1", by_touch: by_touch)
+  expect labels(tab, "A1-B1 B1-C1 C1-D1 D1-D2").all(label => label.ends_with("open"))
+  expect open_streets(tab) == 4
+  tab.click("Undo")
+  expect open_streets(tab) == 1
+  tab.click("Redo")
+  expect open_streets(tab) == 4
+
+  // Whatever comes next isn't taken for the end of the drag.
+  drag(tab, "B1-C1 C1-D1", by_touch: by_touch)
+  if by_touch { tab.tap(cell("F4-G4")) } else { tab.press_in(cell("F4-G4"), "enter") }
+  expect labels(tab, "B1-C1 C1-D1 F4-G4") == ["B1–C1, closed", "C1–D1, closed", "F4–G4, open"]
+}
+
+test "a click that wobbles changes its street just once" {
+  tab = open_tab("/#workshop")
+  box = tab.bounding_box(cell("B2-C2"))
+  tab.point_at(cell("B2-C2"), box.width / 2.0, box.height / 2.0)
+  tab.pointer_down()
+  tab.point_at(cell("B2-C2"), box.width / 2.0 + 3.0, box.height / 2.0 + 2.0)
+  tab.pointer_up()
+  expect open_streets(tab) == 1
+}
+
+test "a drag tells of all the cars that it removed, and of a street that it couldn't open" {
+  tab = open_tab("/#town-1")
+  edit_a_copy(tab)
+  drag(tab, "D1 D2 C2 C1")
+  expect note(tab) == "Removed the red car and Bo."
+  tab.click("Undo")
+  expect tab.count(css(".car")) == 2
+  drag(tab, "C3 D3 D2")
+  expect note(tab) == "A street can't join two lake spots."
+  expect labels(tab, "C3-D3 D2-D3") == ["C3–D3, closed", "D2–D3, open"]
+}
+
+test "a drag that's let go off the map is over" {
+  tab = open_tab("/#workshop")
+  tab.hover(cell("B1"))
+  tab.pointer_down()
+  tab.point_at(map, -8.0, 20.0)
+  tab.pointer_up()
+  opened = open_streets(tab)
+  for name in ["A3", "E3"] { tab.hover(cell(name)) }
+  expect open_streets(tab) == opened == 1
+}
+
+test "a second finger doesn't take over a drag, or end it" {
+  tab = open_tab("/#workshop")
+  side = tab.bounding_box(cell("A1")).width
+  tab.finger_down(map, 0.72 * side, 0.72 * side)
+  tab.finger_move(map, 1.72 * side, 0.72 * side)
+  tab.finger_down(map, 0.72 * side, 2.72 * side, finger: 2)
+  tab.finger_move(map, 2.72 * side, 2.72 * side, finger: 2)
+  tab.finger_up(finger: 2)
+  tab.finger_move(map, 2.72 * side, 0.72 * side)
+  tab.finger_up()
+  expect open_streets(tab) == 2 and labels(tab, "B1-C1") == ["B1–C1, open"]
+  tab.click("Undo")
+  expect open_streets(tab) == 0
 }

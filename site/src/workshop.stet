@@ -3,6 +3,7 @@ import extra/undo { History }
 import storage
 import ./cells { Cell }
 import ./draft { Draft, most_characters, name_from }
+import ./grid { Street }
 import ./layout { Layout, Refusal, Start }
 import ./spelling
 import ./tour { Level }
@@ -27,7 +28,7 @@ pub live is_unsaved = @saved.has_failed
 
 var history = History<Draft>.new()
 
-// The draft as it was before an edit that's still going on, such as a spell of typing.
+// The draft as it was before an edit that's still going on, such as a drag or some typing.
 var before_edit: Draft? = none
 live is_midway = @before_edit is some(before) and before != @draft
 
@@ -99,6 +100,27 @@ pub fn change(make_edit: fn(edit Layout) fails Refusal) {
 
   @note = wording.losses(@layout, next.layout)
   make_whole_edit(next)
+}
+
+// Opens or closes the next street of a drag. The note is about the whole drag.
+pub fn drag_over(street: Street, opens: Bool) {
+  var next = copy @draft
+  if opens {
+    next.layout.open_street(street) catch refusal {
+      @note = wording.reason(refusal)
+      return
+    }
+  } else {
+    next.layout.close_street(street)
+    @note = wording.losses(@before_edit?.layout else @layout, next.layout)
+  }
+
+  extend_edit(next)
+}
+
+pub fn begin_drag() {
+  end_edit()
+  @note = ""
 }
 
 pub fn pick(next: Tool) {
