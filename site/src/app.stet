@@ -56,7 +56,7 @@ view Banner() {
       <span class="wide-only">"Voice"</span>
     </button>
     if not travel.is_in_workshop {
-      <button class="ghost" aria-label="Copy link" on.click={await travel.copy_link()}>
+      <button class="ghost" aria-label="Copy link" on.click={await travel.copy_link(game.place)}>
         <Icon name={icons.link}/>
         <span class="wide-only">"Copy link"</span>
       </button>

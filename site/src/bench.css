@@ -15,6 +15,8 @@ h2 { margin: 0; font-size: 1.5rem; outline: 0 }
 }
 
 .report { min-height: 6.9rem; padding: 12px 16px; border-radius: 12px; background: #343e4c }
+.report.ready { background: #17664c }
+.verdict { font: 700 1.15rem/1.3 var(--font-heading) }
 .note { margin: 4px 0 0; line-height: 1.35; font-weight: 600; color: #ffe08a }
 .alert { margin: 0 }
 
@@ -22,6 +24,8 @@ h2 { margin: 0; font-size: 1.5rem; outline: 0 }
 .pair button { flex: 1; min-height: 2.5rem }
 .pair button, li button { border: 0; background: #343e4c; touch-action: manipulation }
 .pair button:hover:enabled, li button:hover { background: #435062 }
+.pair .play:enabled { font-weight: 700; color: #2e2200; background: #ffd34d }
+.pair .play:hover:enabled { background: #ffde78 }
 
 .particulars { display: grid; grid-template-columns: minmax(0, 1fr) 4rem 4rem; gap: 8px }
 label { margin: 0 }

@@ -1,5 +1,6 @@
 // The workshop's controls: the tools above the map, and the panel beside it.
 import icons { Icon }
+import ./checking
 import ./drivers { Driver }
 import ./game
 import ./layout { Height, Width }
@@ -33,8 +34,11 @@ view ToolIcon(tool: Tool) {
 
 pub view Bench() {
   <section class="bench dark" aria-label="Draft">
-    <div class="report">
-      <p class="note" role="status">{workshop.note}</p>
+    <div class="report" class.ready={checking.ready is not none} role="status">
+      <strong class="verdict">
+        if checking.verdict is some(verdict) { {wording.headline(verdict)} } else { "Checking…" }
+      </strong>
+      <p class="note">{workshop.note}</p>
     </div>
     if workshop.is_unsaved {
       <p class="alert warning" role="alert">"Your draft couldn't be saved on this device."</p>
@@ -49,6 +53,19 @@ pub view Bench() {
         "Redo"
       </button>
     </div>
+    <div class="pair">
+      <button class="play" disabled={checking.ready is none} on.click={play()}>
+        <Icon name={icons.play}/>
+        "Play"
+      </button>
+      <button
+        disabled={checking.ready is none}
+        on.click={if checking.ready is some(place) { await travel.copy_link(place) }}
+      >
+        <Icon name={icons.link}/>
+        "Copy link"
+      </button>
+    </div>
     <Particulars/>
     <Garage/>
     <button class="ghost leave" on.click={travel.go_to(game.place)}>
@@ -57,6 +74,8 @@ pub view Bench() {
     </button>
   </section>
 }
+
+fn play() { travel.go_to(checking.ready else return) }
 
 view Particulars() {
   live width = workshop.layout.parts.width

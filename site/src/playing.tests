@@ -1,5 +1,5 @@
 // Steps and questions that the page tests share.
-import test_tabs { BrowserTab, css }
+import test_tabs { BrowserTab, becomes_true, css }
 import ./helpers { turns_of }
 
 // Presses the satnav's buttons, for a list such as "LSR".
@@ -55,3 +55,9 @@ pub fn labels(tab: BrowserTab, names: Str) -> List<Text> {
 }
 
 pub fn note(tab: BrowserTab) -> Text { tab.texts(css(".note")).join("") }
+
+// Waits until the draft has been checked.
+pub fn verdict(tab: BrowserTab) -> Text {
+  expect becomes_true(10s, () => tab.texts(css(".verdict")) != ["Checking…"])
+  tab.texts(css(".verdict")).join("")
+}

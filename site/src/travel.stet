@@ -33,9 +33,11 @@ pub fn go_onward() {
   }
 }
 
-pub fn copy_link() {
-  if await Clipboard.write(window.location.href) {
+pub fn copy_link(place: Place) {
+  if await Clipboard.write("{window.location.href.cut('#').0}#{place.slug()}") {
     toasts.show("The link to this town is copied.", kind: :success)
+  } else if @is_in_workshop {
+    toasts.show("That couldn't be copied. Press Play, and use the address bar.", kind: :warning)
   } else {
     toasts.show("That couldn't be copied. The link is in the address bar.", kind: :warning)
   }

@@ -1,6 +1,6 @@
 // The town that's being built. Every control in the workshop changes it through the functions here.
-import extra/undo { History }
 import storage
+import extra/undo { History }
 import ./cells { Cell }
 import ./draft { Draft, most_characters, name_from }
 import ./grid { Street }
@@ -10,10 +10,10 @@ import ./tour { Level }
 import ./wording
 
 pub table Tool | label: Str | help: Str {
-  street | "Street" | "Choose a street to open or close it, or drag over several."
-  lake | "Lake" | "Choose a spot to flood or drain it."
-  picnic | "Picnic" | "Choose a spot for the picnic."
-  car | "Car" | "Choose a street for a car, or a car to turn it round."
+  street       | "Street"   | "Choose a street to open or close it, or drag over several."
+  lake         | "Lake"     | "Choose a spot to flood or drain it."
+  picnic       | "Picnic"   | "Choose a spot for the picnic."
+  car          | "Car"      | "Choose a street for a car, or a car to turn it round."
 }
 
 pub var tool = Tool.street

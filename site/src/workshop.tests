@@ -1,0 +1,186 @@
+// Whole visits to the workshop, from building a town to playing it.
+import test_tabs { BrowserTab, css, open_blank_tab, open_tab, wait }
+import ./building { open_city }
+import ./playing { best, build, cell, drive, edit_a_copy, labels, note, tally, title, verdict }
+
+with test_tabs
+
+fn is_locked(tab: BrowserTab) -> Bool { tab.is_disabled("Play") and tab.is_disabled("Copy link") }
+
+// Goes to a control by Tab, or by Shift and Tab, and presses Enter there.
+fn reach_and_press(tab: BrowserTab, target: Str, key: Str = "tab") {
+  for _ in 0..20 {
+    if tab.is_focused(target) { break }
+    tab.press(key)
+  }
+
+  expect tab.is_focused(target)
+  tab.press("enter")
+}
+
+fn press_all(tab: BrowserTab, keys: Str) {
+  for key in keys.words() { tab.press(key) }
+}
+
+test "a town can be built and won by keyboard alone" {
+  set_time_limit(3m)
+  tab = open_tab("/")
+  reach_and_press(tab, "Towns")
+  reach_and_press(tab, "Build a town")
+  expect verdict(tab) == "Add a picnic." and is_locked(tab)
+
+  // The first Enter is on A1, where the street tool does nothing.
+  reach_and_press(tab, cell("A1"))
+  press_all(tab, "right enter right right space left down enter")
+  expect labels(tab, "A1-B1 B1-C1 B1-B2") == ["A1–B1, open", "B1–C1, open", "B1–B2, open"]
+  reach_and_press(tab, "Picnic", key: "shift+tab")
+  press_all(tab, "tab tab down down down enter")
+  expect verdict(tab) == "Add at least two cars." and is_locked(tab)
+  reach_and_press(tab, "Car", key: "shift+tab")
+  press_all(tab, "tab up up up up up left enter right right enter enter")
+  expect verdict(tab) == "The red car can't reach the picnic." and is_locked(tab)
+  reach_and_press(tab, "Street", key: "shift+tab")
+  press_all(tab, "tab tab tab tab left down down down enter")
+  expect verdict(tab) == "No list brings everyone home." and is_locked(tab)
+  press_all(tab, "up right enter")
+  expect verdict(tab) == "Ready: par 4." and tab.is_enabled("Copy link")
+
+  drawn = tab.texts(css(".bench li"))
+  tab.reload()
+  expect verdict(tab) == "Ready: par 4." and tab.texts(css(".bench li")) == drawn
+  reach_and_press(tab, "Play")
+  press_all(tab, "right left up left")
+  expect title(tab) == ["My town", "A home-made town"] and best(tab) == "Best: 3 of 3 stars"
+}
+
+test "the same cars in another order make another town" {
+  set_time_limit(2m)
+  tab = open_tab("/#workshop")
+  build(tab, "Street", "A1-B1 B1-C1 B1-B2 B2-B3 B2-C2")
+  build(tab, "Picnic", "B3")
+  build(tab, "Car", "A1-B1 B1-C1 B1-C1")
+  expect verdict(tab) == "Ready: par 4."
+  tab.click("Play")
+  drive(tab, "RLSL")
+  tab.back()
+  tab.click("Remove the red car")
+  expect labels(tab, "B1-C1") == ["B1–C1, the red car, facing B1"]
+  expect verdict(tab) == "Add at least two cars."
+  build(tab, "Car", "A1-B1")
+  expect labels(tab, "A1-B1") == ["A1–B1, Bo, facing B1"] and verdict(tab) == "Ready: par 6."
+  tab.click("Play")
+  expect best(tab) == "Best: 0 of 3 stars" and tally(tab) == "0 so far · par 6"
+  drive(tab, "SSRLSL")
+  expect best(tab) == "Best: 3 of 3 stars"
+}
+
+test "a copy of a town that's been won starts with no stars and no route" {
+  set_time_limit(2m)
+  tab = open_tab("/#town-1")
+  drive(tab, "RRLL")
+  edit_a_copy(tab)
+  expect verdict(tab) == "Ready: par 4."
+  build(tab, "Street", "C1-D1")
+  expect verdict(tab) == "No list brings everyone home."
+  tab.click("Undo")
+  tab.click("Turn the red car round")
+  expect verdict(tab) == "Ready: par 5."
+  tab.click("Undo")
+  expect verdict(tab) == "Ready: par 4."
+  tab.click("Play")
+  expect title(tab) == ["Little Echo", "A home-made town"]
+  expect best(tab) == "Best: 0 of 3 stars" and tally(tab) == "0 so far · par 4"
+  tab.visit("/#town-1")
+  expect best(tab) == "Best: 3 of 3 stars" and tally(tab) == "4 so far · par 4"
+}
+
+test "an edit is refused with its reason, or says what it removed, and one Undo takes it back" {
+  set_time_limit(2m)
+  tab = open_tab("/#town-1")
+  edit_a_copy(tab)
+  echo = tab.stored(:local, "draft")
+  for (tool, name, reason) in [
+    ("Lake", "B2", "The picnic can't be flooded. Move it first."),
+    ("Street", "C3-D3", "A street can't join two lake spots."),
+    ("Car", "B1-B2", "A car can't start on a street that ends at the picnic."),
+    ("Car", "B3-C3", "A car can't start on a street that ends in the lake."),
+  ] {
+    build(tab, tool, name)
+    expect note(tab) == reason and tab.stored(:local, "draft") == echo
+  }
+
+  build(tab, "Lake", "C2")
+  expect note(tab) == "Removed Bo and the street C2–C3."
+    and verdict(tab) == "Add at least two cars."
+  expect labels(tab, "C2-C3 C2-D2") == ["C2–C3, closed", "C2–D2, open"]
+  tab.click("Undo")
+  expect verdict(tab) == "Ready: par 4."
+  tab.type("Across", "3")
+  expect note(tab) == "Removed the red car, Bo, 2 streets and 1 lake spot."
+  expect tab.count(css(".car")) == 0 and tab.count(cell("D1")) == 0
+  tab.click("Undo")
+  expect tab.count(css(".car")) == 2 and labels(tab, "D3") == ["D3, lake"]
+  expect tab.stored(:local, "draft") == echo
+}
+
+const odd_name = "Zoë's <b>#1</b> 50% 🦆"
+
+// Makes a copy of Little Echo with B1–B2 closed, and gives the address in its link.
+fn build_detour(tab: BrowserTab) -> Text {
+  edit_a_copy(tab)
+  build(tab, "Street", "B1-B2")
+  tab.type("Name", odd_name)
+  expect verdict(tab) == "Ready: par 6."
+  tab.click("Copy link")
+  link = tab.copied() else ""
+  expect link.starts_with("http")
+  "/#{link.cut('#').1 else ""}"
+}
+
+test "a friend's link opens the town that was built, and leaves their own draft alone" {
+  set_time_limit(2m)
+  link = build_detour(open_tab("/#town-1"))
+  friend = open_tab("/#workshop", browser: "friend")
+  build(friend, "Picnic", "E4")
+  own = friend.stored(:local, "draft")
+  friend.visit(link)
+  expect title(friend) == [odd_name, "A home-made town"]
+  drive(friend, "RRLSLL")
+  expect best(friend) == "Best: 3 of 3 stars"
+  friend.click("Copy link")
+  expect (friend.copied() else "").ends_with(link)
+  expect friend.stored(:local, "draft") == own and own is not none
+}
+
+fn open_hard_city() -> BrowserTab {
+  city = Draft { name: "", layout: open_city("A1>B1 B2>B3 C3>D3 E2>E1 A5>A4") }
+  tab = open_blank_tab()
+  tab.store(:local, "draft", "\"{spelling.write(city)}\"")
+  tab.visit("/#workshop")
+  tab
+}
+
+test "a town that's too hard to check says so, and can't be played even by its link" {
+  set_time_limit(2m)
+  tab = open_hard_city()
+  expect verdict(tab) == "Too tangled to check." and is_locked(tab)
+  tab.visit("/#home-{(tab.stored(:local, "draft") else "").replace("\"", "")}")
+  expect tab.is_visible("That link doesn't lead to a town.") and tab.address() == "/#workshop"
+}
+
+test "editing goes on during a check, and the verdict that stays is the latest draft's" {
+  set_time_limit(2m)
+  tab = open_hard_city()
+  for name in ["Minty", "Violet", "Goldie"] {
+    tab.click("Remove {name}")
+    expect tab.texts(css(".verdict")) == ["Checking…"] and is_locked(tab)
+  }
+
+  expect verdict(tab) == "Ready: par 11."
+  wait(20s)
+  expect verdict(tab) == "Ready: par 11."
+
+  // Being ready doesn't carry over to the next edit, even for a moment.
+  tab.click("Undo")
+  expect tab.texts(css(".verdict")) == ["Checking…"] and is_locked(tab)
+}
