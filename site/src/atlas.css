@@ -2,8 +2,13 @@
 
 header { display: flex; justify-content: space-between; align-items: center }
 h2 { margin: 0 }
+h3 { margin: 0 0 6px; font-size: 1rem }
+.my-towns { margin-bottom: 12px; outline: 0 }
+.my-towns p { margin: 0 0 6px }
+.my-towns li { display: grid; grid-template-columns: 100%; align-content: space-between }
+.remove { justify-self: center }
 
-ol, .elsewhere, .building {
+ol, ul, .elsewhere, .building {
   display: grid;
   grid-template-columns: repeat(auto-fill, minmax(min(11rem, 45%), 1fr));
   gap: 10px;
@@ -30,6 +35,7 @@ li { margin: 0 }
 .postcard:hover { background: var(--muted) }
 .postcard[aria-current] { box-shadow: inset 0 0 0 2px var(--primary) }
 .postcard > svg { width: 100%; height: auto; aspect-ratio: 3 / 2; margin-bottom: 5px; border-radius: 10px }
+strong { overflow-wrap: anywhere }
 small { color: var(--muted-foreground) }
 
 .rating { position: absolute; top: 5px; right: 5px; padding: 2px 3px 4px 7px; border-radius: 0 0 0 10px; background: var(--card) }

@@ -6,8 +6,10 @@ import ./stars { StarRow, in_words }
 import ./geometry
 import ./places { Place }
 import ./planner { Scale }
+import ./shelf
 import ./terrain { Terrain }
-import ./tour { Level }
+import ./tour
+import ./town { Town }
 import ./travel
 import ./workshop
 
@@ -40,9 +42,20 @@ pub view Atlas(on.close) {
         "Edit a copy of this town"
       </button>
     </div>
+    <MyTowns on.choose={on.close()}/>
+    <h3>"The tour"</h3>
     <ol>
       for index, level in tour.levels key index {
-        <li><Postcard number={index + 1} level={level} on.choose={on.close()}/></li>
+        <li>
+          <Postcard
+            place={:on_tour(index + 1)}
+            title="{index + 1}. {level.name}"
+            town={level.puzzle.town}
+            cars={level.puzzle.cars.size}
+            par={level.puzzle.par()}
+            on.choose={on.close()}
+          />
+        </li>
       }
     </ol>
     <div class="elsewhere">
@@ -60,6 +73,38 @@ pub view Atlas(on.close) {
       }
     </div>
   </Dialog>
+}
+
+view MyTowns(on.choose) {
+  <section class="my-towns" aria-label="My towns" tabindex="-1">
+    <h3>"My towns"</h3>
+    if shelf.is_unsaved { <p class="alert warning" role="alert">{shelf.warning}</p> }
+    if shelf.entries.is_empty() {
+      <p class="muted">"Build a town and play it, and it's kept here."</p>
+    }
+    <ul>
+      for entry in shelf.entries key entry.word {
+        built = entry.town() else continue
+        <li>
+          <Postcard
+            place={:home_made(built)}
+            title={built.title()}
+            town={built.layout.town()}
+            cars={built.layout.parts.cars.size}
+            par={entry.par}
+            on.choose={on.choose()}
+          />
+          <button
+            class="ghost small remove"
+            aria-label="Remove {built.title()}"
+            on.click={shelf.remove(built.layout)}
+          >
+            "Remove"
+          </button>
+        </li>
+      }
+    </ul>
+  </section>
 }
 
 view TodaysTown(on.choose) {
@@ -88,31 +133,27 @@ view TodaysTown(on.choose) {
   </button>
 }
 
-view Postcard(number: Int, level: Level, on.choose) {
-  live place = Place.on_tour(number)
-  live title = "{number}. {level.name}"
-  live cars = "{level.puzzle.cars.size} cars"
-  live par = "par {level.puzzle.par()}"
-  live best = game.best.stars(@place.save_key())
+view Postcard(place: Place, title: Str, town: Town, cars: Int, par: Int, on.choose) {
+  live best = game.best.stars(place.save_key())
 
   <button
     class="plain postcard"
-    aria-label="{@title}, {@cars}, {@par}, {in_words(@best)}"
-    aria-current={if @place == game.place { "page" }}
+    aria-label="{title}, {cars} cars, par {par}, {in_words(@best)}"
+    aria-current={if place.save_key() == game.place.save_key() { "page" }}
     on.click={
-      travel.go_to(@place)
+      travel.go_to(place)
       on.choose()
     }
   >
     <svg
-      viewBox="0 0 {geometry.extent(level.puzzle.town).svg()}"
+      viewBox="0 0 {geometry.extent(town).svg()}"
       preserveAspectRatio="xMidYMid slice"
       aria-hidden="true"
     >
-      <Terrain town={level.puzzle.town}/>
+      <Terrain town={town}/>
     </svg>
     <StarRow class="rating" stars={@best}/>
-    <strong>{@title}</strong>
-    <small>"{@cars} · {@par}"</small>
+    <strong dir="auto">{title}</strong>
+    <small>"{cars} cars · par {par}"</small>
   </button>
 }

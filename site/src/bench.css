@@ -1,7 +1,7 @@
 .toolbox { display: flex; flex-flow: row wrap; justify-content: center; align-items: center; gap: 4px 16px }
 h2 { margin: 0; font-size: 1.5rem; outline: 0 }
 .toolbox p { width: 100%; margin: 0; text-align: center; color: var(--muted-foreground) }
-.segmented button { min-height: 2.5rem }
+.segmented button { min-height: 2.25rem }
 
 .bench {
   display: flex;

@@ -1,9 +1,11 @@
 // The workshop's controls: the tools above the map, and the panel beside it.
 import icons { Icon }
+import widgets/toasts
 import ./checking
 import ./drivers { Driver }
 import ./game
 import ./layout { Height, Width }
+import ./shelf
 import ./travel
 import ./wording { capitalized, car_name }
 import ./workshop { Tool }
@@ -34,7 +36,7 @@ view ToolIcon(tool: Tool) {
 
 pub view Bench() {
   <section class="bench dark" aria-label="Draft">
-    <div class="report" class.ready={checking.ready is not none} role="status">
+    <div class="report" class.ready={checking.is_ready} role="status">
       <strong class="verdict">
         if checking.verdict is some(verdict) { {wording.headline(verdict)} } else { "Checking…" }
       </strong>
@@ -54,13 +56,13 @@ pub view Bench() {
       </button>
     </div>
     <div class="pair">
-      <button class="play" disabled={checking.ready is none} on.click={play()}>
+      <button class="play" disabled={not checking.is_ready} on.click={play()}>
         <Icon name={icons.play}/>
         "Play"
       </button>
       <button
-        disabled={checking.ready is none}
-        on.click={if checking.ready is some(place) { await travel.copy_link(place) }}
+        disabled={not checking.is_ready}
+        on.click={if checking.is_ready { await travel.copy_link(:home_made(workshop.draft)) }}
       >
         <Icon name={icons.link}/>
         "Copy link"
@@ -75,7 +77,12 @@ pub view Bench() {
   </section>
 }
 
-fn play() { travel.go_to(checking.ready else return) }
+fn play() {
+  some(:ready(puzzle)) = checking.verdict else return
+  shelf.put_first(workshop.draft, puzzle.par())
+  if shelf.is_unsaved { toasts.show(shelf.warning, kind: :warning, duration: 0s) }
+  travel.go_to(:home_made(workshop.draft))
+}
 
 view Particulars() {
   live width = workshop.layout.parts.width

@@ -73,7 +73,9 @@ pub fn jumbled(seed: Int) -> Layout {
         6..=15 => built.place_car(car)
         else => built.open_street(car.street)
       }
-    } catch _ { continue }
+    } catch _ {
+      continue
+    }
   }
 
   built

@@ -1,7 +1,6 @@
 // Keeps the draft's verdict up to date. The long search runs in a worker, so editing never waits.
 import worker
 import ./layout { Layout }
-import ./places { Place }
 import ./travel
 import ./verdict { Verdict, at_a_glance, judge }
 import ./workshop
@@ -16,8 +15,7 @@ pub live verdict: Verdict? = if @searched is some((layout, answer)) and layout =
   at_a_glance(workshop.layout)
 }
 
-// The draft as a town to play or to share, once it's ready.
-pub live ready: Place? = if @verdict is some(:ready(_)) { Place.home_made(workshop.draft) } else { none }
+pub live is_ready = @verdict is some(:ready(_))
 
 task search {
   run while travel.is_in_workshop and @verdict is none

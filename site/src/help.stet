@@ -29,6 +29,7 @@ pub view Help(on.close) {
     <p>
       "Every town has been solved before you see it. Par is its shortest list, and wins three stars."
     </p>
+    <p>"To set a friend a puzzle, choose “Build a town” in Towns."</p>
     <shortcuts.Sheet class="keys" commands={keys.commands}/>
     <footer><button class="primary" on.click={on.close()}>"Let's drive"</button></footer>
   </Dialog>

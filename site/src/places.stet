@@ -8,7 +8,11 @@ import ./tour { Level }
 import ./verdict
 
 // A tour's towns are numbered from 1.
-pub type Place = on_tour(number: Int) | daily(day: Date) | made_up(scale: Scale, seed: u32) | home_made(Draft)
+pub type Place =
+  | on_tour(number: Int)
+  | daily(day: Date)
+  | made_up(scale: Scale, seed: u32)
+  | home_made(Draft)
 
 pub fn Place.slug(self) -> Text {
   match self {
@@ -91,9 +95,5 @@ fn invent(scale: Scale, seed: Int) -> Level? {
   var rng = random.new(seed)
   adjective = adjectives[rng.below(adjectives.size)]
   name = "{adjective} {stems[rng.below(stems.size)]}{endings[rng.below(endings.size)]}"
-  Level {
-    name,
-    advice: advice_for(scale.cars),
-    puzzle: try planner.plan(scale, seed),
-  }
+  Level { name, advice: advice_for(scale.cars), puzzle: try planner.plan(scale, seed) }
 }

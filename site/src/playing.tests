@@ -61,3 +61,15 @@ pub fn verdict(tab: BrowserTab) -> Text {
   expect becomes_true(10s, () => tab.texts(css(".verdict")) != ["Checking…"])
   tab.texts(css(".verdict")).join("")
 }
+
+// Opens Towns, and gives the names of the postcards under My towns.
+pub fn my_towns(tab: BrowserTab) -> List<Text> {
+  tab.click("Towns")
+  expect tab.is_visible(css(".my-towns"))
+  names = List.filled_by(tab.count(css(".my-towns li")), index => {
+    tab.name_of(css(".my-towns li:nth-child({index + 1}) .postcard"))
+  })
+
+  tab.click("Close")
+  names
+}

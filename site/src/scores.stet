@@ -29,7 +29,8 @@ pub proof fn shorter_is_never_worse(short: Trip, long: Trip) {
   claim if stars_for(short) > 0 { stars_for(short) >= stars_for(long) }
 }
 
-// The most stars that have been won in each town, by its slug. A home-made town's leaves out its name.
+// The most stars that have been won in each town, by its slug. A home-made town's leaves out its
+// name.
 pub data Scores { best: Map<Text, Stars> = Map() }
 Scores is Json
 

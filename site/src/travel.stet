@@ -1,4 +1,5 @@
-// Which town is open, and whether the workshop is in front of it. The address says, so every town has a link and Back works.
+// Which town is open, and whether the workshop is in front of it. The address says, so every town
+// has a link and Back works.
 import browser
 import locale
 import router

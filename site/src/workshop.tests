@@ -1,7 +1,10 @@
 // Whole visits to the workshop, from building a town to playing it.
 import test_tabs { BrowserTab, css, open_blank_tab, open_tab, wait }
 import ./building { open_city }
-import ./playing { best, build, cell, drive, edit_a_copy, labels, note, tally, title, verdict }
+import ./playing {
+  best, build, cell, drive, edit_a_copy, labels, my_towns, note, open_workshop, tally, title,
+  verdict,
+}
 
 with test_tabs
 
@@ -71,7 +74,8 @@ test "the same cars in another order make another town" {
   tab.click("Play")
   expect best(tab) == "Best: 0 of 3 stars" and tally(tab) == "0 so far · par 6"
   drive(tab, "SSRLSL")
-  expect best(tab) == "Best: 3 of 3 stars"
+  expect my_towns(tab)
+    == ["My town, 2 cars, par 6, 3 of 3 stars", "My town, 2 cars, par 4, 3 of 3 stars"]
 }
 
 test "a copy of a town that's been won starts with no stars and no route" {
@@ -150,6 +154,29 @@ test "a friend's link opens the town that was built, and leaves their own draft 
   friend.click("Copy link")
   expect (friend.copied() else "").ends_with(link)
   expect friend.stored(:local, "draft") == own and own is not none
+  expect my_towns(friend).is_empty()
+}
+
+test "a renamed town opens won, has one postcard, and keeps its stars when that's removed" {
+  set_time_limit(2m)
+  tab = open_tab("/#town-1")
+  link = build_detour(tab)
+  tab.click("Play")
+  drive(tab, "RRLSLL")
+  open_workshop(tab)
+  tab.type("Name", "Duck Pond")
+  build(tab, "Street", "C1-D1 C1-D1")
+  expect verdict(tab) == "Ready: par 6."
+  tab.click("Play")
+  expect title(tab)[0] == "Duck Pond" and tab.is_visible("None shorter!")
+  tab.visit(link)
+  expect my_towns(tab) == ["Duck Pond, 2 cars, par 6, 3 of 3 stars"]
+  tab.click("Towns")
+  tab.click("Remove Duck Pond")
+  tab.visit("/#town-2")
+  tab.reload()
+  tab.visit(link)
+  expect best(tab) == "Best: 3 of 3 stars" and my_towns(tab).is_empty()
 }
 
 fn open_hard_city() -> BrowserTab {
