@@ -1,5 +1,5 @@
 // A home-made town without its name, the rules that it keeps, and the edits that can be made to it.
-import ./grid { Heading, Spot, Street }
+import ./grid { Heading, Spot, Street, Turn }
 import ./town { Car, Town }
 
 pub type Width = Int where 3 <= it <= 7
@@ -140,6 +140,13 @@ pub fn Layout.cars(self) -> List<Car> {
   claim result.size == @parts.cars.size
   claim every index, car in result {
     car.status == :driving and car.spot == @parts.cars[index].ahead()
+  }
+
+  // Each faces the way that it was placed, unless a dead end has swung it round.
+  claim every index, car in result {
+    way = @parts.cars[index].heading()
+    has_way_on = any turn: Turn { @parts.streets.has(car.spot.street(way.after(turn))) }
+    car.heading == if has_way_on { way } else { way.reversed() }
   }
 
   town = @town()

@@ -39,7 +39,30 @@ pub fn parse(slug: Str) -> Place? {
 }
 
 // A link leads back to the place that it was made for.
-pub proof fn links_read_back(place: Place) { claim parse(place.slug()) == place }
+pub proof fn links_read_back(place: Place) {
+  claim parse(place.slug()) == place
+
+  if place is :home_made(built) { spelling.drafts_read_back(built) }
+}
+
+// Two places share their stars and their route only if both are home-made, with the same layout.
+pub proof fn stars_belong_to_one_town(one: Place, other: Place) {
+  claim if one.save_key() == other.save_key() {
+    one == other or (one is :home_made(a) and other is :home_made(b) and a.layout == b.layout)
+  }
+
+  if one is :home_made(a) and other is :home_made(b) {
+    spelling.layouts_read_back(a.layout)
+    spelling.layouts_read_back(b.layout)
+  } else {
+    links_read_back(one)
+    links_read_back(other)
+  }
+}
+
+pub proof fn stars_survive_renaming(built: Draft, name: draft.Name) {
+  claim Place.home_made(Draft { ..built, name }).save_key() == Place.home_made(built).save_key()
+}
 
 // What kind of town it is, to show beside its name.
 pub fn Place.caption(self) -> Text {

@@ -9,7 +9,9 @@
 import codec
 import ./draft { Draft, Name }
 import ./grid { Heading, Spot, Street }
-import ./layout { Height, Layout, Parts, Start, Width }
+import ./layout { Height, Layout, Parts, Start, Width, is_lawful }
+
+part proofs/spelling
 
 pub fn write(draft: Draft) -> Text {
   body = "{write_layout(draft.layout)}-{codec.base64_url(draft.name)}"
@@ -35,7 +37,7 @@ fn check_number(body: Str) -> Int {
 // It's the same whatever order the town was built in.
 pub fn write_layout(layout: Layout) -> Text {
   parts = layout.parts
-  picnic = if parts.picnic is some(spot) { write_spot(spot) } else { "" }
+  picnic = write_picnic(parts)
   "{parts.width}x{parts.height}.{picnic}.{write_cars(parts.cars)}.{write_map(parts)}"
 }
 
@@ -44,8 +46,17 @@ fn read_layout(text: Str) -> Layout? {
   (height, some(after_height)) = after_width.cut('.') else return none
   (picnic, some(after_picnic)) = after_height.cut('.') else return none
   (cars, some(map)) = after_picnic.cut('.') else return none
-  var parts =
-    try read_map(try Width.of(try width.to_int()), try Height.of(try height.to_int()), map)
+  read_fields(
+    try Width.of(try width.to_int()),
+    try Height.of(try height.to_int()),
+    picnic,
+    cars,
+    map,
+  )
+}
+
+fn read_fields(width: Width, height: Height, picnic: Str, cars: Str, map: Str) -> Layout? {
+  var parts = try read_map(width, height, map)
   if not picnic.is_empty() {
     [letter, digit] = picnic.bytes else return none
     parts.picnic = read_spot(letter, digit)
@@ -65,6 +76,10 @@ pub fn write_spot(spot: Spot) -> Text {
   text
 }
 
+fn write_picnic(parts: Parts) -> Text {
+  if parts.picnic is some(spot) { write_spot(spot) } else { "" }
+}
+
 fn read_spot(letter: u8, digit: u8) -> Spot { Spot { x: Int(letter) - 'A', y: Int(digit) - '1' } }
 
 table initial(heading: Heading) -> u8 {
@@ -75,8 +90,15 @@ table initial(heading: Heading) -> u8 {
 }
 
 fn write_cars(cars: [Start]) -> Text {
+  proved require cars.size <= layout.most_cars
+  proved require every car in cars { 0 <= car.ahead().x < 7 and 0 <= car.ahead().y < 5 }
+  claim never panics
+  claim spells_cars(result, cars) and is_field(result)
+
   var text = ""
-  for car in cars {
+  for index, car in cars {
+    invariant spells_cars(text, cars[..index]) and is_field(text)
+
     text.add(write_spot(car.ahead()))
     text.push(initial(car.heading()))
   }
@@ -85,9 +107,15 @@ fn write_cars(cars: [Start]) -> Text {
 }
 
 fn read_cars(text: [u8]) -> List<Start>? {
+  claim every cars: List<Start> {
+    if spells_cars(text, cars) { result == some(cars) }
+  }
+
   if text.size % 3 != 0 { return none }
   var cars = List<Start>()
   for index in 0..text.size / 3 {
+    invariant cars.size == index and spells_cars(text[..3 * index], cars)
+
     heading = try Heading.all.first_where(it => initial(it) == text[3 * index + 2])
     cars.push(Start.arriving(read_spot(text[3 * index], text[3 * index + 1]), heading))
   }
@@ -102,20 +130,34 @@ fn digit_at(parts: Parts, spot: Spot) -> u8 {
   '0' + east + south + lake
 }
 
+fn spot_number(index: Int, width: Width) -> Spot { Spot { x: index % width, y: index / width } }
+
 fn write_map(parts: Parts) -> Text {
+  claim never panics
+  claim spells_map(result, parts) and is_field(result)
+
   var text = ""
   for index in 0..parts.width * parts.height {
-    text.push(digit_at(parts, Spot { x: index % parts.width, y: index / parts.width }))
+    invariant text.size == index and is_field(text)
+    invariant every at in 0..index { text[at] == digit_at(parts, spot_number(at, parts.width)) }
+
+    text.push(digit_at(parts, spot_number(index, parts.width)))
   }
 
   text
 }
 
 fn read_map(width: Width, height: Height, map: [u8]) -> Parts? {
+  claim (result is not none)
+    == (map.size == width * height and every it in map { '0' <= it <= '7' })
+  claim if result is some(parts) { has_read(parts, width, height, map, map.size) }
+
   if map.size != width * height or map.any(digit => digit is not '0'..='7') { return none }
   var parts = Parts { width, height }
   for index, digit in map {
-    spot = Spot { x: index % width, y: index / width }
+    invariant has_read(parts, width, height, map, index)
+
+    spot = spot_number(index, width)
     if digit is '1' | '3' | '5' | '7' { parts.streets.add(spot.street(:east)) }
     if digit is '2' | '3' | '6' | '7' { parts.streets.add(spot.street(:south)) }
     if digit >= '4' { parts.lake.add(spot) }
