@@ -54,9 +54,6 @@ pub proof fn stars_belong_to_one_town(one: Place, other: Place) {
   if one is :home_made(a) and other is :home_made(b) {
     spelling.layouts_read_back(a.layout)
     spelling.layouts_read_back(b.layout)
-  } else {
-    links_read_back(one)
-    links_read_back(other)
   }
 }
 

@@ -96,9 +96,7 @@ fn write_cars(cars: [Start]) -> Text {
   claim spells_cars(result, cars) and is_field(result)
 
   var text = ""
-  for index, car in cars {
-    invariant spells_cars(text, cars[..index]) and is_field(text)
-
+  for car in cars {
     text.add(write_spot(car.ahead()))
     text.push(initial(car.heading()))
   }
@@ -138,9 +136,6 @@ fn write_map(parts: Parts) -> Text {
 
   var text = ""
   for index in 0..parts.width * parts.height {
-    invariant text.size == index and is_field(text)
-    invariant every at in 0..index { text[at] == digit_at(parts, spot_number(at, parts.width)) }
-
     text.push(digit_at(parts, spot_number(index, parts.width)))
   }
 

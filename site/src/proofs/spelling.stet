@@ -49,11 +49,6 @@ proof fn maps_read_back(parts: Parts) {
 
   spec found = read_map(parts.width, parts.height, write_map(parts))
   claim found is some(it) and it.streets == parts.streets and it.lake == parts.lake
-
-  spec map = write_map(parts)
-  prove every spot: Spot {
-    digit_among(map, parts.width, map.size, spot) == digit_at(parts, spot)
-  }
 }
 
 proof fn fields_read_back(layout: Layout) {
@@ -67,12 +62,9 @@ proof fn fields_read_back(layout: Layout) {
   ) == some(layout)
 
   maps_read_back(parts)
-  prove read_cars(write_cars(parts.cars)) == some(parts.cars)
   if read_map(parts.width, parts.height, write_map(parts)) is some(found) {
     spec whole = Parts { ..found, picnic: parts.picnic, cars: parts.cars }
-    prove whole == parts
     order_makes_no_difference(whole, layout)
-    fields_make_a_whole(found, whole, write_picnic(parts), write_cars(parts.cars), write_map(parts))
   }
 }
 
@@ -82,19 +74,6 @@ proof fn order_makes_no_difference(parts: Parts, layout: Layout) {
   claim Layout.of(parts) == some(layout)
 
   prove is_lawful(parts)
-}
-
-proof fn fields_make_a_whole(found: Parts, whole: Parts, picnic: Str, cars: Str, map: Str) {
-  require identical(read_map(whole.width, whole.height, map), some(found))
-  require identical(whole, Parts { ..found, picnic: whole.picnic, cars: whole.cars })
-  require read_cars(cars) == some(whole.cars)
-  require if whole.picnic is some(spot) {
-    picnic.size == 2 and read_spot(picnic[0], picnic[1]) == spot
-  } else {
-    picnic.is_empty()
-  }
-
-  claim read_fields(whole.width, whole.height, picnic, cars, map) == Layout.of(whole)
 }
 
 proof fn fields_come_apart(
@@ -112,6 +91,8 @@ proof fn fields_come_apart(
   spec after_height = picnic.bytes + ['.'] + after_picnic
   spec after_width = signed_decimal(height) + ['.'] + after_height
   prove text.bytes == signed_decimal(width) + ['x'] + after_width
+
+  // There's a step for each of the four cuts, though the prover could find the first by itself.
   cut_join(signed_decimal(width), 'x', after_width)
   cut_join(signed_decimal(height), '.', after_height)
   cut_join(picnic, '.', after_picnic)
