@@ -211,3 +211,29 @@ test "editing goes on during a check, and the verdict that stays is the latest d
   tab.click("Undo")
   expect tab.texts(css(".verdict")) == ["Checking…"] and is_locked(tab)
 }
+
+test "the largest town can be edited by touch on a phone, with its verdict in sight" {
+  set_time_limit(2m)
+  tab = open_tab("/#town-12")
+  tab.resize(360, 740)
+  edit_a_copy(tab)
+  for (tool, name) in [("Lake", "A4"), ("Picnic", "C1"), ("Street", "A2-A3"), ("Car", "A2-A3")] {
+    tab.tap(tool)
+    tab.tap(cell(name))
+  }
+
+  tab.tap("Turn Minty round")
+  tab.tap("Remove Bo")
+  expect labels(tab, "A4 C1 A2-A3") == ["A4, lake", "C1, picnic", "A2–A3, Violet, facing A2"]
+  expect not tab.overflows_horizontally(css("html"))
+  (top, report) = (tab.bounding_box(css("h1")), tab.bounding_box(css(".report")))
+  expect report.y + report.height - top.y <= 740.0
+}
+
+test "nothing that's pressed at random breaks the workshop" {
+  set_time_limit(3m)
+  tab = open_tab("/#town-4")
+  tab.set_frame_rate(10)
+  edit_a_copy(tab)
+  tab.run_random_steps(60)
+}
