@@ -85,7 +85,7 @@ Building:
 - On the map, the arrow keys move between spots and streets, and Enter or Space uses the tool. No key
   drives while the workshop is open.
 - A name has up to 24 characters, counted as a reader would, so an accented letter or an emoji is one.
-  Any more are cut off. A blank name means "My town".
+  Any more are cut off, and the page says so. A blank name means "My town".
 - Undo and Redo take one whole edit, such as a drag, a copy or a spell of typing. They remember 1,000,
   until the page is reloaded or another tab changes the draft, which all tabs share.
 - The verdict is the first that applies of "Add a picnic.", "Add at least two cars.", "Bo can't reach
@@ -135,7 +135,20 @@ they say nothing of a call that panics.
   needed, no fewer would leave a route that can win. That it does so whenever its search didn't give
   up is only tested. (`hints.stet`, `search.stet`)
 - The word in a link reads back as the place that it was made for, so no two places share one, and
-  no two days share a seed. Which town comes of a seed is only tested. (`places.stet`)
+  no two days share a seed. For a home-made town, that's its name and every street, lake spot and car.
+  Which town comes of a seed is only tested. (`places.stet`, `proofs/spelling.stet`)
+- The puzzle that a home-made link opens has that layout's streets, lake and picnic, with each car
+  where it was placed, swung round only at a dead end. Like any puzzle, it holds a solution.
+  (`places.stet`, `layout.stet`, `verdict.stet`)
+- Every layout keeps the rules of building, whether it came of edits, a copy, storage or a link. An
+  edit is refused only as those rules say, and then changes nothing. Any other removes just what it
+  leaves no place for. Which edit a click makes, and the words about it, are only tested.
+  (`layout.stet`)
+- The first two verdicts are given exactly when they apply. A car is said not to reach the picnic, or
+  a town to have no list, only when that's so. That it's the first such car, and that the verdict on
+  show is the present draft's, are only tested. (`verdict.stet`)
+- Two towns have the same key for their stars and route only if both are home-made with the same
+  layout, and renaming doesn't change that key. (`places.stet`)
 - A made-up town has as many cars as its size promises, and a par in that size's range.
   (`planner.stet`)
 - Tracing a drag never changes a route that has won. Once a drag is undoing, the junction behind the
@@ -163,6 +176,12 @@ they say nothing of a call that panics.
   map are tried at each stage of one.
 - That the best stars on show are that town's own. Wins are shuffled among three towns and two tabs,
   and the date changes with Towns open and closed.
+- That a copy of a town is ready, and is the same puzzle. It's tried on the tour and 48 other towns.
+  The verdict is also compared with a plain search, in small towns built at random.
+- That a damaged link is refused. Two links are cut at every length, and have each character changed
+  in every way. A link ends in a check number, which other damage gets past about once in a thousand.
+- The workshop's controls, by mouse, touch and keyboard, its Undo and Redo, the limit on a name, and
+  My towns. The draft and My towns are tried in two tabs, and with storage full.
 - The names that a screen reader is given. They're read from the page, and no real one has been tried.
 - The rest of turning a drag into directions. Random routes in the tour are dragged out and back.
 - Everything that the page draws and says. Page tests read back the streets, the lake, the list and
@@ -176,12 +195,17 @@ It's all in site/src, with each view's styles and each file's tests beside it.
 | Part | Files |
 |-|-|
 | The rules | `grid`, `town`, `directions`, `puzzle`, `trip`, `hints`, `scores` |
+| Home-made towns | `layout`, `draft`, `verdict`, `spelling`, `proofs/spelling`, `cells`, `wording` |
 | Finding towns | `search`, `proofs/search`, `planner`, `sketch`, `tour`, `places` |
 | Working out what to show | `geometry`, `poses`, `playhead`, `tracing`, `landscape`, `narration`, `drivers` |
-| The state | `game`, `routes`, `travel`, `keys`, `voice` |
-| The views | `app`, `board`, `terrain`, `scenery`, `cars`, `confetti`, `satnav`, `roster`, `finish`, `stars`, `atlas`, `help` |
+| The state | `game`, `routes`, `travel`, `keys`, `voice`, `workshop`, `checking`, `shelf` |
+| The views | `app`, `board`, `terrain`, `scenery`, `cars`, `confetti`, `satnav`, `roster`, `finish`, `stars`, `atlas`, `help`, `plot`, `bench` |
 
-The page uses Stet's look, icons, dialog, toasts, tooltips and shortcuts. It leaves out two parts
-that might seem to fit. extra/undo keeps whole copies of a document, but the list of directions is
-already its own history. extra/zoomable pans on a drag, which here has to draw the route, and each
-map fits the screen.
+spelling.stet gives the form of a home-made town's link. The workshop checks a draft in a worker. A
+link is checked on the page's own thread, which takes about a second for the most tangled town.
+
+The page uses Stet's look, icons, dialog, toasts, tooltips and shortcuts, and extra/undo for the
+draft. It leaves out some parts that might seem to fit. A route needs no extra/undo, since the list of
+directions is already its own history. extra/zoomable and extra/gestures pan on a drag, which here has
+to draw, and each map fits the screen. widgets/list_keys moves along one line, and the draft's map has
+two directions. widgets/tabs switches between panels, and the tools all work on one map.
