@@ -138,8 +138,8 @@ they say nothing of a call that panics.
   no two days share a seed. For a home-made town, that's its name and every street, lake spot and car.
   Which town comes of a seed is only tested. (`places.stet`, `proofs/spelling.stet`)
 - The puzzle that a home-made link opens has that layout's streets, lake and picnic, with each car
-  where it was placed, swung round only at a dead end. Like any puzzle, it holds a solution.
-  (`places.stet`, `layout.stet`, `verdict.stet`)
+  where it was placed, swung round only at a dead end. Like any puzzle, it holds a solution. That
+  a ready town's link does open is only tested. (`places.stet`, `layout.stet`, `verdict.stet`)
 - Every layout keeps the rules of building, whether it came of edits, a copy, storage or a link. An
   edit is refused only as those rules say, and then changes nothing. Any other removes just what it
   leaves no place for. Which edit a click makes, and the words about it, are only tested.

@@ -42,8 +42,6 @@ pub view Atlas(on.close) {
         "Edit a copy of this town"
       </button>
     </div>
-    <MyTowns on.choose={on.close()}/>
-    <h3>"The tour"</h3>
     <ol>
       for index, level in tour.levels key index {
         <li>
@@ -72,6 +70,7 @@ pub view Atlas(on.close) {
         </button>
       }
     </div>
+    <MyTowns on.choose={on.close()}/>
   </Dialog>
 }
 
