@@ -99,7 +99,8 @@ Playing and sharing:
   its route belong to its layout, which is everything but its name, and includes its size and the order
   of its cars. A copy of a tour, daily or new town starts with neither.
 - Play puts the town first in My towns, which has one postcard for each layout, under the name that it
-  had at its latest Play. Remove takes a postcard off, and keeps its stars and its route.
+  had at its latest Play. Remove takes a postcard off, and keeps its stars and its route. My towns
+  is above the tour in Towns, and doesn't show while it's empty.
 - The browser keeps the draft and My towns, and the page says so when it can't.
 - A link holds the whole town, and opening one leaves the draft and My towns alone. One that's damaged,
   breaks a rule or isn't ready gets "That link doesn't lead to a town.", and what was open stays.

@@ -3,7 +3,7 @@
 header { display: flex; justify-content: space-between; align-items: center }
 h2 { margin: 0 }
 h3 { margin: 0 0 6px; font-size: 1rem }
-.my-towns { margin-top: 16px; outline: 0 }
+.my-towns { margin-bottom: 12px; padding-bottom: 8px; border-bottom: 1px solid var(--border); outline: 0 }
 .my-towns p { margin: 0 0 6px }
 .my-towns li { display: grid; grid-template-columns: 100%; align-content: space-between }
 .remove { justify-self: center }

@@ -42,6 +42,7 @@ pub view Atlas(on.close) {
         "Edit a copy of this town"
       </button>
     </div>
+    if shelf.is_unsaved or not shelf.entries.is_empty() { <MyTowns on.choose={on.close()}/> }
     <ol>
       for index, level in tour.levels key index {
         <li>
@@ -70,7 +71,6 @@ pub view Atlas(on.close) {
         </button>
       }
     </div>
-    <MyTowns on.choose={on.close()}/>
   </Dialog>
 }
 
@@ -78,9 +78,6 @@ view MyTowns(on.choose) {
   <section class="my-towns" aria-label="My towns" tabindex="-1">
     <h3>"My towns"</h3>
     if shelf.is_unsaved { <p class="alert warning" role="alert">{shelf.warning}</p> }
-    if shelf.entries.is_empty() {
-      <p class="muted">"Build a town and play it, and it's kept here."</p>
-    }
     <ul>
       for entry in shelf.entries key entry.word {
         built = entry.town() else continue

@@ -65,11 +65,11 @@ pub fn verdict(tab: BrowserTab) -> Text {
 // Opens Towns, and gives the names of the postcards under My towns.
 pub fn my_towns(tab: BrowserTab) -> List<Text> {
   tab.click("Towns")
-  expect tab.is_visible(css(".my-towns"))
   names = List.filled_by(tab.count(css(".my-towns li")), index => {
     tab.name_of(css(".my-towns li:nth-child({index + 1}) .postcard"))
   })
 
+  expect tab.count(css(".my-towns")) == min(names.size, 1)
   tab.click("Close")
   names
 }
