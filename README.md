@@ -7,8 +7,8 @@ car obeys that list from its own street. Park them all at the picnic, with nobod
 Drag from the red car along the streets, and drag back to undo (the rules below give its two limits).
 You can also tap the next junction, or steer with the satnav's buttons or the arrow keys, by the
 driver's own left and right. There's a tour of twelve towns, a daily town, and new ones in three
-sizes. Each has a link to share. The satnav can give hints, replay a win and speak aloud. In the
-workshop you can build a town of your own, play it and send it to a friend.
+sizes. Each has a link to share, and so does any route in it. The satnav can give hints, replay a win
+and speak aloud. In the workshop you can build a town of your own, play it and send it to a friend.
 
 It's written in Stet, whose pages are experimental. It has only been tried in Chromium.
 
@@ -59,6 +59,36 @@ Where the brief is silent, the page decides:
   3 stars".
 - The daily town goes by the date on the player's device.
 - Where the red car's own turn leads into the lake, its arrow and ring look like a warning.
+- Towns begins with the two buttons for building, and then "Today's town" and the three new-town
+  buttons. Below them come "My towns" and "The tour".
+
+### Shared routes
+
+These must always hold:
+
+- A route's link shows the same town, with the same directions in the same order, on any device.
+- Links that were shared before routes could be work as they did.
+
+From the ticket:
+
+- "Share route" copies a link with the town and all the directions in the list, but none that are
+  waiting to be put back. It's disabled while the list is empty, and during a replay. If the browser
+  refuses to copy, the link is shown. "Copy link" gives the town alone.
+- The link opens with its route already driven, and the list is headed "A shared route" until the
+  first move. After that, a reload brings back what the player did.
+- A link whose directions are damaged, or can't all be given, gets "That link doesn't lead to a town.",
+  and what was open stays.
+
+Where the ticket is silent, the page decides:
+
+- A move is anything that steers or goes back. A hint isn't one, and nor is a replay, unless it's
+  stopped by going back.
+- Looking at a shared route saves nothing. Until the first move, a reload or a visit to the workshop
+  comes back to it, and the town's postcard or its own link brings back the player's own route, as it
+  was saved. The first move saves over that route, and puts the town's own link in the address bar.
+- A friend's win earns no stars, even if it's replayed, or undone and put back. The player wins them by
+  giving the direction that brings everyone home, whoever gave the earlier ones.
+- While a shared route is in the address bar, "Copy link" also shows its link if it can't copy it.
 
 ### Home-made towns
 
