@@ -17,8 +17,8 @@ ol, ul, .elsewhere, .building {
   list-style: none;
 }
 li { margin: 0 }
-.elsewhere { margin-top: 12px }
-.building { margin-bottom: 12px; grid-template-columns: 1fr 1fr }
+.elsewhere { margin-bottom: 12px }
+.building { margin-bottom: 10px; grid-template-columns: 1fr 1fr }
 .elsewhere button, .building button { height: auto; min-height: 2.75rem; padding-inline: 6px; white-space: normal }
 .today { flex-wrap: wrap; align-content: center; row-gap: 2px }
 

@@ -42,21 +42,6 @@ pub view Atlas(on.close) {
         "Edit a copy of this town"
       </button>
     </div>
-    if shelf.is_unsaved or not shelf.entries.is_empty() { <MyTowns on.choose={on.close()}/> }
-    <ol>
-      for index, level in tour.levels key index {
-        <li>
-          <Postcard
-            place={:on_tour(index + 1)}
-            title="{index + 1}. {level.name}"
-            town={level.puzzle.town}
-            cars={level.puzzle.cars.size}
-            par={level.puzzle.par()}
-            on.choose={on.close()}
-          />
-        </li>
-      }
-    </ol>
     <div class="elsewhere">
       <TodaysTown on.choose={on.close()}/>
       for scale in Scale.all {
@@ -71,6 +56,22 @@ pub view Atlas(on.close) {
         </button>
       }
     </div>
+    if shelf.is_unsaved or not shelf.entries.is_empty() { <MyTowns on.choose={on.close()}/> }
+    <h3>"The tour"</h3>
+    <ol>
+      for index, level in tour.levels key index {
+        <li>
+          <Postcard
+            place={:on_tour(index + 1)}
+            title="{index + 1}. {level.name}"
+            town={level.puzzle.town}
+            cars={level.puzzle.cars.size}
+            par={level.puzzle.par()}
+            on.choose={on.close()}
+          />
+        </li>
+      }
+    </ol>
   </Dialog>
 }
 

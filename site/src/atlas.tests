@@ -1,6 +1,6 @@
 import test_tabs { BrowserTab, css, open_blank_tab, open_tab, wait }
 import ./tour
-import ./playing { best, drive }
+import ./playing { best, drive, edit_a_copy, verdict }
 
 with test_tabs
 
@@ -83,4 +83,45 @@ test "today's town has room for its stars on a phone" {
   expect button.y <= stars.y and stars.y + stars.height <= button.y + button.height
   expect not tab.overflows_horizontally(css(".today"))
   expect not tab.overflows_horizontally(css(".atlas"))
+}
+
+test "the buttons in Towns show without scrolling on a phone, above My towns and the tour" {
+  set_time_limit(2m)
+  tab = open_tab("/")
+  tab.resize(360, 740)
+  for number in 1..=3 {
+    tab.visit("/#town-{number}")
+    edit_a_copy(tab)
+    expect verdict(tab).starts_with("Ready")
+    tab.click("Play")
+  }
+
+  tab.click("Towns")
+  expect tab.count(css(".my-towns .postcard")) == 3
+  expect tab.texts(css(".atlas :is(h3, .building button, .elsewhere button)")) == [
+    "Build a town",
+    "Edit a copy of this town",
+    "Today's town",
+    "New hamlet, 3 cars",
+    "New village, 4 cars",
+    "New city, 5 cars",
+    "My towns",
+    "The tour",
+  ]
+
+  window = tab.bounding_box(css(".atlas"))
+  [mine, of_tour] = tab.bounding_boxes(css(".atlas h3")) else panic("there are two headings")
+  expect window.y >= 0.0 and mine.y <= min(window.y + window.height, 740.0)
+  for button in tab.bounding_boxes(css(".building button, .elsewhere button")) {
+    expect window.y <= button.y and button.y + button.height <= mine.y
+  }
+
+  expect mine.y < of_tour.y < tab.bounding_box(css(".atlas ol")).y
+  expect not tab.overflows_horizontally(css(".atlas"))
+}
+
+test "the tour has its heading while My towns is empty" {
+  tab = open_tab("/")
+  tab.click("Towns")
+  expect tab.texts(css(".atlas h3")) == ["The tour"]
 }
