@@ -14,17 +14,23 @@ import ./layout { Height, Layout, Parts, Start, Width, is_lawful }
 part proofs/spelling
 
 pub fn write(draft: Draft) -> Text {
-  body = "{write_layout(draft.layout)}-{codec.base64_url(draft.name)}"
-  "{body}.{check_number(body)}"
+  with_check("{write_layout(draft.layout)}-{codec.base64_url(draft.name)}")
 }
 
 // Gives none if the word is damaged, or its town breaks a rule.
 pub fn read(word: Str) -> Draft? {
-  (body, some(check)) = word.cut_last('.') else return none
-  if check != "{check_number(body)}" { return none }
+  body = try without_check(word)
   (layout, some(name)) = body.cut('-') else return none
   bytes = try codec.from_base64_exact(name, codec.base64_url_safe)
   Draft { name: try Name.of(try bytes.utf8()), layout: try read_layout(layout) }
+}
+
+pub fn with_check(body: Str) -> Text { "{body}.{check_number(body)}" }
+
+// Gives none unless the word ends in the right check number.
+pub fn without_check(word: Str) -> Str? {
+  (body, some(check)) = word.cut_last('.') else return none
+  if check == "{check_number(body)}" { body } else { none }
 }
 
 // Without it, one mistyped character could open a town that nobody built.
