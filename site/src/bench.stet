@@ -70,7 +70,7 @@ pub view Bench() {
     </div>
     <Particulars/>
     <Garage/>
-    <button class="ghost leave" on.click={travel.go_to(game.place)}>
+    <button class="ghost leave" on.click={travel.go_back_to_town()}>
       <Icon name={icons.arrow_left}/>
       <span>"Back to " <bdi>{game.level.name}</bdi></span>
     </button>

@@ -1,4 +1,5 @@
 // The game that's being played. Every control changes it through the functions here.
+import router
 import storage
 import ./narration
 import ./routes
@@ -6,6 +7,7 @@ import ./voice
 import ./geometry { Point }
 import ./grid { Turn }
 import ./hints { Hint }
+import ./links { Link }
 import ./places { Place }
 import ./playhead { Playhead }
 import ./scores { Scores, Stars, stars_for }
@@ -25,6 +27,15 @@ pub var hint: Hint? = none
 var drawn: List<Turn> = []
 tested claim @trip.shared_with(@drawn) == @trip.turns.size
 
+// The directions that came in a link, until the player's first move.
+var shared: List<Turn> = []
+tested claim @shared.is_empty() or @shared == @drawn
+
+pub live is_shared = not @shared.is_empty()
+
+// The link that leads back to what's open.
+pub live link = Link { place: @place, route: @shared }
+
 // How many directions can be put back. A replay puts them back by itself.
 pub live taken_off = if replay.running { 0 } else { @drawn.size - @trip.turns.size }
 
@@ -42,10 +53,18 @@ pub fn start(next_place: Place, next_level: Level) {
   (as_left, all_drawn) = routes.load(next_place, next_level.puzzle)
   jump_to(as_left)
   @drawn = all_drawn
+  @shared = []
 
   // The browser may have had room for a win and none for its stars.
   stars = stars_for(Trip.along(next_level.puzzle, @drawn))
   if stars > @best_here { record(stars) }
+}
+
+// Shows a link's route in the town that has just been started. The player's own stays saved.
+pub fn show_shared(route: Trip) {
+  jump_to(route)
+  @drawn = route.turns
+  @shared = route.turns
 }
 
 fn jump_to(next: Trip) {
@@ -125,6 +144,12 @@ fn move_to(next: Trip) {
   if next.shared_with(@drawn) < next.turns.size { @drawn = next.turns }
   routes.save(@place, next, @drawn)
   show(next)
+
+  // The route is now the player's, and a reload mustn't bring back the link's.
+  if @is_shared {
+    @shared = []
+    router.replace("#{@place.slug()}")
+  }
 }
 
 fn show(next: Trip) {

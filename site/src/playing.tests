@@ -18,6 +18,17 @@ pub fn title(tab: BrowserTab) -> List<Text> { tab.texts(css("hgroup h2, hgroup .
 
 pub fn tally(tab: BrowserTab) -> Text { tab.texts(css(".tally")).join("") }
 
+// What the list of directions is headed.
+pub fn heading(tab: BrowserTab) -> Text { tab.texts(css(".directions h3")).join("") }
+
+// Writes a route's link as someone might who had read links.stet.
+pub fn route_link(slug: Str, letters: Str) -> Text {
+  body = "{slug}-{letters}"
+  var check = 0
+  for byte in body.bytes { check = (check * 3 + Int(byte)) % 997 }
+  "/#route-{body}.{check}"
+}
+
 // What a screen reader hears for the stars beside the town's name.
 pub fn best(tab: BrowserTab) -> Text { tab.name_of(css("hgroup .stars")) }
 

@@ -5,6 +5,7 @@ import locale
 import router
 import widgets/toasts
 import ./game
+import ./links { Link }
 import ./places { Place }
 import ./planner { Scale }
 import ./tour
@@ -16,6 +17,9 @@ pub var is_in_workshop = false
 pub fn go_to_workshop() { router.push("#{workshop_slug}") }
 
 pub fn go_to(next: Place) { router.push("#{next.slug()}") }
+
+// Leaves the workshop for what was open behind it, which may be a shared route.
+pub fn go_back_to_town() { router.push("#{game.link.slug()}") }
 
 // The daily town for the date on the player's device.
 pub fn todays_town() -> Place? { Place.daily(try locale.local_date(Clock.now())) }
@@ -55,12 +59,13 @@ fn first_unsolved() -> Place {
 // Until the address has been followed, the game has the first town, without its saved route.
 var has_started = false
 
-// Returns false if there's no town to play there.
-fn open(place: Place) -> Bool {
+// Returns false if there's no town to play there, or its route can't be driven.
+fn open(link: Link) -> Bool {
   // The town that's already open keeps its route, even if that couldn't be saved.
-  if @has_started and place == game.place { return true }
-  level = place.level() else return false
-  game.start(place, level)
+  if @has_started and link == game.link { return true }
+  (level, route) = link.follow() else return false
+  game.start(link.place, level)
+  if not link.route.is_empty() { game.show_shared(route) }
   @has_started = true
   true
 }
@@ -72,13 +77,13 @@ task follow_address {
   if slug.is_empty() {
     router.replace("#{first_unsolved().slug()}")
   } else if slug == workshop_slug {
-    if not @has_started { _ = open(first_unsolved()) }
+    if not @has_started { _ = open(Link { place: first_unsolved() }) }
     game.skip_replay()
     @is_in_workshop = true
-  } else if places.parse(slug) is some(place) and open(place) {
+  } else if links.parse(slug) is some(link) and open(link) {
     @is_in_workshop = false
   } else {
     toasts.show("That link doesn't lead to a town.", kind: :warning)
-    router.replace("#{if @is_in_workshop { workshop_slug } else { game.place.slug() }}")
+    router.replace("#{if @is_in_workshop { workshop_slug } else { game.link.slug() }}")
   }
 }
