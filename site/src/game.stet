@@ -33,6 +33,9 @@ tested claim @shared.is_empty() or @shared == @drawn
 
 pub live is_shared = not @shared.is_empty()
 
+// A win that came in a link earns no stars. This lasts until the player steers to one of their own.
+var is_win_borrowed = false
+
 // The link that leads back to what's open.
 pub live link = Link { place: @place, route: @shared }
 
@@ -50,10 +53,11 @@ pub fn start(next_place: Place, next_level: Level) {
   @place = next_place
   @level = next_level
   replay.stop()
-  (as_left, all_drawn) = routes.load(next_place, next_level.puzzle)
+  (as_left, all_drawn, was_borrowed) = routes.load(next_place, next_level.puzzle)
   jump_to(as_left)
   @drawn = all_drawn
   @shared = []
+  @is_win_borrowed = was_borrowed
 
   // The browser may have had room for a win and none for its stars.
   stars = stars_for(Trip.along(next_level.puzzle, @drawn))
@@ -65,6 +69,7 @@ pub fn show_shared(route: Trip) {
   jump_to(route)
   @drawn = route.turns
   @shared = route.turns
+  @is_win_borrowed = route.outcome() == :solved
 }
 
 fn jump_to(next: Trip) {
@@ -81,7 +86,7 @@ pub fn can_give(turn: Turn) -> Bool { @can_steer and @trip.can_give(turn) }
 pub fn give(turn: Turn) {
   if not @can_steer { return }
   var next = copy @trip
-  if next.give(turn) { move_to(next) }
+  if next.give(turn) { steer_to(next) }
 }
 
 // Going back also stops a replay, even where there's nothing to take off.
@@ -104,7 +109,7 @@ pub fn trace(so_far: Motion, from: Point, to: Point) -> Motion {
   if not @can_steer { return so_far }
   var next = copy @trip, motion = so_far
   tracing.trace(edit next, edit motion, from, to)
-  if next.turns != @trip.turns { move_to(next) }
+  if next.turns != @trip.turns { steer_to(next) }
   motion
 }
 
@@ -138,11 +143,16 @@ pub fn skip_replay() {
   jump_to(Trip.along(@level.puzzle, @drawn))
 }
 
+fn steer_to(next: Trip) {
+  if next.outcome() == :solved { @is_win_borrowed = false }
+  move_to(next)
+}
+
 // Only the player's own moves come here, so a replay leaves the whole win saved.
 fn move_to(next: Trip) {
   replay.stop()
   if next.shared_with(@drawn) < next.turns.size { @drawn = next.turns }
-  routes.save(@place, next, @drawn)
+  routes.save(@place, next, @drawn, @is_win_borrowed)
   show(next)
 
   // The route is now the player's, and a reload mustn't bring back the link's.
@@ -162,6 +172,7 @@ fn show(next: Trip) {
 }
 
 fn record(stars: Stars) {
+  if @is_win_borrowed { return }
   save_key = @place.save_key()
   @saved.change(it => it.record(save_key, stars))
 }

@@ -9,10 +9,14 @@ import ./trip { Trip }
 // A notice at every move would only be in the way, so there's one until the page is loaded again.
 var has_warned = false
 
+const borrowed_mark = "\nborrowed"
+
 // The first line has the trip's directions, and the second has the rest of those that were `drawn`.
-// If the browser refuses, the player is told, and the game goes on.
-pub fn save(place: Place, trip: Trip, drawn: [Turn]) {
-  text = "{written(trip.turns)}\n{written(drawn[trip.turns.size..])}"
+// A third marks a win that came in a link. If the browser refuses, the player is told, and the game
+// goes on.
+pub fn save(place: Place, trip: Trip, drawn: [Turn], is_win_borrowed: Bool) {
+  var text = "{written(trip.turns)}\n{written(drawn[trip.turns.size..])}"
+  if is_win_borrowed { text.add(borrowed_mark) }
   is_saved = Storage.set(:local, key_of(place), text)
   if not is_saved and not @has_warned {
     @has_warned = true
@@ -22,12 +26,12 @@ pub fn save(place: Place, trip: Trip, drawn: [Turn]) {
   }
 }
 
-// Gives the trip, and all that was drawn. Saved text can be damaged, so its directions are given by
-// the same rules as a player's.
-pub fn load(place: Place, puzzle: Puzzle) -> (Trip, List<Turn>) {
+// Gives the trip, all that was drawn, and whether that's marked as borrowed. Saved text can be
+// damaged, so its directions are given by the same rules as a player's.
+pub fn load(place: Place, puzzle: Puzzle) -> (Trip, List<Turn>, Bool) {
   text = Storage.get(:local, key_of(place)) else ""
   whole = Trip.along(puzzle, read(text))
-  (Trip.along(puzzle, read(text.cut('\n').0)), whole.turns)
+  (Trip.along(puzzle, read(text.cut('\n').0)), whole.turns, text.ends_with(borrowed_mark))
 }
 
 fn key_of(place: Place) -> Text { "route/{place.save_key()}" }

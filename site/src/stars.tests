@@ -1,6 +1,6 @@
 import random
 import test_tabs { css, open_blank_tab, open_tab, wait }
-import ./playing { best, drive }
+import ./playing { best, drive, route_link }
 
 with test_tabs
 
@@ -103,4 +103,47 @@ test "leaving town during a replay keeps the win, and takes no stars along" {
   expect best(tab) == "Best: 0 of 3 stars"
   tab.back()
   expect best(tab) == "Best: 3 of 3 stars" and tab.is_visible("None shorter!")
+}
+
+test "a friend's win earns no stars, however it's watched, until the player drives it home" {
+  set_time_limit(2m)
+  tab = open_tab(route_link("town-1", "RRLL"))
+  tab.set_frame_rate(2)
+  tab.click("Replay")
+  wait(6s)
+  expect tab.is_visible("None shorter!") and best(tab) == "Best: 0 of 3 stars"
+  tab.click(each("Undo", "Restart"))
+  if each(false, true) { tab.reload() }
+  tab.click(css(".put-back"))
+  tab.reload()
+  tab.click("Replay")
+  wait(6s)
+  expect tab.is_visible("None shorter!") and best(tab) == "Best: 0 of 3 stars"
+  expect tab.stored(:local, "scores") is none
+  tab.click("Undo")
+  drive(tab, "L")
+  expect best(tab) == "Best: 3 of 3 stars"
+  expect tab.stored(:local, "route/town-1") == "right right left left\n"
+}
+
+test "the player's own ending to a friend's win earns its own stars, by a drag too" {
+  tab = open_tab(route_link("town-1", "RRLL"))
+  tab.click("Undo")
+  drive(tab, "SL")
+  tab.point_at(css(".map"), 72.0, 172.0)
+  tab.pointer_down()
+  tab.point_at(css(".map"), 172.0, 172.0)
+  tab.pointer_up()
+  tab.reload()
+  expect tab.stored(:local, "scores") == `{"best":{"town-1":2}}`
+}
+
+test "a friend's win neither adds to the player's stars nor keeps them from coming back" {
+  tab = open_blank_tab()
+  tab.store(:local, "route/town-1", "right right left straight left left\n")
+  tab.store(:local, "route/town-2", "right right right right left\n")
+  tab.visit(route_link("town-1", "RRLL"))
+  expect best(tab) == "Best: 2 of 3 stars"
+  tab.visit("/#town-2")
+  expect tab.stored(:local, "scores") == `{"best":{"town-1":2,"town-2":3}}`
 }
