@@ -6,6 +6,7 @@ import widgets/tooltips
 import ./atlas { Atlas }
 import ./bench { Bench, Toolbox }
 import ./board { Board }
+import ./copier
 import ./game
 import ./help { Help }
 import ./keys
@@ -13,12 +14,14 @@ import ./plot { Plot }
 import ./satnav { Satnav }
 import ./stars { StarRow }
 import ./travel
+import ./uncopied { Uncopied }
 import ./voice
 
 // The built page works from any folder.
 const config = site.Config { base: "./" }
 
 with voice.Speaker = voice.BrowserSpeaker {}
+with copier.Copier = copier.BrowserCopier {}
 
 view Page() {
   <div class="page" on.keydown={if not travel.is_in_workshop { keys.press(event) }}>
@@ -39,6 +42,7 @@ view Page() {
         <Satnav/>
       }
     </main>
+    if travel.uncopied is some(link) { <Uncopied link={link} on.close={travel.dismiss_uncopied()}/> }
     <toasts.ToastList/>
     <tooltips.Tooltips/>
   </div>

@@ -45,8 +45,8 @@
 .turns :global(svg) { width: 1.8rem; height: 1.8rem; stroke-width: 2.6 }
 
 /* A long list scrolls. If it grew, it could shift the map under a hand that's tracing. */
-.directions { display: flex; flex: 1; flex-direction: column; gap: 8px; min-height: 8.25rem; contain: size }
-.directions header { display: flex; justify-content: space-between; align-items: baseline; margin-top: 4px }
+.directions { display: flex; flex: 1; flex-direction: column; gap: 8px; min-height: 9.25rem; contain: size }
+.directions header { display: grid; grid-template-columns: 1fr auto; align-items: center; column-gap: 8px }
 h3 { margin: 0; font-size: 0.95rem }
 .tally, .nothing-yet { margin: 0; font-size: 0.9rem; color: #aeb8c5 }
 
@@ -75,8 +75,10 @@ li button:hover { background: #435062 }
 li:last-child button { background: #4b596d }
 li :global(svg) { width: 1.25rem; height: 1.25rem; stroke-width: 2.6 }
 
-.put-back { flex: none; margin-top: auto; border: 0; background: #343e4c }
-.put-back:hover { background: #435062 }
+.put-back { flex: none; margin-top: auto }
+.share { grid-area: 1 / 2 / 3; min-height: 2.5rem; touch-action: manipulation }
+.put-back, .share { border: 0; background: #343e4c }
+.put-back:hover, .share:hover:enabled { background: #435062 }
 
 .lights { display: flex; gap: 1.5px }
 i { width: 7px; height: 7px; border: 1.3px solid; border-radius: 50%; background: currentColor }

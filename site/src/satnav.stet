@@ -6,6 +6,7 @@ import ./finish { Finish }
 import ./game
 import ./grid { Turn }
 import ./narration
+import ./travel
 
 pub view Satnav() {
   <section class="satnav dark" aria-label="Satnav">
@@ -82,6 +83,14 @@ view Directions() {
     <header>
       <h3>if game.is_shared { "A shared route" } else { "Sent to everyone" }</h3>
       <span class="tally">"{@count} so far · par {game.trip.puzzle.par()}"</span>
+      <button
+        class="share"
+        disabled={@count == 0 or game.replay.running}
+        on.click={await travel.share_route()}
+      >
+        <Icon name={icons.share_2}/>
+        "Share route"
+      </button>
     </header>
     if @count == 0 {
       <p class="nothing-yet">"Each turn that you take is read out in every car."</p>
