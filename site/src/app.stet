@@ -42,7 +42,9 @@ view Page() {
         <Satnav/>
       }
     </main>
-    if travel.uncopied is some(link) { <Uncopied link={link} on.close={travel.dismiss_uncopied()}/> }
+    if travel.uncopied is some(link) {
+      <Uncopied link={link} on.close={travel.dismiss_uncopied()}/>
+    }
     <toasts.ToastList/>
     <tooltips.Tooltips/>
   </div>

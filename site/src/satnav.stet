@@ -81,7 +81,9 @@ view Directions() {
 
   <div class="directions">
     <header>
-      <h3>if game.is_shared { "A shared route" } else { "Sent to everyone" }</h3>
+      <h3>
+        if game.is_shared { "A shared route" } else { "Sent to everyone" }
+      </h3>
       <span class="tally">"{@count} so far · par {game.trip.puzzle.par()}"</span>
       <button
         class="share"

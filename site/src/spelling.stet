@@ -33,6 +33,8 @@ pub fn without_check(word: Str) -> Str? {
   if check == "{check_number(body)}" { body } else { none }
 }
 
+pub proof fn checked_words_read_back(body: Str) { claim without_check(with_check(body)) == body }
+
 // Without it, one mistyped character could open a town that nobody built.
 fn check_number(body: Str) -> Int {
   var number = 0
