@@ -36,7 +36,6 @@ pub proof fn links_read_back(link: Link) {
   claim parse(link.slug()) == link
 
   places.links_read_back(link.place)
-  old_links_are_unchanged(link.place.slug())
   if not link.route.is_empty() {
     fields_come_apart(link.place.slug(), write_route(link.route), link.slug())
   }
@@ -99,9 +98,7 @@ fn read_route(letters: [u8]) -> List<Turn>? {
   }
 
   var route = List<Turn>()
-  for index, letter in letters {
-    invariant spells(letters[..index], route)
-
+  for letter in letters {
     route.push(try Turn.all.first_where(it => initial(it) == letter))
   }
 

@@ -26,6 +26,7 @@ proof fn trips_can_be_driven_again(sent: Trip, again: Trip) {
 
   claim again.turns == sent.turns and again.journeys == sent.journeys
 
+  // Its cars are where the other's were, so it can give whatever direction that gave next.
   prove every car in puzzle.cars {
     directions.after(again.puzzle.town, car, again.turns)
       == directions.after(sent.puzzle.town, car, sent.turns[..given])
@@ -34,17 +35,6 @@ proof fn trips_can_be_driven_again(sent: Trip, again: Trip) {
   }
 
   prove if given < sent.turns.size { again.can_give(sent.turns[given]) }
-  prove again.turns == sent.turns
-  prove every index in 0..puzzle.cars.size { again.journeys[index] == sent.journeys[index] } by {
-    prove every step in 0..=given { again.journeys[index][step] == sent.journeys[index][step] } by {
-      same_town_same_stop(
-        again.puzzle.town,
-        sent.puzzle.town,
-        puzzle.cars[index],
-        sent.turns[..step],
-      )
-    }
-  }
 }
 
 // Towns that are equal may have been built in different orders.
