@@ -232,3 +232,14 @@ test "Copy link doesn't point to an address bar that holds a route" with Copier 
   tab.click("Copy link")
   expect tab.is_visible(advice) and tab.count(css("dialog")) == 0
 }
+
+test "a long link that can't be copied is all there, and fits a phone" with Copier = Refusing {} {
+  set_time_limit(2m)
+  link = route_link("town-2", "R".repeat(1000))
+  tab = open_tab(link)
+  tab.resize(360, 740)
+  tab.click("Share route")
+  expect address_in(tab.value(css("textarea"))) == link
+  done = tab.bounding_box("Done")
+  expect done.y + done.height <= 740.0 and not tab.overflows_horizontally(css("dialog"))
+}
