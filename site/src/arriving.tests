@@ -152,3 +152,10 @@ test "a route that can't be driven, as the page loads, leaves a town to play" {
   tab = open_tab(route_link("town-2", "RRRRLS"))
   expect tab.is_visible(refusal) and shows_own(tab, 0) and tab.address() == "/#town-1"
 }
+
+test "nothing that's pressed at random breaks a shared route" {
+  set_time_limit(3m)
+  tab = open_tab(route_link("town-1", each("RL", "RRLL")))
+  tab.set_frame_rate(10)
+  tab.run_random_steps(40)
+}
