@@ -67,7 +67,7 @@ Where the brief is silent, the page decides:
 These must always hold:
 
 - A route's link shows the same town, with the same directions in the same order, on any device.
-- Links that were shared before routes could be work as they did.
+- A town's link works as it did before routes had links.
 
 From the ticket:
 
@@ -171,6 +171,13 @@ they say nothing of a call that panics.
 - The puzzle that a home-made link opens has that layout's streets, lake and picnic, with each car
   where it was placed, swung round only at a dead end. Like any puzzle, it holds a solution. That
   a ready town's link does open is only tested. (`places.stet`, `layout.stet`, `verdict.stet`)
+- A route's link reads back as the place and the directions that it was made for, in order and however
+  many. It opens that place's town with just those directions given, or else nothing. If they were
+  driven in that town it does open, and each car has made the same journey as the sender's. That
+  "Share route" puts the list on show in the link, and that every device makes the same town of a seed,
+  are only tested. (`links.stet`, `proofs/links.stet`)
+- Any word that names a town still reads as that town with no route, and opens exactly when the town
+  does. That the page then brings back the player's own route is only tested. (`links.stet`)
 - Every layout keeps the rules of building, whether it came of edits, a copy, storage or a link. An
   edit is refused only as those rules say, and then changes nothing. Any other removes just what it
   leaves no place for. Which edit a click makes, and the words about it, are only tested.
@@ -209,8 +216,13 @@ they say nothing of a call that panics.
   and the date changes with Towns open and closed.
 - That a copy of a town is ready, and is the same puzzle. It's tried on the tour and 48 other towns.
   The verdict is also compared with a plain search, in small towns built at random.
-- That a damaged link is refused. Two links are cut at every length, and have each character changed
-  in every way. A link ends in a check number, which other damage gets past about once in a thousand.
+- That a damaged link is refused. Two home-made towns' links and three routes' are cut at every length,
+  and have each character changed in every way. Such a link ends in a check number, which other damage
+  gets past about once in a thousand.
+- What the page does with a shared route. One is sent to another browser from each kind of town, and
+  the two pages' cars, trails, lists and tallies are compared. Its heading and address, that looking
+  saves nothing, and that a friend's win earns no stars are tested too. A browser that refuses to copy
+  is a fake one.
 - The workshop's controls, by mouse, touch and keyboard, its Undo and Redo, the limit on a name, and
   My towns. The draft and My towns are tried in two tabs, and with storage full.
 - The names that a screen reader is given. They're read from the page, and no real one has been tried.
@@ -227,13 +239,15 @@ It's all in site/src, with each view's styles and each file's tests beside it.
 |-|-|
 | The rules | `grid`, `town`, `directions`, `puzzle`, `trip`, `hints`, `scores` |
 | Home-made towns | `layout`, `draft`, `verdict`, `spelling`, `proofs/spelling`, `cells`, `wording` |
-| Finding towns | `search`, `proofs/search`, `planner`, `sketch`, `tour`, `places` |
+| Finding towns | `search`, `proofs/search`, `planner`, `sketch`, `tour`, `places`, `links`, `proofs/links` |
 | Working out what to show | `geometry`, `poses`, `playhead`, `tracing`, `landscape`, `narration`, `drivers` |
-| The state | `game`, `routes`, `travel`, `keys`, `voice`, `workshop`, `checking`, `shelf` |
-| The views | `app`, `board`, `terrain`, `scenery`, `cars`, `confetti`, `satnav`, `roster`, `finish`, `stars`, `atlas`, `help`, `plot`, `bench` |
+| The state | `game`, `routes`, `travel`, `copier`, `keys`, `voice`, `workshop`, `checking`, `shelf` |
+| The views | `app`, `board`, `terrain`, `scenery`, `cars`, `confetti`, `satnav`, `roster`, `finish`, `stars`, `atlas`, `help`, `uncopied`, `plot`, `bench` |
 
-spelling.stet gives the form of a home-made town's link. The workshop checks a draft in a worker. A
-link is checked on the page's own thread, which takes about a second for the most tangled town.
+spelling.stet gives the form of a home-made town's link, and links.stet that of a route's. The workshop
+checks a draft in a worker. A link is checked on the page's own thread, which takes about a second for
+the most tangled town. A route of 1,000 directions opens in a quarter of a second, and one of 10,000 in
+a second and a half.
 
 The page uses Stet's look, icons, dialog, toasts, tooltips and shortcuts, and extra/undo for the
 draft. It leaves out some parts that might seem to fit. A route needs no extra/undo, since the list of
