@@ -137,61 +137,77 @@ Playing and sharing:
 
 ## What's proved
 
-These hold for every town and every list. They're about the game's state, and not its picture, and
-they say nothing of a call that panics.
+These hold for every town and every list. A *solution* is a list that parks every car, and in which
+the red car can take every turn.
+
+The proofs cover the game's rules, and not the page that uses them. What a click or a key does, what's
+drawn and said, and what's saved and brought back are only tested. Nor do the proofs rule out a panic.
+
+Driving:
 
 - A car that can take a turn moves one block, along a street, by its own left or right. One that
   can't stays exactly as it was. It turns round only at a dead end, and never drives to a junction
   that it can't leave. (`grid.stet`, `town.stet`)
-- In a trip, every car is always where the one shared list has taken it, and the red car can take
-  every turn in that list. A direction is accepted exactly when the red car can take it and nobody
-  is afloat. It's added at the end, and an undo keeps the earlier ones. A saved list is driven by
-  the same rules, up to the first direction that they refuse. (`trip.stet`)
-- Every puzzle holds a list that the red car can drive and that parks every car, and a trip accepts
-  that list turn by turn. Only a puzzle can be played. That the search's answer is a solution isn't
-  proved: it's checked on every call, by a check that is. (`puzzle.stet`, `trip.stet`)
+- Every car is always where the one list has taken it, and the red car can take every turn in that
+  list. A direction is accepted exactly when the red car can take it and nobody is afloat. It's added
+  at the end, and an undo keeps the earlier ones. A saved list is driven by the same rules, up to the
+  first direction that they refuse. (`trip.stet`)
+- Cars that meet at a junction, facing the same way, stay together. (`directions.stet`)
+- A car counts as having waited exactly when it was on the road and the turn wasn't there.
+  (`narration.stet`)
+- A drag never changes a route that has won. Once a drag is undoing, reaching the junction behind the
+  red car takes back one more direction, even in a dead end. Telling when the pointer has reached it
+  is only tested. (`tracing.stet`)
+
+Winning:
+
+- Every town that can be played has a solution, which a player can give turn by turn. The search that
+  finds it isn't proved right, but its answer goes through a proved check on every call.
+  (`puzzle.stet`, `trip.stet`)
 - No solution is shorter than par, and the search says that there's none only when that's so.
   (`puzzle.stet`, `search.stet`, `proofs/search.stet`)
-- A trip counts as solved, and wins stars, exactly when every car is parked. They're then all at the
-  picnic, and none was afloat at any point. (`trip.stet`, `directions.stet`, `scores.stet`)
-- A solution wins three stars exactly when there's none shorter, two if it's longer than par by up
-  to half, and otherwise one. (`scores.stet`)
-- Recording a score keeps the better of that town's old and new stars, and leaves every other town's
-  alone. Which town the page records it under is only tested. (`scores.stet`)
-- Cars that meet at a junction, facing the same way, stay together. (`directions.stet`)
-- A car counts as having waited exactly when it was on the road and the turn wasn't there. The words
-  and lights that show this are only tested. (`narration.stet`)
-- The plan behind a hint is a solution, which is checked on every call. A hint names that plan's next
-  turn, which the trip will accept, or a number of undos that gets back onto it. If it calls those undos
-  needed, no fewer would leave a route that can win. That it does so whenever its search didn't give
-  up is only tested. (`hints.stet`, `search.stet`)
-- The word in a link reads back as the place that it was made for, so no two places share one, and
-  no two days share a seed. For a home-made town, that's its name and every street, lake spot and car.
-  Which town comes of a seed is only tested. (`places.stet`, `proofs/spelling.stet`)
-- The puzzle that a home-made link opens has that layout's streets, lake and picnic, with each car
-  where it was placed, swung round only at a dead end. Like any puzzle, it holds a solution. That
-  a ready town's link does open is only tested. (`places.stet`, `layout.stet`, `verdict.stet`)
-- A route's link reads back as the place and the directions that it was made for, in order and however
-  many. It opens that place's town with just those directions given, or else nothing. If they were
-  driven in that town it does open, and each car has made the same journey as the sender's. That
-  "Share route" puts the list on show in the link, and that every device makes the same town of a seed,
-  are only tested. (`links.stet`, `proofs/links.stet`)
-- Any word that names a town still reads as that town with no route, and opens exactly when the town
-  does. That the page then brings back the player's own route is only tested. (`links.stet`)
-- Every layout keeps the rules of building, whether it came of edits, a copy, storage or a link. An
-  edit is refused only as those rules say, and then changes nothing. Any other removes just what it
-  leaves no place for. Which edit a click makes, and the words about it, are only tested.
-  (`layout.stet`)
-- The first two verdicts are given exactly when they apply. A car is said not to reach the picnic, or
-  a town to have no list, only when that's so. That it's the first such car, and that the verdict on
-  show is the present draft's, are only tested. (`verdict.stet`)
-- Two towns have the same key for their stars and route only if both are home-made with the same
-  layout, and renaming doesn't change that key. (`places.stet`)
 - A made-up town has as many cars as its size promises, and a par in that size's range.
   (`planner.stet`)
-- Tracing a drag never changes a route that has won. Once a drag is undoing, the junction behind the
-  red car takes back one more direction, even in a dead end. Finding that junction under the pointer
-  is only tested, and so is leaving a replay alone. (`tracing.stet`)
+- A route wins exactly when every car is parked. They're then all at the picnic, and none was afloat
+  at any point. (`trip.stet`, `directions.stet`)
+- A win is worth three stars if no solution is shorter, two if it's longer than par by up to half, and
+  otherwise one. Any other route is worth none. That the player gets those stars for their own win, and
+  none for a friend's, is only tested. (`scores.stet`)
+- Recording a score keeps the better of that town's old and new stars, and leaves every other town's
+  alone. (`scores.stet`)
+- Each town has its own key to save its stars and route under. Two share a key only if both are
+  home-made with the same layout, and renaming a town doesn't change its key. (`places.stet`)
+- A hint gives the next turn of a solution, or how many undos get back onto one. That solution is
+  checked on every call. Unless the satnav says that it couldn't try every way, no fewer undos would
+  leave a route that can win. That it says so only after giving up a search is only tested.
+  (`hints.stet`, `search.stet`)
+
+Links:
+
+- A town's link reads back as what it was made for: a number in the tour, a date, a size and a seed, or
+  a home-made town's name and layout. No two days share a seed. (`places.stet`,
+  `proofs/spelling.stet`)
+- If a home-made town's link opens, it has the streets, lake and picnic that were built, with each car
+  where it was placed, swung round only at a dead end. That a ready town's link does open is only
+  tested. (`places.stet`, `layout.stet`, `verdict.stet`)
+- A route's link reads back as its town and its directions, in order and however many. It opens with
+  all of them given, or not at all. If a player drove them in that town it does open, and each car has
+  made the same journey as the sender's. (`links.stet`, `proofs/links.stet`)
+- A town's link is never taken for a route's, and opens exactly when that town can be played.
+  (`links.stet`)
+
+Three things about links are only tested: that a number, a date or a seed gives the same town on every
+device, that links from earlier versions of the page still work, and that a damaged link is refused.
+
+Building:
+
+- Every layout keeps the rules of building, whether it came of edits, a copy, storage or a link. An
+  edit is refused only as those rules say, and then changes nothing. Any other removes just what it
+  leaves no place for. (`layout.stet`)
+- "Add a picnic." and "Add at least two cars." are the verdict exactly when they apply. A car is said
+  not to reach the picnic, or a town to have no solution, only when that's so. That the first such car
+  is the one named, and that the verdict on show is the present draft's, are only tested.
+  (`verdict.stet`)
 
 ## What's only tested
 
