@@ -51,6 +51,9 @@ pub fn edit_a_copy(tab: BrowserTab) {
   tab.click("Edit a copy of this town")
 }
 
+// What the page is asking, and then its answers. It's empty if nothing is being asked.
+pub fn question(tab: BrowserTab) -> List<Text> { tab.texts(css("dialog.confirm :is(h2, button)")) }
+
 // The button over a spot or a street of the draft, such as "B2" or "B2-C2".
 pub fn cell(name: Str) -> Text { css(".plot [aria-label^='{name.replace("-", "–")},']") }
 
