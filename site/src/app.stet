@@ -1,6 +1,7 @@
 // Same Directions for Everyone: one route is drawn, and every car in town follows its turns.
 import icons { Icon }
 import site
+import widgets/dialog
 import widgets/toasts
 import widgets/tooltips
 import ./atlas { Atlas }
@@ -12,16 +13,26 @@ import ./help { Help }
 import ./keys
 import ./plot { Plot }
 import ./satnav { Satnav }
+import ./shelf
 import ./stars { StarRow }
 import ./travel
 import ./uncopied { Uncopied }
 import ./voice
+import ./workshop
 
 // The built page works from any folder.
 const config = site.Config { base: "./" }
 
 with voice.Speaker = voice.BrowserSpeaker {}
 with copier.Copier = copier.BrowserCopier {}
+
+// Whatever control does it, a town leaves My towns only once the player has agreed. So does a draft
+// that holds work which is nowhere else.
+claim before shelf.remove(_) { dialog.confirm returned true }
+
+claim before workshop.copy_town(_) {
+  dialog.confirm returned true or workshop.has_unkept_work returned false
+}
 
 view Page() {
   <div class="page" on.keydown={if not travel.is_in_workshop { keys.press(event) }}>

@@ -16,15 +16,27 @@ pub live entries = @saved.value
 pub live is_unsaved = @saved.has_failed
 pub const warning = "My towns couldn't be saved on this device."
 
-pub fn put_first(built: Draft, par: Int) {
-  @saved.change(it => {
-    take_off(edit it, built.layout)
-    it.insert(0, Entry { word: spelling.write(built), par })
-  })
-}
+pub fn has(layout: Layout) -> Bool { @entries.any(entry => entry.town()?.layout == some(layout)) }
+
+pub fn put_first(built: Draft, par: Int) { @saved.change(it => add_first(edit it, built, par)) }
 
 pub fn remove(layout: Layout) { @saved.change(it => take_off(edit it, layout)) }
 
+fn add_first(edit list: List<Entry>, built: Draft, par: Int) {
+  claim list[0].town() == built
+
+  // Playing one town never pushes another off.
+  claim every entry in old list {
+    list.has(entry) or entry.town()?.layout == some(built.layout)
+  }
+
+  proof spelling.drafts_read_back(built)
+  take_off(edit list, built.layout)
+  list.insert(0, Entry { word: spelling.write(built), par })
+}
+
 fn take_off(edit list: List<Entry>, layout: Layout) {
+  claim every entry in old list { list.has(entry) == (entry.town()?.layout != some(layout)) }
+
   list.retain(entry => entry.town()?.layout != some(layout))
 }

@@ -5,6 +5,7 @@ import ./cells { Cell }
 import ./draft { Draft, most_characters, name_from }
 import ./grid { Street }
 import ./layout { Layout, Refusal, Start }
+import ./shelf
 import ./spelling
 import ./tour { Level }
 import ./wording
@@ -83,6 +84,11 @@ pub fn rename(typed: Str) {
   name = name_from(typed)
   @note = if name == typed { "" } else { "A name can have up to {most_characters} characters." }
   extend_edit(Draft { ..@draft, name })
+}
+
+// Undo lasts only until a reload, so a copy could lose such a draft for good.
+pub fn has_unkept_work() -> Bool {
+  not @layout.parts.streets.is_empty() and not shelf.has(@layout)
 }
 
 pub fn copy_town(level: Level) {
