@@ -97,12 +97,16 @@ These must always hold:
 - A link opens exactly the town that was built, on any device.
 - No town can be played until a list that brings its cars home has been found, however its link was
   made.
+- Nothing leaves My towns unless the player has agreed to it.
 
 Building:
 
 - Towns has "Build a town", which opens the draft, and "Edit a copy of this town", which replaces the
   draft with the open town's name and starting layout. The workshop is at `#workshop`. The town that
   was being played stays open behind it, and a replay there skips to its end.
+- The copy first asks "Replace your draft?", if the draft has an open street and its layout isn't in
+  My towns. Remove always asks, as in "Remove Duck Pond from My towns?". "Keep it" or Escape changes
+  nothing, and leaves Towns open. The keyboard starts on "Keep it", and a double click doesn't agree.
 - A town is 3 to 7 spots across and 3 to 5 down, and A1 is its top left. It has one picnic, on land,
   and no street joins two lake spots. Each of up to five cars stands on an open street of its own,
   with neither end in the lake or at the picnic. It waits at the end that it faces, and a dead end
@@ -140,8 +144,9 @@ Playing and sharing:
 These hold for every town and every list. A *solution* is a list that parks every car, and in which
 the red car can take every turn.
 
-The proofs cover the game's rules, and not the page that uses them. What a click or a key does, what's
-drawn and said, and what's saved and brought back are only tested. Nor do the proofs rule out a panic.
+The proofs cover the game's rules, and of the page that uses them, only that it asks before losing a
+town. Otherwise, what a click or a key does, what's drawn and said, and what's saved and brought back
+are only tested. Nor do the proofs rule out a panic.
 
 Driving:
 
@@ -208,6 +213,11 @@ Building:
   not to reach the picnic, or a town to have no solution, only when that's so. That the first such car
   is the one named, and that the verdict on show is the present draft's, are only tested.
   (`verdict.stet`)
+- No control removes a town from My towns until the player has said yes to a question. Nor does a copy
+  replace the draft, unless they've said yes or the page has found no work to lose. Finding that, and
+  that the question names the right town, are only tested. (`app.stet`)
+- Remove takes off just the postcards with that town's layout. Play puts its town first, and takes off
+  none with another layout. (`shelf.stet`)
 
 ## What's only tested
 
@@ -240,7 +250,8 @@ Building:
   saves nothing, and that a friend's win earns no stars are tested too. A browser that refuses to copy
   is a fake one.
 - The workshop's controls, by mouse, touch and keyboard, its Undo and Redo, the limit on a name, and
-  My towns. The draft and My towns are tried in two tabs, and with storage full.
+  My towns. The draft and My towns are tried in two tabs, and with storage full. The two questions are
+  answered by mouse, touch and keyboard, and a double click is tried with "Remove" appearing under it.
 - The names that a screen reader is given. They're read from the page, and no real one has been tried.
 - The rest of turning a drag into directions. Random routes in the tour are dragged out and back.
 - Everything that the page draws and says. Page tests read back the streets, the lake, the list and

@@ -23,3 +23,6 @@
 
 /* The notice about stars is also at the foot of the window, where it would cover a toast. */
 :root:has(#notices button) .toasts { --toasts-inset: auto 1rem 5.5rem auto }
+
+/* A question can hold a town's name, which may be one long word. */
+dialog.confirm { overflow-wrap: anywhere }

@@ -56,6 +56,7 @@ view Page() {
     if travel.uncopied is some(link) {
       <Uncopied link={link} on.close={travel.dismiss_uncopied()}/>
     }
+    <dialog.ConfirmDialog/>
     <toasts.ToastList/>
     <tooltips.Tooltips/>
   </div>

@@ -1,6 +1,7 @@
 // The dialog for choosing a town.
 import icons { Icon }
 import widgets/dialog { Dialog }
+import ./draft { Draft }
 import ./game
 import ./stars { StarRow, in_words }
 import ./geometry
@@ -13,7 +14,26 @@ import ./town { Town }
 import ./travel
 import ./workshop
 
+fn agrees(question: Str, answer: Str) -> Bool {
+  await dialog.confirm(question, accept: answer, decline: "Keep it", is_destructive: true)
+}
+
+action remove(built: Draft) {
+  skip if running
+
+  if await agrees("Remove {built.title()} from My towns?", "Remove") { shelf.remove(built.layout) }
+}
+
 pub view Atlas(on.close) {
+  action edit_a_copy() {
+    skip if running
+
+    if workshop.has_unkept_work() and not await agrees("Replace your draft?", "Replace") { return }
+    workshop.copy_town(game.level)
+    travel.go_to_workshop()
+    await on.close()
+  }
+
   <Dialog class="atlas" aria-label="Towns" on.close={on.close()}>
     <header>
       <h2>"Towns"</h2>
@@ -31,13 +51,7 @@ pub view Atlas(on.close) {
         <Icon name={icons.hammer}/>
         "Build a town"
       </button>
-      <button
-        on.click={
-          workshop.copy_town(game.level)
-          travel.go_to_workshop()
-          on.close()
-        }
-      >
+      <button on.click={edit_a_copy()}>
         <Icon name={icons.pencil}/>
         "Edit a copy of this town"
       </button>
@@ -94,7 +108,7 @@ view MyTowns(on.choose) {
           <button
             class="ghost small remove"
             aria-label="Remove {built.title()}"
-            on.click={shelf.remove(built.layout)}
+            on.click={remove(built)}
           >
             "Remove"
           </button>

@@ -31,6 +31,7 @@ test "two tabs add to one list, and remove from it" {
   one.click("Towns")
   play_a_copy(other, "town-2")
   one.click("Remove Little Echo")
+  one.click("Remove")
   one.click("Close")
   wait(100ms)
   expect my_towns(one) == [soggy] and my_towns(other) == [soggy]
@@ -47,6 +48,7 @@ test "a town can be played even if My towns can't be saved, and the player is to
   tab.click("Dismiss")
   tab.click("Towns")
   tab.click("Remove Little Echo")
+  tab.click("Remove")
   expect tab.texts(css(".my-towns .alert")) == [warning]
 }
 

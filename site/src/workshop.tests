@@ -173,6 +173,7 @@ test "a renamed town opens won, has one postcard, and keeps its stars when that'
   expect my_towns(tab) == ["Duck Pond, 2 cars, par 6, 3 of 3 stars"]
   tab.click("Towns")
   tab.click("Remove Duck Pond")
+  tab.click("Remove")
   tab.visit("/#town-2")
   tab.reload()
   tab.visit(link)
