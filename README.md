@@ -68,8 +68,10 @@ These must always hold:
 
 - A route's link shows the same town, with the same directions in the same order, on any device.
 - A town's link works as it did before routes had links.
+- "Bring back my route" gives exactly the route that the player had in that town, and never stars that
+  they didn't win.
 
-From the ticket:
+From the tickets:
 
 - "Share route" copies a link with the town and all the directions in the list, but none that are
   waiting to be put back. It's disabled while the list is empty, and during a replay. If the browser
@@ -78,14 +80,23 @@ From the ticket:
   first move. After that, a reload brings back what the player did.
 - A link whose directions are damaged, or can't all be given, gets "That link doesn't lead to a town.",
   and what was open stays.
+- The first move on a shared route saves over the player's own. If that had any directions, counting
+  those waiting to be put back, the satnav offers "Bring back my route". That restores and saves it as
+  it was, and ends the offer. It's disabled during a replay.
+- **The offer lasts only until the player reloads, or opens another town or route,** and their old route
+  is then gone. It outlasts further moves and visits to the workshop.
 
-Where the ticket is silent, the page decides:
+Where the tickets are silent, the page decides:
 
 - A move is anything that steers or goes back. A hint isn't one, and nor is a replay, unless it's
   stopped by going back.
 - Looking at a shared route saves nothing. Until the first move, a reload or a visit to the workshop
   comes back to it, and the town's postcard or its own link brings back the player's own route, as it
-  was saved. The first move saves over that route, and puts the town's own link in the address bar.
+  was saved. The first move puts the town's own link in the address bar.
+- The route on offer is the one that the first move saved over, even if another tab drove it. If the
+  browser had refused to keep the player's latest route in that town, it's that one.
+- Any route's link ends the offer, even the same one again. A link that's refused doesn't, and nor does
+  the town's own, or that of a home-made town with the same layout.
 - A friend's win earns no stars, even if it's replayed, or undone and put back. The player wins them by
   giving the direction that brings everyone home, whoever gave the earlier ones.
 - While a shared route is in the address bar, "Copy link" also shows its link if it can't copy it.
@@ -249,6 +260,9 @@ Building:
   the two pages' cars, trails, lists and tallies are compared. Its heading and address, that looking
   saves nothing, and that a friend's win earns no stars are tested too. A browser that refuses to copy
   is a fake one.
+- That "Bring back my route" gives the player's own route, and no stars but theirs. Links, moves,
+  reloads and visits are drawn at random, and the page is compared with a plain model after each. It's
+  also tried in two tabs, with storage full, and on a phone.
 - The workshop's controls, by mouse, touch and keyboard, its Undo and Redo, the limit on a name, and
   My towns. The draft and My towns are tried in two tabs, and with storage full. The two questions are
   answered by mouse, touch and keyboard, and a double click is tried with "Remove" appearing under it.

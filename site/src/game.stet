@@ -2,7 +2,6 @@
 import router
 import storage
 import ./narration
-import ./routes
 import ./voice
 import ./geometry { Point }
 import ./grid { Turn }
@@ -10,6 +9,7 @@ import ./hints { Hint }
 import ./links { Link }
 import ./places { Place }
 import ./playhead { Playhead }
+import ./routes { Route }
 import ./scores { Scores, Stars, stars_for }
 import ./tour { Level }
 import ./tracing { Motion }
@@ -36,6 +36,15 @@ pub live is_shared = not @shared.is_empty()
 // A win that came in a link earns no stars. This lasts until the player steers to one of their own.
 var is_win_borrowed = false
 
+// The player's own route, if the browser refused to keep it. It waits here behind a shared route.
+var unsaved: Route? = none
+
+// The player's own route, once a move on a shared one has saved over it.
+var overwritten: Route? = none
+tested claim if @overwritten is some(own) { own.trip.puzzle == @level.puzzle and not @is_shared }
+
+pub live offers_own_route = @overwritten is not none
+
 // The link that leads back to what's open.
 pub live link = Link { place: @place, route: @shared }
 
@@ -49,23 +58,30 @@ pub live best_here = @best.stars(@place.save_key())
 // The last car has come to rest in its bay.
 pub live is_won = @trip.outcome() == :solved and @playhead.is_still()
 
-pub fn start(next_place: Place, next_level: Level) {
+// Opens a town at the route in its link, or if that's empty, at the player's own.
+pub fn start(next_place: Place, next_level: Level, linked: Trip) {
+  is_other_town = next_place.save_key() != @place.save_key()
+  has_route = not linked.turns.is_empty()
+  if is_other_town or has_route { @overwritten = none }
+  if is_other_town or not has_route { @unsaved = none }
+
   @place = next_place
   @level = next_level
   replay.stop()
-  (as_left, all_drawn, was_borrowed) = routes.load(next_place, next_level.puzzle)
-  jump_to(as_left)
-  @drawn = all_drawn
+  own = routes.load(next_place, next_level.puzzle)
+  jump_to(own.trip)
+  @drawn = own.drawn
   @shared = []
-  @is_win_borrowed = was_borrowed
+  @is_win_borrowed = own.is_win_borrowed
 
   // The browser may have had room for a win and none for its stars.
   stars = stars_for(Trip.along(next_level.puzzle, @drawn))
   if stars > @best_here { record(stars) }
+  if has_route { show_shared(linked) }
 }
 
 // Shows a link's route in the town that has just been started. The player's own stays saved.
-pub fn show_shared(route: Trip) {
+fn show_shared(route: Trip) {
   jump_to(route)
   @drawn = route.turns
   @shared = route.turns
@@ -103,6 +119,14 @@ pub fn rewind(count: Size) {
 pub fn undo() { rewind(max(@trip.turns.size - 1, 0)) }
 
 pub fn put_back() { move_to(Trip.along(@level.puzzle, @drawn)) }
+
+pub fn bring_back() {
+  if replay.running { return }
+  own = @overwritten.take() else return
+  @drawn = own.drawn
+  @is_win_borrowed = own.is_win_borrowed
+  move_to(own.trip)
+}
 
 // Follows a piece of a stroke, and returns what that stroke has now last done.
 pub fn trace(so_far: Motion, from: Point, to: Point) -> Motion {
@@ -151,15 +175,21 @@ fn steer_to(next: Trip) {
 // Only the player's own moves come here, so a replay leaves the whole win saved.
 fn move_to(next: Trip) {
   replay.stop()
+  if @is_shared { take_over_shared() }
   if next.shared_with(@drawn) < next.turns.size { @drawn = next.turns }
-  routes.save(@place, next, @drawn, @is_win_borrowed)
+  route = Route { trip: next, drawn: @drawn, is_win_borrowed: @is_win_borrowed }
+  @unsaved = if routes.save(@place, route) { none } else { route }
   show(next)
+}
+
+fn take_over_shared() {
+  // It's loaded afresh, since another tab may have driven on since the link was opened.
+  own = @unsaved else routes.load(@place, @level.puzzle)
+  if not own.drawn.is_empty() { @overwritten = own }
 
   // The route is now the player's, and a reload mustn't bring back the link's.
-  if @is_shared {
-    @shared = []
-    router.replace("#{@place.slug()}")
-  }
+  @shared = []
+  router.replace("#{@place.slug()}")
 }
 
 fn show(next: Trip) {

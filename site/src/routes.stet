@@ -6,15 +6,19 @@ import ./places { Place }
 import ./puzzle { Puzzle }
 import ./trip { Trip }
 
+// `drawn` has the trip's directions, and then those that are waiting to be put back.
+pub data Route { trip: Trip, drawn: List<Turn>, is_win_borrowed: Bool }
+
 // A notice at every move would only be in the way, so there's one until the page is loaded again.
 var has_warned = false
 
 const borrowed_mark = "\nborrowed"
 
 // The first line has the trip's directions, and the second has the rest of those that were `drawn`.
-// A third marks a win that came in a link. If the browser refuses, the player is told, and the game
-// goes on.
-pub fn save(place: Place, trip: Trip, drawn: [Turn], is_win_borrowed: Bool) {
+// A third marks a win that came in a link. If the browser refuses, the player is told, and this
+// returns false.
+pub fn save(place: Place, route: Route) -> Bool {
+  Route { trip, drawn, is_win_borrowed } = route
   var text = "{written(trip.turns)}\n{written(drawn[trip.turns.size..])}"
   if is_win_borrowed { text.add(borrowed_mark) }
   is_saved = Storage.set(:local, key_of(place), text)
@@ -24,14 +28,18 @@ pub fn save(place: Place, trip: Trip, drawn: [Turn], is_win_borrowed: Bool) {
     // It stays until it's dismissed, since a player who misses it gets no other.
     toasts.show("Your route couldn't be saved on this device.", kind: :warning, duration: 0s)
   }
+
+  is_saved
 }
 
-// Gives the trip, all that was drawn, and whether that's marked as borrowed. Saved text can be
-// damaged, so its directions are given by the same rules as a player's.
-pub fn load(place: Place, puzzle: Puzzle) -> (Trip, List<Turn>, Bool) {
+// Saved text can be damaged, so its directions are given by the same rules as a player's.
+pub fn load(place: Place, puzzle: Puzzle) -> Route {
   text = Storage.get(:local, key_of(place)) else ""
-  whole = Trip.along(puzzle, read(text))
-  (Trip.along(puzzle, read(text.cut('\n').0)), whole.turns, text.ends_with(borrowed_mark))
+  Route {
+    trip: Trip.along(puzzle, read(text.cut('\n').0)),
+    drawn: Trip.along(puzzle, read(text)).turns,
+    is_win_borrowed: text.ends_with(borrowed_mark),
+  }
 }
 
 fn key_of(place: Place) -> Text { "route/{place.save_key()}" }

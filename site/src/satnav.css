@@ -77,8 +77,9 @@ li :global(svg) { width: 1.25rem; height: 1.25rem; stroke-width: 2.6 }
 
 .put-back { flex: none; margin-top: auto }
 .share { grid-area: 1 / 2 / 3; min-height: 2.5rem; touch-action: manipulation }
-.put-back, .share { border: 0; background: #343e4c }
-.put-back:hover, .share:hover:enabled { background: #435062 }
+.bring-back { flex: none; min-height: 2.5rem; box-shadow: inset 0 0 0 2px #ffd34d; touch-action: manipulation }
+.put-back, .share, .bring-back { border: 0; background: #343e4c }
+.put-back:hover, :is(.share, .bring-back):hover:enabled { background: #435062 }
 
 .lights { display: flex; gap: 1.5px }
 i { width: 7px; height: 7px; border: 1.3px solid; border-radius: 50%; background: currentColor }

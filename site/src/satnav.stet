@@ -13,6 +13,12 @@ pub view Satnav() {
     <Display/>
     if game.is_won { <Finish/> } else { <Turns/> }
     <Tools/>
+    if game.offers_own_route {
+      <button class="bring-back" disabled={game.replay.running} on.click={game.bring_back()}>
+        <Icon name={icons.history}/>
+        "Bring back my route"
+      </button>
+    }
     <Directions/>
     <Roster/>
   </section>

@@ -84,8 +84,7 @@ fn open(link: Link) -> Bool {
   // The town that's already open keeps its route, even if that couldn't be saved.
   if @has_started and link == game.link { return true }
   (level, route) = link.follow() else return false
-  game.start(link.place, level)
-  if not link.route.is_empty() { game.show_shared(route) }
+  game.start(link.place, level, route)
   @has_started = true
   true
 }
