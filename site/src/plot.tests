@@ -97,9 +97,22 @@ const map = css(".plot")
 // Drags with the mouse or a finger through the middle of each cell.
 fn drag(tab: BrowserTab, names: Str, by_touch: Bool = false) {
   origin = tab.bounding_box(map)
-  for index, name in names.words().list() {
+  pixels = names.words().list().map(name => {
     box = tab.bounding_box(cell(name))
-    (x, y) = (box.x + box.width / 2.0 - origin.x, box.y + box.height / 2.0 - origin.y)
+    (box.x + box.width / 2.0 - origin.x, box.y + box.height / 2.0 - origin.y)
+  })
+
+  stroke(tab, pixels, by_touch)
+}
+
+// Drags through points that are given in blocks, to the right of A1 and below it.
+fn drag_in_blocks(tab: BrowserTab, points: [(F64, F64)], by_touch: Bool) {
+  side = tab.bounding_box(cell("A1")).width
+  stroke(tab, points.map(((x, y)) => ((x + 0.72) * side, (y + 0.72) * side)), by_touch)
+}
+
+fn stroke(tab: BrowserTab, pixels: [(F64, F64)], by_touch: Bool) {
+  for index, (x, y) in pixels {
     if by_touch {
       if index == 0 { tab.finger_down(map, x, y) } else { tab.finger_move(map, x, y) }
     } else {
@@ -180,4 +193,52 @@ test "a second finger doesn't take over a drag, or end it" {
   expect open_streets(tab) == 2 and labels(tab, "B1-C1") == ["B1–C1, open"]
   tab.click("Undo")
   expect open_streets(tab) == 0
+}
+
+fn open_on_phone_or_desktop(address: Str, by_touch: Bool) -> BrowserTab {
+  tab = open_tab(address)
+  if by_touch { tab.resize(360, 740) } else { tab.resize(1280, 800) }
+  tab
+}
+
+test "a drag can start on the grass outside the outermost spots" {
+  set_time_limit(2m)
+  by_touch = each(false, true)
+  tab = open_on_phone_or_desktop("/#workshop", by_touch)
+  drag_in_blocks(tab, [(-0.2, 0.0), (4.0, 0.0)], by_touch)
+  expect labels(tab, "A1-B1 B1-C1 C1-D1 D1-E1").all(label => label.ends_with("open"))
+  expect open_streets(tab) == 4
+  tab.click("Undo")
+  expect open_streets(tab) == 0
+  drag_in_blocks(tab, [(1.0, 3.5), (1.0, 0.0)], by_touch)
+  expect labels(tab, "B1-B2 B2-B3 B3-B4").all(label => label.ends_with("open"))
+  expect open_streets(tab) == 3
+  tab.click("Undo")
+
+  tab.visit("/#town-1")
+  edit_a_copy(tab)
+  drag_in_blocks(tab, [(3.0, -0.2), (3.0, 1.0)], by_touch)
+  expect labels(tab, "D1-D2") == ["D1–D2, closed"] and note(tab) == "Removed the red car."
+}
+
+test "a tap on the grass outside the outermost spots changes nothing, with any tool" {
+  set_time_limit(2m)
+  by_touch = each(false, true)
+  tab = open_on_phone_or_desktop("/#town-1", by_touch)
+  edit_a_copy(tab)
+  echo = tab.stored(:local, "draft")
+  for tool in ["Street", "Lake", "Picnic", "Car"] {
+    tab.click(tool)
+    for point in [(-0.68, 1.0), (1.0, -0.68), (3.68, 1.0), (1.0, 2.68)] {
+      drag_in_blocks(tab, [point], by_touch)
+      expect tab.stored(:local, "draft") == echo and note(tab) == ""
+    }
+  }
+}
+
+test "a drag from the grass that's let go off the map is over" {
+  tab = open_tab("/#workshop")
+  drag_in_blocks(tab, [(-0.2, 0.0), (1.0, 0.0), (1.0, -0.8)], false)
+  for name in ["A3", "E3"] { tab.hover(cell(name)) }
+  expect open_streets(tab) == 1
 }
