@@ -1,4 +1,8 @@
-import test_tabs { BrowserTab, css, open_tab, wait }
+import test_tabs { BrowserTab, css, open_blank_tab, open_tab, wait }
+import ./building
+import ./draft { Draft }
+import ./layout { Parts }
+import ./spelling
 import ./playing { build, cell, drive, edit_a_copy, labels, note, open_workshop, place_of, tally }
 
 with test_tabs
@@ -241,4 +245,50 @@ test "a drag from the grass that's let go off the map is over" {
   drag_in_blocks(tab, [(-0.2, 0.0), (1.0, 0.0), (1.0, -0.8)], false)
   for name in ["A3", "E3"] { tab.hover(cell(name)) }
   expect open_streets(tab) == 1
+}
+
+// The starts are spread evenly over the whole map, right up to its edges, so that they fall on
+// spots, on streets and on grass. Each drag joins a row or a column, and follows it to its far end.
+test "a drag from anywhere on the map takes every street that it passes over, as one edit" {
+  set_time_limit(3m)
+  (by_touch, opens) = each((false, true), (true, false))
+  tab = open_blank_tab()
+  every_street = cells.all(building.layout_of(building.parts_of(3, 3, "")))
+    .filter_map(it => if it is :street(street) { street } else { none })
+  parts = Parts { width: 3, height: 3, streets: if opens { Set() } else { Set.of(every_street) } }
+  word = spelling.write(Draft { name: "", layout: building.layout_of(parts) })
+  tab.store(:local, "draft", "\"{word}\"")
+  if by_touch { tab.resize(360, 740) }
+  tab.visit("/#workshop")
+  offsets = [-0.62, -0.2, 0.25, 1.0, 1.75, 2.2, 2.62]
+  for row, y in offsets {
+    for column, x in offsets {
+      runs_across = (row + column) % 2 == 0
+      (start, aside) = if runs_across { (x, y) } else { (y, x) }
+      (line, end) = (aside.round().clamp(0.0, 2.0), if start < 1.0 { 2.0 } else { 0.0 })
+      path = [(start, aside), (start, line), (end, line)]
+      drag_in_blocks(tab, path.map(((a, b)) => if runs_across { (a, b) } else { (b, a) }), by_touch)
+
+      passed = every_street.filter(street => {
+        (along, across) = if runs_across {
+          (street.from.x, street.from.y)
+        } else {
+          (street.from.y, street.from.x)
+        }
+
+        street.runs_east == runs_across
+          and F64(across) == line
+          and min(start, end) < F64(along) + 0.5 < max(start, end)
+      })
+
+      changed = if opens { "open" } else { "closed" }
+      expect tab.count(css("[aria-label$=', {changed}']")) == passed.size
+      for street in passed {
+        expect labels(tab, wording.cell_name(:street(street)))[0].ends_with(changed)
+      }
+
+      tab.click("Undo")
+      expect tab.is_disabled("Undo")
+    }
+  }
 }
