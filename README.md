@@ -125,8 +125,8 @@ Building:
 - A car, a street or a picnic that would break those rules is refused, with the reason. So the picnic
   can't be flooded, or put at the end of a car's street. Any other edit removes what it leaves no
   place for, and says so.
-- A new car faces right or down, and choosing it again turns it round. A drag opens every street that
-  it passes over if the first was closed, and otherwise closes them.
+- A new car faces right or down, and choosing it again turns it round. A drag, from anywhere on the
+  map, opens every street that it passes over if the first was closed, and otherwise closes them.
 - On the map, the arrow keys move between spots and streets, and Enter or Space uses the tool. No key
   drives while the workshop is open.
 - A name has up to 24 characters, counted as a reader would, so an accented letter or an emoji is one.
@@ -266,6 +266,8 @@ Building:
 - The workshop's controls, by mouse, touch and keyboard, its Undo and Redo, the limit on a name, and
   My towns. The draft and My towns are tried in two tabs, and with storage full. The two questions are
   answered by mouse, touch and keyboard, and a double click is tried with "Remove" appearing under it.
+- That a drag in the workshop takes the streets that it passes over. It's tried from 49 points, spread
+  over the map and its border.
 - The names that a screen reader is given. They're read from the page, and no real one has been tried.
 - The rest of turning a drag into directions. Random routes in the tour are dragged out and back.
 - Everything that the page draws and says. Page tests read back the streets, the lake, the list and

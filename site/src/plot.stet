@@ -34,20 +34,20 @@ pub view Plot() {
   live town = workshop.layout.town()
   live corner = geometry.extent(@town)
 
-  // This event is measured from the cell's own button, which is a block across.
-  fn begin(cell: Cell, event: PointerEvent) {
+  fn on_map(event: PointerEvent) -> Point {
+    Point { x: event.x * @corner.x / event.width, y: event.y * @corner.y / event.height }
+  }
+
+  fn begin(point: Point, event: PointerEvent) {
     if event.button != 0 or @stroke is not none { return }
     @has_dragged = false
-    if workshop.tool != :street { return }
-    (dx, dy) = (event.x / event.width - 0.5, event.y / event.height - 0.5)
-    point = cell.middle().plus(Point { x: dx * block, y: dy * block })
-    @stroke = Stroke { pointer: event.id, point }
+    if workshop.tool == :street { @stroke = Stroke { pointer: event.id, point } }
   }
 
   fn extend(event: PointerEvent) {
     last = @stroke else return
     if last.pointer != event.id { return }
-    point = Point { x: event.x * @corner.x / event.width, y: event.y * @corner.y / event.height }
+    point = on_map(event)
     var opens = last.opens
     for street in cells.streets_along(workshop.layout, last.point, point) {
       if opens is none { workshop.begin_drag() }
@@ -90,7 +90,14 @@ pub view Plot() {
     on.pointerup={end(event)}
     on.pointercancel={end(event)}
   >
-    <svg viewBox="0 0 {@corner.svg()}" aria-hidden="true">
+    // A press lands on a button, or else on the drawing. Having both pointer handlers makes either
+    // follow a drag, even off the map.
+    <svg
+      viewBox="0 0 {@corner.svg()}"
+      aria-hidden="true"
+      on.pointerdown={begin(on_map(event), event)}
+      on.pointermove={}
+    >
       <Terrain town={@town}/>
       <g class="faint"><Scenery town={@town} seed={0}/></g>
       <Guides/>
@@ -99,7 +106,6 @@ pub view Plot() {
       }
       <cars.Waiting town={@town} cars={workshop.layout.cars()}/>
     </svg>
-    // Having both pointer handlers makes a button follow a drag, even off the map.
     for cell in cells.all(workshop.layout) key wording.cell_name(cell) {
       <button
         id={id_of(cell)}
@@ -112,11 +118,17 @@ pub view Plot() {
         style.width="{100.0 * block / @corner.x}%"
         on.focus={@last_focused = cell}
         on.click={choose(cell)}
-        on.pointerdown={begin(cell, event)}
+        on.pointerdown={begin(on_button(cell, event), event)}
         on.pointermove={}
       ></button>
     }
   </div>
+}
+
+// Where on the map an event is that's measured from a cell's own button, which is a block across.
+fn on_button(cell: Cell, event: PointerEvent) -> Point {
+  (dx, dy) = (event.x / event.width - 0.5, event.y / event.height - 0.5)
+  cell.middle().plus(Point { x: dx * block, y: dy * block })
 }
 
 fn id_of(cell: Cell) -> HtmlName { "cell-{wording.cell_name(cell)}" }
