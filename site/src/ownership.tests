@@ -121,7 +121,7 @@ fn wandering(seed: Int) -> List<Step> {
   steps
 }
 
-test "a route that a friend's has saved over can be brought back as it was, with no new stars" {
+test "a route that's saved over can be brought back as it was, and only one's own win has stars" {
   set_time_limit(3m)
   tab = open_tab("/#town-1")
   tab.set_frame_rate(1)
@@ -136,6 +136,8 @@ test "a route that a friend's has saved over can be brought back as it was, with
       == if waiting == 0 { "" } else { "Put back {waiting.with_noun("direction", "directions")}" }
     expect tab.is_visible(offer) == (model.offered is not none)
     expect best(tab) == "Best: {model.best} of 3 stars"
+    expect tab.count(css(".satnav .stars .won")) == shown.stars()
+    expect tab.is_visible("A shared win earns no stars.") == (shown.is_win() and shown.is_friends)
     saved = (tab.stored(:local, "route/town-1") else "").replace("borrowed", "")
     expect saved.words().list() == turns_of(model.own.letters).map(turn => turn.name)
   }
