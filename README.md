@@ -70,6 +70,7 @@ These must always hold:
 - A town's link works as it did before routes had links.
 - "Bring back my route" gives exactly the route that the player had in that town, and never stars that
   they didn't win.
+- The satnav shows stars only for a win that earns them.
 
 From the tickets:
 
@@ -85,6 +86,8 @@ From the tickets:
   it was, and ends the offer. It's disabled during a replay.
 - **The offer lasts only until the player reloads, or opens another town or route,** and their old route
   is then gone. It outlasts further moves and visits to the workshop.
+- For a friend's win, the satnav says "A shared win earns no stars." in place of its stars, and keeps
+  the line about par. So it does once that win has been replayed, put back, brought back or reloaded.
 
 Where the tickets are silent, the page decides:
 
@@ -260,9 +263,9 @@ Building:
   the two pages' cars, trails, lists and tallies are compared. Its heading and address, that looking
   saves nothing, and that a friend's win earns no stars are tested too. A browser that refuses to copy
   is a fake one.
-- That "Bring back my route" gives the player's own route, and no stars but theirs. Links, moves,
-  reloads and visits are drawn at random, and the page is compared with a plain model after each. It's
-  also tried in two tabs, with storage full, and on a phone.
+- That "Bring back my route" gives the player's own route, and that the satnav shows no stars but
+  theirs. Links, moves, reloads and visits are drawn at random, and the page is compared with a plain
+  model after each. The offer is also tried in two tabs, with storage full, and on a phone.
 - The workshop's controls, by mouse, touch and keyboard, its Undo and Redo, the limit on a name, and
   My towns. The draft and My towns are tried in two tabs, and with storage full. The two questions are
   answered by mouse, touch and keyboard, and a double click is tried with "Remove" appearing under it.

@@ -2,6 +2,7 @@
 .finish > div { text-align: center }
 .prize { font-size: 2rem; animation: land 0.45s cubic-bezier(0.3, 1.8, 0.5, 1) }
 p { margin: 0; font-size: 0.9rem }
+.unearned { margin-bottom: 4px; font-weight: 600; line-height: 1.2 }
 
 button {
   height: 100%;

@@ -6,13 +6,17 @@ import ./stars { StarRow }
 import ./travel
 
 pub view Finish() {
-  live stars = scores.stars_for(game.trip)
+  live is_shortest = scores.stars_for(game.trip) == 3
 
   <div class="finish">
     <div>
-      <StarRow class="prize" stars={@stars}/>
+      if game.earned > 0 {
+        <StarRow class="prize" stars={game.earned}/>
+      } else {
+        <p class="unearned">"A shared win earns no stars."</p>
+      }
       <p>
-        if @stars == 3 { "None shorter!" } else { "It can be done in {game.trip.puzzle.par()}." }
+        if @is_shortest { "None shorter!" } else { "It can be done in {game.trip.puzzle.par()}." }
       </p>
     </div>
     <button autofocus on.click={travel.go_onward()}>

@@ -55,6 +55,13 @@ live saved = storage.slot("scores", Scores {})
 pub live best = @saved.value
 pub live best_here = @best.stars(@place.save_key())
 
+// What's shown and what's recorded both come from here.
+fn earned_by(driven: Trip) -> Stars {
+  if @is_win_borrowed { 0 } else { stars_for(driven) }
+}
+
+pub live earned = earned_by(@trip)
+
 // The last car has come to rest in its bay.
 pub live is_won = @trip.outcome() == :solved and @playhead.is_still()
 
@@ -75,7 +82,7 @@ pub fn start(next_place: Place, next_level: Level, linked: Trip) {
   @is_win_borrowed = own.is_win_borrowed
 
   // The browser may have had room for a win and none for its stars.
-  stars = stars_for(Trip.along(next_level.puzzle, @drawn))
+  stars = earned_by(Trip.along(next_level.puzzle, @drawn))
   if stars > @best_here { record(stars) }
   if has_route { show_shared(linked) }
 }
@@ -197,12 +204,10 @@ fn show(next: Trip) {
   @trip = next
   @playhead.chase(next)
   @hint = none
-  stars = stars_for(next)
-  if stars > 0 { record(stars) }
+  if @earned > 0 { record(@earned) }
 }
 
 fn record(stars: Stars) {
-  if @is_win_borrowed { return }
   save_key = @place.save_key()
   @saved.change(it => it.record(save_key, stars))
 }
