@@ -30,7 +30,7 @@ const flags = ["--headless", "--remote-debugging-pipe", `--user-data-dir=${profi
 if (process.getuid() === 0) flags.push("--no-sandbox");
 const chromium = spawn(CHROME_PATH || CHROME || "chromium", flags, {
   stdio: ["ignore", "ignore", "ignore", "pipe", "pipe"],
-  timeout: 180_000,
+  timeout: 40_000,
 });
 
 // The DevTools protocol, in which each message is JSON that ends with a zero byte.
@@ -58,15 +58,25 @@ async function inPage(code, ...values) {
   return reply.result.value;
 }
 
+async function waitFor(selector) {
+  while (await inPage((it) => document.querySelector(it) === null, selector)) await sleep(50);
+}
+
+// Each page gets a new tab, which all later messages go to.
 async function open(slug, scheme, isForced) {
+  if (sessionId) await send("Page.close");
+  sessionId = undefined;
+  const { targetId } = await send("Target.createTarget", { url: "about:blank" });
+  ({ sessionId } = await send("Target.attachToTarget", { targetId, flatten: true }));
+  const screen = { width: 1000, height: 900, deviceScaleFactor: 3, mobile: false };
+  await send("Emulation.setDeviceMetricsOverride", screen);
   const features = [
     { name: "forced-colors", value: isForced ? "active" : "none" },
     { name: "prefers-color-scheme", value: scheme },
   ];
   await send("Emulation.setEmulatedMedia", { features });
-  await send("Page.navigate", { url: "about:blank" });
   await send("Page.navigate", { url: `http://127.0.0.1:${PORT}/#${slug}` });
-  while (!(await inPage(() => document.querySelector(".lights") !== null))) await sleep(50);
+  await waitFor(".lights");
   assert.equal(await inPage(() => matchMedia("(forced-colors: active)").matches), isForced);
 }
 
@@ -91,7 +101,8 @@ async function readLights(screenshot) {
       const isFilled = isInked(3.5, 5.3);
       const outline = !isInked(3.5, 0.5) ? "bar" : isInked(0.6, 0.6) ? "square" : "circle";
       const ratio = luminance(ink) / luminance(ground);
-      return { shape: `${isFilled ? "filled" : "hollow"} ${outline}`, contrast: Math.max(ratio, 1 / ratio) };
+      const shape = `${isFilled ? "filled" : "hollow"} ${outline}`;
+      return { reaction: light.classList[0], shape, contrast: Math.max(ratio, 1 / ratio) };
     }),
   );
 }
@@ -104,19 +115,52 @@ async function lightsIn(slug, scheme, isForced) {
 const shapes = (lights) => lights.map((row) => row.map((light) => light.shape));
 const [drove, waited, parked, splashed] = ["filled circle", "hollow circle", "filled square", "filled bar"];
 
-async function check(scheme) {
+async function checkLittleEcho(scheme) {
   const win = await lightsIn("route-town-1-RRLL.850", scheme, true);
   assert.deepEqual(shapes(win), [[drove, drove], [drove, waited], [drove, drove], [parked, parked]]);
   const splash = await lightsIn("route-town-1-RL.387", scheme, true);
   assert.deepEqual(shapes(splash), [[drove, drove], [splashed, drove]]);
 }
 
+// Between them, these have five cars, and every kind of light.
+const routes = ["route-city-77-RSRSL.419", "route-town-11-RRLRSLLSLSRLLRRSLRL.278", "route-town-1-RL.387"];
+
+// A car that parked earlier has a faint light, which mustn't be taken for one that parks now.
+const looks = { drove, waited, parked, splashed, finished: parked };
+
+async function checkEveryLight(scheme) {
+  const seen = new Set();
+  for (const slug of routes) {
+    const ordinary = await lightsIn(slug, scheme, false);
+    const forced = await lightsIn(slug, scheme, true);
+    assert.deepEqual(shapes(forced), shapes(ordinary), `${slug} looks different on ${scheme}`);
+    for (const { reaction, shape, contrast } of forced.flat()) {
+      seen.add(reaction);
+      const isClear = reaction === "finished" ? contrast > 1.5 && contrast < 3 : contrast >= 7;
+      assert(shape === looks[reaction] && isClear, `${reaction} is a ${shape}, at ${contrast} to 1`);
+    }
+  }
+
+  assert.deepEqual(seen, new Set(Object.keys(looks)));
+}
+
+// A hint also marks its button by a background alone.
+async function checkHint(scheme) {
+  await open("route-town-1-RR.393", scheme, true);
+  const clip = await inPage(() => document.querySelector(".turns").getBoundingClientRect().toJSON());
+  const picture = async () => (await send("Page.captureScreenshot", { clip: { ...clip, scale: 1 } })).data;
+  const before = await picture();
+  await inPage(() => document.querySelector(".tools button:last-child").click());
+  await waitFor("button.hinted");
+  assert((await picture()) !== before, `the hinted button isn't marked on ${scheme}`);
+}
+
 try {
-  const { targetId } = await send("Target.createTarget", { url: "about:blank" });
-  ({ sessionId } = await send("Target.attachToTarget", { targetId, flatten: true }));
-  const screen = { width: 1000, height: 900, deviceScaleFactor: 3, mobile: false };
-  await send("Emulation.setDeviceMetricsOverride", screen);
-  for (const scheme of ["light", "dark"]) await check(scheme);
+  for (const scheme of ["light", "dark"]) {
+    await checkEveryLight(scheme);
+    await checkLittleEcho(scheme);
+    await checkHint(scheme);
+  }
 } finally {
   chromium.kill();
   await exited;
