@@ -10,7 +10,7 @@ import { tmpdir } from "node:os";
 import { extname, join } from "node:path";
 import { setTimeout as sleep } from "node:timers/promises";
 
-const { SITE, PORT, CHROME, CHROME_PATH } = process.env;
+const { SITE, CHROME, CHROME_PATH } = process.env;
 const types = { ".html": "text/html", ".js": "text/javascript", ".svg": "image/svg+xml" };
 
 const server = createServer((request, response) => {
@@ -22,16 +22,21 @@ const server = createServer((request, response) => {
   } catch {
     response.writeHead(404).end();
   }
-}).listen(PORT, "127.0.0.1");
+}).listen(0, "127.0.0.1");
+await once(server, "listening");
 
 // Chromium refuses to start its sandbox as root.
 const profile = mkdtempSync(join(tmpdir(), "high-contrast-"));
 const flags = ["--headless", "--remote-debugging-pipe", `--user-data-dir=${profile}`];
 if (process.getuid() === 0) flags.push("--no-sandbox");
 const chromium = spawn(CHROME_PATH || CHROME || "chromium", flags, {
-  stdio: ["ignore", "ignore", "ignore", "pipe", "pipe"],
-  timeout: 40_000,
+  stdio: ["ignore", "ignore", "pipe", "pipe", "pipe"],
+  timeout: 120_000,
 });
+
+// Its helpers share its standard error, so "close" comes once the last has let go of the profile.
+chromium.stderr.resume();
+const exited = once(chromium, "close");
 
 // The DevTools protocol, in which each message is JSON that ends with a zero byte.
 const waiting = new Map();
@@ -41,7 +46,6 @@ chromium.stdio[4].setEncoding("utf8").on("data", (text) => {
   unread = messages.pop();
   for (const reply of messages.map((it) => JSON.parse(it))) waiting.get(reply.id)?.(reply);
 });
-const exited = once(chromium, "exit");
 
 async function send(method, params = {}) {
   chromium.stdio[3].write(JSON.stringify({ id: ++sent, sessionId, method, params }) + "\0");
@@ -75,7 +79,7 @@ async function open(slug, scheme, isForced) {
     { name: "prefers-color-scheme", value: scheme },
   ];
   await send("Emulation.setEmulatedMedia", { features });
-  await send("Page.navigate", { url: `http://127.0.0.1:${PORT}/#${slug}` });
+  await send("Page.navigate", { url: `http://127.0.0.1:${server.address().port}/#${slug}` });
   await waitFor(".lights");
   assert.equal(await inPage(() => matchMedia("(forced-colors: active)").matches), isForced);
 }
@@ -165,5 +169,5 @@ try {
   chromium.kill();
   await exited;
   server.close();
-  rmSync(profile, { recursive: true, force: true, maxRetries: 10 });
+  rmSync(profile, { recursive: true, force: true });
 }
