@@ -14,7 +14,7 @@ It's written in Stet, whose pages are experimental. It has only been tried in Ch
 
     stet run --watch    # serves it at http://127.0.0.1:8080, and needs Node 22.15 or later
     stet prove          # proves the claims
-    stet test           # runs the tests, some of them in Chromium
+    stet test           # runs the tests, some of them in Chromium; --scripts adds the one in test/
     stet release        # writes the site to site/dist
 
 ## The rules
@@ -59,6 +59,9 @@ Where the brief is silent, the page decides:
   3 stars".
 - The daily town goes by the date on the player's device.
 - Where the red car's own turn leads into the lake, its arrow and ring look like a warning.
+- Under each direction is a light for each car. It's a filled circle if the car drove, a hollow one if
+  it waited, a square if it parked, a faint square after that, and a bar for a splash. With forced
+  colors they keep those shapes, in the color of a button's text, and a hinted button has a border.
 - Towns begins with the two buttons for building, and then "Today's town" and the three new-town
   buttons. Below them come "My towns" and "The tour".
 
@@ -275,6 +278,8 @@ Building:
 - The rest of turning a drag into directions. Random routes in the tour are dragged out and back.
 - Everything that the page draws and says. Page tests read back the streets, the lake, the list and
   the stars, and the places, trails, bays and roster lines of all five cars. They play the whole tour.
+- The lights and the hinted button with forced colors, on a light and a dark background.
+  test/high-contrast.mjs reads their pixels in Chromium, which only imitates a system's high contrast.
 - The words that are spoken are tested with a fake voice. Nobody has listened to the real one.
 
 ## The code

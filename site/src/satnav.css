@@ -87,3 +87,9 @@ i.waited { background: none }
 i.parked, i.finished { border-radius: 1px }
 i.finished { opacity: 0.3 }
 i.splashed { height: 3px; margin-top: 4px }
+
+/* Forced colors blank every background that isn't one of the system's own colors. */
+@media (forced-colors: active) {
+  i { background: ButtonText }
+  .turns button.hinted:enabled { border: 3px solid Highlight }
+}
