@@ -161,9 +161,9 @@ Playing and sharing:
 These hold for every town and every list. A *solution* is a list that parks every car, and in which
 the red car can take every turn.
 
-The proofs cover the game's rules, and of the page that uses them, only that it asks before losing a
-town. Otherwise, what a click or a key does, what's drawn and said, and what's saved and brought back
-are only tested. Nor do the proofs rule out a panic.
+The proofs cover the game's rules, and that Remove and a copy ask first. Otherwise, what a click or a
+key does, what's drawn and said, and what's saved and brought back are only tested. Nor do the proofs
+rule out a panic.
 
 Driving:
 
@@ -230,11 +230,12 @@ Building:
   not to reach the picnic, or a town to have no solution, only when that's so. That the first such car
   is the one named, and that the verdict on show is the present draft's, are only tested.
   (`verdict.stet`)
-- No control removes a town from My towns until the player has said yes to a question. Nor does a copy
-  replace the draft, unless they've said yes or the page has found no work to lose. Finding that, and
-  that the question names the right town, are only tested. (`app.stet`)
+- Whatever control calls for it, Remove waits for a yes to a question. So does a copy, unless the page
+  has found no work in the draft to lose. Finding that, and that the question names the right town,
+  are only tested. (`app.stet`)
 - Remove takes off just the postcards with that town's layout. Play puts its town first, and takes off
-  none with another layout. (`shelf.stet`)
+  none with another layout. That their lists are saved, and that nothing else changes My towns, are
+  only tested. (`shelf.stet`)
 
 ## What's only tested
 
