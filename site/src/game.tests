@@ -102,3 +102,14 @@ test "with reduced motion, the cars go straight to where they end up" {
   wait(100ms)
   expect place_of(tab, "you") == "297.0 172.0 at 270.0"
 }
+
+test "the satnav admits it when a hint's search gives up" {
+  set_time_limit(2m)
+  tab = open_tab("/#city-196")
+  drive(tab, "RLRLRL")
+  tab.click("Hint")
+  expect display(tab) == [
+    "Recalculating…",
+    "I couldn't try every way. Undo 5 directions to get back to one that I know.",
+  ]
+}

@@ -292,3 +292,28 @@ test "a drag from anywhere on the map takes every street that it passes over, as
     }
   }
 }
+
+test "a touch that's canceled keeps its streets, and the next drag is another edit" {
+  tab = open_tab("/#workshop")
+  side = tab.bounding_box(cell("A1")).width
+  tab.finger_down(map, 0.72 * side, 0.72 * side)
+  tab.finger_move(map, 2.72 * side, 0.72 * side)
+  tab.cancel_touch()
+  expect labels(tab, "A1-B1 B1-C1") == ["A1–B1, open", "B1–C1, open"]
+  drag(tab, "A2 B2", by_touch: true)
+  expect labels(tab, "A2-B2") == ["A2–B2, open"] and open_streets(tab) == 3
+  tab.click("Undo")
+  expect labels(tab, "A1-B1 B1-C1 A2-B2") == ["A1–B1, open", "B1–C1, open", "A2–B2, closed"]
+  tab.click("Undo")
+  expect open_streets(tab) == 0
+}
+
+test "a right click opens no street, and an arrow key with Ctrl doesn't move" {
+  tab = open_tab("/#workshop")
+  tab.right_click(cell("A1-B1"))
+  expect open_streets(tab) == 0
+  tab.press_in(cell("A1"), "ctrl+right")
+  expect tab.is_focused(cell("A1"))
+  tab.press("right")
+  expect tab.is_focused(cell("A1-B1"))
+}

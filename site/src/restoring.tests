@@ -155,3 +155,20 @@ test "the offer doesn't shift the map as it appears, since that can be during a 
   tab.press("down")
   expect tab.is_visible(offer) and tab.bounding_box(css(".map")) == before
 }
+
+test "a route that the browser refused to keep outlasts the workshop, but not leaving its town" {
+  tab = open_tab("/#town-1")
+  drive(tab, "R")
+  tab.set_storage_full(true)
+  drive(tab, "RL")
+  open_workshop(tab)
+  tab.click("Back to Little Echo")
+  expect tally(tab) == "3 so far · par 4"
+  tab.visit("/#town-2")
+  tab.visit("/#route-town-1-RL.387")
+  tab.click("Undo")
+  tab.click(offer)
+
+  // Undo left one direction too, but with another to put back.
+  expect tally(tab) == "1 so far · par 4" and tab.count(css(".put-back")) == 0
+}

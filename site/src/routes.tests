@@ -1,7 +1,7 @@
 import random
 import test_tabs { BrowserTab, css, open_blank_tab, open_tab, wait }
 import ./grid { Turn }
-import ./playing { drive, postcard, tally }
+import ./playing { best, drive, postcard, tally }
 
 table Stop | slug: Str  | solution: Str {
   first    | "town-1"   | "RRLL"
@@ -223,4 +223,15 @@ test "the notice about stars shows too, and doesn't cover the route's" with test
   expect tab.is_visible(notice)
   expect tab.has_text(css("#notices"), "Your changes couldn't be saved on this device.")
   expect not tab.bounding_box(css(".toast")).overlaps(tab.bounding_box(css("#notices")))
+}
+
+// If this fails, shared wins that browsers have saved would earn stars.
+test "a saved route that's marked as a shared win still earns no stars" with test_tabs {
+  tab = open_blank_tab()
+  tab.store(:local, "route/town-1", "right right\nleft left\nborrowed")
+  tab.visit("/#town-1")
+  expect tally(tab) == "2 so far · par 4"
+  tab.click("Put back 2 directions")
+  wait(3s)
+  expect tab.is_visible("A shared win earns no stars.") and best(tab) == "Best: 0 of 3 stars"
 }

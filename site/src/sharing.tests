@@ -243,3 +243,12 @@ test "a long link that can't be copied is all there, and fits a phone" with Copi
   done = tab.bounding_box("Done")
   expect done.y + done.height <= 740.0 and not tab.overflows_horizontally(css("dialog"))
 }
+
+test "a draft's link that can't be copied is to be had by playing it" with Copier = Refusing {} {
+  tab = open_tab(each("/#town-1", "/#route-town-1-RR.393"))
+  edit_a_copy(tab)
+  expect verdict(tab) == "Ready: par 4."
+  tab.click("Copy link")
+  expect tab.is_visible("That couldn't be copied. Press Play, and use the address bar.")
+  expect tab.count(css("dialog")) == 0
+}

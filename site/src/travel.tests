@@ -1,7 +1,7 @@
 import codec
 import test_tabs { BrowserTab, css, open_blank_tab, open_tab, wait }
 import time
-import ./playing { best, drive, postcard, tally, title }
+import ./playing { best, drive, edit_a_copy, postcard, tally, title, verdict }
 
 with test_tabs
 
@@ -158,4 +158,12 @@ test "the widest name fits on a phone" {
   tab = open_tab(by_hand(detour, "W".repeat(24)))
   tab.resize(360, 740)
   expect title(tab)[0] == "W".repeat(24) and not tab.overflows_horizontally(css("html"))
+}
+
+test "a link that takes a long search still opens, and a copy of its town is ready" {
+  set_time_limit(2m)
+  tab = open_tab("/#home-7x5.A1.B4sC4nD4eD1nD4n.33333221032330323333223323301011110-VGFuZ2xl.611")
+  expect title(tab) == ["Tangle", "A home-made town"] and tally(tab) == "0 so far · par 18"
+  edit_a_copy(tab)
+  expect verdict(tab) == "Ready: par 18."
 }

@@ -238,3 +238,24 @@ test "nothing that's pressed at random breaks the workshop" {
   edit_a_copy(tab)
   tab.run_random_steps(60)
 }
+
+// If this fails, the towns that browsers have saved are lost, or their stars or routes are.
+test "a draft, its postcard, its stars and its route open as they were saved" {
+  set_time_limit(2m)
+  tab = open_blank_tab()
+  for (key, saved) in [
+    ("draft", `"4x3.B2.D2sC2w.312232301144-RHVjayBQb25k.994"`),
+    ("my-towns", `[{"word":"4x3.B2.D2sC2w.312232301144-RHVjayBQb25k.994","par":6}]`),
+    ("scores", `{"best":{"home-4x3.B2.D2sC2w.312232301144":2}}`),
+    ("route/home-4x3.B2.D2sC2w.312232301144", "right right left\n"),
+  ] {
+    tab.store(:local, key, saved)
+  }
+
+  tab.visit("/")
+  expect my_towns(tab) == ["Duck Pond, 2 cars, par 6, 2 of 3 stars"]
+  open_workshop(tab)
+  expect tab.value("Name") == "Duck Pond" and verdict(tab) == "Ready: par 6."
+  tab.click("Play")
+  expect tally(tab) == "3 so far · par 6"
+}
