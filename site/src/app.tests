@@ -1,6 +1,6 @@
 // The first town is drawn in tour.stet. Its junctions are 100 apart, and the top left is at 72 72.
 import test_tabs { css, open_tab, wait }
-import ./playing { display, drive, place_of, postcard, tally }
+import ./helpers/game_steps { display, drive, place_of, postcard, tally }
 
 with test_tabs
 

@@ -1,13 +1,15 @@
 // The questions that Towns asks before a town or a draft is lost.
 import test_tabs { BrowserTab, css, open_blank_tab, open_tab, wait }
-import ./playing {
-  best, build, drive, edit_a_copy, labels, my_towns, open_workshop, question, tally, verdict,
-}
+import ./helpers/game_steps { best, drive, tally }
+import ./helpers/workshop_steps { build, edit_a_copy, labels, my_towns, open_workshop, verdict }
 
 with test_tabs
 
 const to_remove = "Remove Duck Pond from My towns?"
 const to_replace = "Replace your draft?"
+
+// What the page is asking, and then its answers. It's empty if nothing is being asked.
+fn question(tab: BrowserTab) -> List<Text> { tab.texts(css("dialog.confirm :is(h2, button)")) }
 
 fn play_a_detour(tab: BrowserTab, name: Str) {
   edit_a_copy(tab)

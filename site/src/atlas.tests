@@ -1,6 +1,7 @@
 import test_tabs { BrowserTab, css, open_blank_tab, open_tab, wait }
+import ./helpers/game_steps { best, drive }
+import ./helpers/workshop_steps { edit_a_copy, verdict }
 import ./tour
-import ./playing { best, drive, edit_a_copy, verdict }
 
 with test_tabs
 

@@ -1,5 +1,6 @@
 import test_tabs { BrowserTab, css, open_tab, wait }
-import ./playing { build, cell, drive, edit_a_copy, labels, note, open_workshop }
+import ./helpers/game_steps { drive }
+import ./helpers/workshop_steps { build, edit_a_copy, labels, note, open_workshop }
 
 with test_tabs
 

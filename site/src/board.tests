@@ -1,7 +1,7 @@
 // These are in the first town, where the player's car starts at the junction at 372 172.
 import test_tabs { BrowserTab, css, open_tab, wait }
+import ./helpers/game_steps { display, drive, tally }
 import ./tour
-import ./playing { display, drive, tally }
 
 with test_tabs
 

@@ -1,7 +1,7 @@
 // These are in Great Tangle, which has all five cars and is drawn in tour.stet. Its junctions are
 // 100 apart, the top left is at 72 72, and a car waits 25 short of its junction.
 import test_tabs { BrowserTab, css, open_tab, wait }
-import ./playing { drive, place_of }
+import ./helpers/game_steps { drive, place_of }
 
 with test_tabs
 

@@ -1,4 +1,4 @@
-import ./building { jumbled, street_at }
+import ./helpers/layouts { jumbled, street_at }
 
 test "the arrow keys reach every part of the map, and each is undone by its opposite" (seed: Int) {
   layout = jumbled(seed)

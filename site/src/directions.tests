@@ -1,4 +1,4 @@
-import ./helpers { lakeside, turns_of }
+import ./helpers/trips { lakeside, turns_of }
 import ./sketch
 
 test "a journey has a stop for each direction, even one that the car waits out" {

@@ -1,4 +1,4 @@
-import ./building { little_echo }
+import ./helpers/layouts { little_echo }
 
 test "a name keeps 24 characters, in any language" {
   character = each("a", "ë", "e\u{308}", "町", "कि", "🦆", "🇳🇿", "👩‍👩‍👧")

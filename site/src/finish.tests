@@ -1,6 +1,6 @@
 import test_tabs { BrowserTab, css, open_tab, wait }
+import ./helpers/game_steps { display, drive, postcard, tally }
 import ./keys
-import ./playing { display, drive, postcard, tally }
 import ./tour
 
 with test_tabs

@@ -1,5 +1,5 @@
 import test_tabs { css, open_blank_tab, open_tab, wait }
-import ./playing { display, drive, place_of, postcard, tally }
+import ./helpers/game_steps { display, drive, place_of, postcard, tally }
 
 with test_tabs
 

@@ -1,4 +1,4 @@
-import ./helpers { lakeside, trip_of, turns_of, two_roads }
+import ./helpers/trips { lakeside, trip_of, turns_of, two_roads }
 import ./tour
 
 fn hint_for(drawing: Str, letters: Str) -> Hint? {

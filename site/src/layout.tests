@@ -1,4 +1,4 @@
-import ./building { car_at, layout_of, little_echo, parts_of, spot_at, street_at }
+import ./helpers/layouts { car_at, layout_of, little_echo, parts_of, spot_at, street_at }
 
 test "each placing that breaks a rule is refused for its own reason" {
   var echo = little_echo()

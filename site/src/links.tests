@@ -1,6 +1,6 @@
-import ./building { jumbled, little_echo }
 import ./draft { Draft }
-import ./helpers { turns_of }
+import ./helpers/layouts { jumbled, little_echo }
+import ./helpers/trips { turns_of }
 import ./planner { Scale }
 
 // If this fails, routes that people have shared are lost.

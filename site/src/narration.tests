@@ -1,5 +1,5 @@
-import ./helpers { lakeside, trip_of, two_roads }
 import ./grid { Heading, Spot }
+import ./helpers/trips { lakeside, trip_of, two_roads }
 import ./sketch
 
 test "verbs agree with whoever they're about" {

@@ -1,4 +1,4 @@
-import ./helpers { turns_of }
+import ./helpers/trips { turns_of }
 import ./sketch
 
 test "a link names the place that it was made for" (number: Int, scale: Scale, seed: u32) {

@@ -1,4 +1,4 @@
-import ./helpers { lakeside, trip_of }
+import ./helpers/trips { lakeside, trip_of }
 
 fn settled_on(letters: Str) -> Playhead {
   var playhead = Playhead(trip_of(lakeside, ""))

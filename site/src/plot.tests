@@ -1,9 +1,10 @@
 import test_tabs { BrowserTab, css, open_blank_tab, open_tab, wait }
-import ./building
 import ./draft { Draft }
+import ./helpers/game_steps { drive, place_of, tally }
+import ./helpers/layouts { layout_of, parts_of }
+import ./helpers/workshop_steps { build, cell, edit_a_copy, labels, note, open_workshop }
 import ./layout { Parts }
 import ./spelling
-import ./playing { build, cell, drive, edit_a_copy, labels, note, open_workshop, place_of, tally }
 
 with test_tabs
 
@@ -253,10 +254,10 @@ test "a drag from anywhere on the map takes every street that it passes over, as
   set_time_limit(3m)
   (by_touch, opens) = each((false, true), (true, false))
   tab = open_blank_tab()
-  every_street = cells.all(building.layout_of(building.parts_of(3, 3, "")))
+  every_street = cells.all(layout_of(parts_of(3, 3, "")))
     .filter_map(it => if it is :street(street) { street } else { none })
   parts = Parts { width: 3, height: 3, streets: if opens { Set() } else { Set.of(every_street) } }
-  word = spelling.write(Draft { name: "", layout: building.layout_of(parts) })
+  word = spelling.write(Draft { name: "", layout: layout_of(parts) })
   tab.store(:local, "draft", "\"{word}\"")
   if by_touch { tab.resize(360, 740) }
   tab.visit("/#workshop")

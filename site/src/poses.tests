@@ -1,4 +1,4 @@
-import ./helpers { trip_of, two_roads }
+import ./helpers/trips { trip_of, two_roads }
 import ./tour
 
 test "no car jumps or spins between one frame and the next" {

@@ -1,6 +1,6 @@
 import random
 import ./grid { Heading, Spot, Street }
-import ./helpers { lakeside, turns_of }
+import ./helpers/trips { lakeside, turns_of }
 import ./places
 import ./sketch
 

@@ -1,9 +1,10 @@
 // A move on a shared route saves over the player's own, which can then be brought back.
 import test_tabs { BrowserTab, css, open_blank_tab, open_tab, wait }
-import ./building
 import ./draft
+import ./helpers/game_steps { best, drive, postcard, route_link, tally }
+import ./helpers/layouts { little_echo }
+import ./helpers/workshop_steps { open_workshop }
 import ./places
-import ./playing { best, drive, open_workshop, postcard, route_link, tally }
 
 with test_tabs
 
@@ -96,7 +97,7 @@ test "a home-made town under another name is the same town, and keeps the offer"
 }
 
 fn home_made(name: draft.Name) -> Text {
-  places.Place.home_made(draft.Draft { name, layout: building.little_echo() }).slug()
+  places.Place.home_made(draft.Draft { name, layout: little_echo() }).slug()
 }
 
 test "the route that comes back is the one that was saved over, even if another tab drove it" {

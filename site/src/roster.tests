@@ -1,6 +1,6 @@
 // These are in Great Tangle, which has all five drivers and is drawn in tour.stet.
 import test_tabs { BrowserTab, css, open_tab }
-import ./playing { display, drive }
+import ./helpers/game_steps { display, drive }
 
 with test_tabs
 

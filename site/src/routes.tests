@@ -1,7 +1,7 @@
 import random
 import test_tabs { BrowserTab, css, open_blank_tab, open_tab, wait }
 import ./grid { Turn }
-import ./playing { best, drive, postcard, tally }
+import ./helpers/game_steps { best, drive, postcard, tally }
 
 table Stop | slug: Str  | solution: Str {
   first    | "town-1"   | "RRLL"

@@ -1,4 +1,4 @@
-import ./helpers { turns_of }
+import ./helpers/trips { turns_of }
 import ./tour
 
 fn stars_in(number: Int, letters: Str) -> Stars {

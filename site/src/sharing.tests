@@ -1,11 +1,10 @@
 // A route is shared from one browser, and opened in another.
 import test_tabs { BrowserTab, css, open_blank_tab, open_tab, wait }
 import ./copier { Copier }
-import ./playing {
-  build, display, drive, edit_a_copy, heading, my_towns, route_link, tally, title, verdict,
-}
 import ./drivers
-import ./helpers
+import ./helpers/game_steps { best, display, drive, heading, place_of, route_link, tally, title }
+import ./helpers/trips { turns_of }
+import ./helpers/workshop_steps { build, edit_a_copy, my_towns, verdict }
 
 with test_tabs
 
@@ -25,7 +24,7 @@ fn share(tab: BrowserTab) -> Text {
 // Where each car is drawn, as the workshop would name the nearest spot.
 fn spots(tab: BrowserTab) -> Text {
   names = drivers.Driver.all[..tab.count(css(".car"))].map(driver => {
-    [x, y, ..] = playing.place_of(tab, driver.name).words().list() else panic("it has no place")
+    [x, y, ..] = place_of(tab, driver.name).words().list() else panic("it has no place")
     "{"ABCDEFG"[blocks_in(x)..][..1]}{blocks_in(y) + 1}"
   })
 
@@ -42,7 +41,7 @@ fn blocks_in(distance: Str) -> Int {
 fn scene(tab: BrowserTab) -> List<Text> {
   var parts = title(tab) + display(tab) + [tally(tab), tab.attribute(css(".road"), "d") else ""]
   for driver in drivers.Driver.all[..tab.count(css(".car"))] {
-    parts.push(playing.place_of(tab, driver.name))
+    parts.push(place_of(tab, driver.name))
     parts.push(tab.attribute(css(".trail[stroke='{driver.color}']"), "points") else "")
   }
 
@@ -80,8 +79,7 @@ test "a friend can take an unfinished route home" {
   friend.reload()
   expect tally(friend) == "3 so far · par 4"
   drive(friend, "L")
-  expect display(friend)[0] == "Everyone has arrived."
-    and playing.best(friend) == "Best: 3 of 3 stars"
+  expect display(friend)[0] == "Everyone has arrived." and best(friend) == "Best: 3 of 3 stars"
 }
 
 test "what's waiting to be put back isn't shared, and Copy link gives the town alone" {
@@ -172,7 +170,7 @@ test "a route of a thousand directions is shared whole" {
   // The red car goes round and round one block of Soggy Bottom.
   letters = "R".repeat(999) + "S"
   tab = open_blank_tab()
-  tab.store(:local, "route/town-2", helpers.turns_of(letters).map(turn => turn.name).join(" "))
+  tab.store(:local, "route/town-2", turns_of(letters).map(turn => turn.name).join(" "))
   tab.visit("/#town-2")
   link = share(tab)
   expect link == route_link("town-2", letters)

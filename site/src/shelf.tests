@@ -1,5 +1,6 @@
 import test_tabs { BrowserTab, css, open_tab, wait }
-import ./playing { edit_a_copy, my_towns, title, verdict }
+import ./helpers/game_steps { title }
+import ./helpers/workshop_steps { edit_a_copy, my_towns, verdict }
 
 with test_tabs
 

@@ -1,5 +1,5 @@
 import random
-import ./building { jumbled, little_echo, open_city }
+import ./helpers/layouts { jumbled, little_echo, open_city }
 
 const echo = "4x3.B2.D2sC2w.332232301144-TGl0dGxlIEVjaG8.153"
 

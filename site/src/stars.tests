@@ -1,6 +1,6 @@
 import random
 import test_tabs { BrowserTab, css, open_blank_tab, open_tab, wait }
-import ./playing { best, drive, route_link, tally }
+import ./helpers/game_steps { best, drive, route_link, tally }
 
 with test_tabs
 

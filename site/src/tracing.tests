@@ -1,4 +1,4 @@
-import ./helpers { lakeside, trip_of, turns_of, two_roads }
+import ./helpers/trips { lakeside, trip_of, turns_of, two_roads }
 import ./tour
 
 // Drags through these places, which are counted in blocks, and gives the directions that result.

@@ -1,7 +1,8 @@
 import codec
-import test_tabs { BrowserTab, css, open_blank_tab, open_tab, wait }
+import test_tabs { css, open_blank_tab, open_tab, wait }
 import time
-import ./playing { best, drive, edit_a_copy, postcard, tally, title, verdict }
+import ./helpers/game_steps { best, drive, postcard, tally, title }
+import ./helpers/workshop_steps { edit_a_copy, verdict }
 
 with test_tabs
 

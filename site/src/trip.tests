@@ -1,4 +1,4 @@
-import ./helpers { lakeside, puzzle_of, trip_of, turns_of, two_roads }
+import ./helpers/trips { lakeside, puzzle_of, trip_of, turns_of, two_roads }
 
 test "a trip ends in the lake, or with someone left behind, or at the picnic" {
   expect trip_of(two_roads, "").outcome() == :underway

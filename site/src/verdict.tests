@@ -1,6 +1,6 @@
 import random
-import ./building { car_at, layout_of, little_echo, open_city, parts_of, street_at }
 import ./grid { Heading }
+import ./helpers/layouts { layout_of, little_echo, open_city, parts_of }
 import ./places
 import ./tour
 

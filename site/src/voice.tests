@@ -1,5 +1,5 @@
 import test_tabs { css, open_tab }
-import ./playing { drive }
+import ./helpers/game_steps { drive }
 
 data Mute {}
 

@@ -1,4 +1,4 @@
-import ./building { little_echo, spot_at, street_at }
+import ./helpers/layouts { little_echo, spot_at, street_at }
 
 fn losses_of(make_edit: fn(edit Layout) fails Refusal) -> Text {
   var after = little_echo()

@@ -1,9 +1,9 @@
 // Whole visits to the workshop, from building a town to playing it.
 import test_tabs { BrowserTab, css, open_blank_tab, open_tab, wait }
-import ./building { open_city }
-import ./playing {
-  best, build, cell, drive, edit_a_copy, labels, my_towns, note, open_workshop, tally, title,
-  verdict,
+import ./helpers/game_steps { best, drive, tally, title }
+import ./helpers/layouts { open_city }
+import ./helpers/workshop_steps {
+  build, cell, edit_a_copy, labels, my_towns, note, open_workshop, verdict,
 }
 
 with test_tabs

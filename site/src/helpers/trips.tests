@@ -1,8 +1,8 @@
-// What the tests share.
-import ./grid { Turn }
-import ./puzzle { Puzzle }
-import ./sketch
-import ./trip { Trip }
+// Small towns, and trips in them, for the tests of the rules.
+import ../grid { Turn }
+import ../puzzle { Puzzle }
+import ../sketch
+import ../trip { Trip }
 
 // Reads a list such as "LSR".
 pub fn turns_of(letters: Str) -> List<Turn> {

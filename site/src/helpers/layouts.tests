@@ -1,7 +1,7 @@
-// What the tests of home-made towns share. They name things as the workshop does.
+// Layouts for the tests of home-made towns. Spots and streets have the workshop's names.
 import random
-import ./grid { Heading, Spot, Street }
-import ./layout { Height, Layout, Parts, Start, Width }
+import ../grid { Heading, Spot, Street }
+import ../layout { Height, Layout, Parts, Start, Width }
 
 // Reads a name such as "B2".
 pub fn spot_at(name: Str) -> Spot { Spot { x: Int(name[0] - 'A'), y: Int(name[1] - '1') } }
