@@ -1,6 +1,7 @@
 // What happens to a player who opens the link to a route. Most of the links are written by hand.
 import test_tabs { BrowserTab, css, open_tab, wait }
-import ./helpers/game_steps { display, drive, heading, postcard, route_link, tally, title }
+import ./helpers/game_steps { display, drive, heading, postcard, tally, title }
+import ./helpers/handwritten { route_link }
 import ./helpers/workshop_steps { open_workshop }
 
 with test_tabs

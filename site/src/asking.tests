@@ -1,7 +1,9 @@
 // The questions that Towns asks before a town or a draft is lost.
 import test_tabs { BrowserTab, css, open_blank_tab, open_tab, wait }
 import ./helpers/game_steps { best, drive, tally }
-import ./helpers/workshop_steps { build, edit_a_copy, labels, my_towns, open_workshop, verdict }
+import ./helpers/workshop_steps {
+  build, edit_a_copy, labels, my_towns, open_workshop, play_detour, verdict,
+}
 
 with test_tabs
 
@@ -11,19 +13,11 @@ const to_replace = "Replace your draft?"
 // What the page is asking, and then its answers. It's empty if nothing is being asked.
 fn question(tab: BrowserTab) -> List<Text> { tab.texts(css("dialog.confirm :is(h2, button)")) }
 
-fn play_a_detour(tab: BrowserTab, name: Str) {
-  edit_a_copy(tab)
-  build(tab, "Street", "B1-B2")
-  tab.type("Name", name)
-  expect verdict(tab) == "Ready: par 6."
-  tab.click("Play")
-}
-
 test "Remove asks first, and once it's agreed to, the town's link still opens at its win" {
   set_time_limit(2m)
   tab = open_tab("/#town-1")
   tab.set_frame_rate(5)
-  play_a_detour(tab, "Duck Pond")
+  play_detour(tab)
   drive(tab, "RRLSLL")
   link = tab.address()
   tab.click("Towns")
@@ -85,7 +79,7 @@ test "it's the draft's streets and its layout that decide whether a copy asks, a
     each((Work.no_street, false), (Work.renamed, false), (Work.edited, true), (Work.removed, true))
 
   tab = open_tab("/#town-1")
-  if work != :no_street { play_a_detour(tab, "Duck Pond") }
+  if work != :no_street { play_detour(tab) }
   open_workshop(tab)
   match work {
     :no_street => build(tab, "Picnic", "E4")
@@ -106,7 +100,7 @@ test "a double click or tap doesn't agree, even where the answer appears under i
   set_time_limit(2m)
   tab = open_tab("/#town-1")
   tab.resize(360, 780)
-  play_a_detour(tab, "Duck Pond")
+  play_detour(tab)
   tab.visit("/#town-2")
   edit_a_copy(tab)
   expect verdict(tab) == "Ready: par 5."
@@ -132,7 +126,7 @@ test "a double click or tap doesn't agree, even where the answer appears under i
 test "a question can be answered by keyboard, where a second Enter keeps the town" {
   set_time_limit(2m)
   tab = open_tab("/#town-1")
-  play_a_detour(tab, "Duck Pond")
+  play_detour(tab)
   tab.click("Towns")
   tab.press_in("Remove Duck Pond", "enter")
   expect tab.is_focused("Keep it")
@@ -153,7 +147,7 @@ test "a question fits a phone, with the widest name, and can be answered by touc
   tab.add_touch_screen()
   tab.resize(360, 740)
   tab.visit("/#town-1")
-  play_a_detour(tab, name)
+  play_detour(tab, name: name)
   tab.tap("Towns")
   for (control, answer) in [("Remove {name}", "Remove"), ("Edit a copy of this town", "Replace")] {
     tab.tap(control)
@@ -182,7 +176,7 @@ test "leaving the town while a copy asks keeps the draft" {
 test "Remove takes off just the town that it asked about, whatever another tab has added" {
   set_time_limit(2m)
   (one, other) = (open_tab("/#town-1"), open_tab("/#town-2"))
-  play_a_detour(one, "Duck Pond")
+  play_detour(one)
   for control in ["Towns", "Remove Duck Pond"] { one.click(control) }
   edit_a_copy(other)
   expect verdict(other) == "Ready: par 5."

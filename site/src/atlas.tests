@@ -1,6 +1,6 @@
 import test_tabs { BrowserTab, css, open_blank_tab, open_tab, wait }
 import ./helpers/game_steps { best, drive }
-import ./helpers/workshop_steps { edit_a_copy, verdict }
+import ./helpers/workshop_steps { play_a_copy }
 import ./tour
 
 with test_tabs
@@ -90,13 +90,7 @@ test "the buttons in Towns show without scrolling on a phone, above My towns and
   set_time_limit(2m)
   tab = open_tab("/")
   tab.resize(360, 740)
-  for number in 1..=3 {
-    tab.visit("/#town-{number}")
-    edit_a_copy(tab)
-    expect verdict(tab).starts_with("Ready")
-    tab.click("Play")
-  }
-
+  for number in 1..=3 { play_a_copy(tab, "town-{number}") }
   tab.click("Towns")
   expect tab.count(css(".my-towns .postcard")) == 3
   expect tab.texts(css(".atlas :is(h3, .building button, .elsewhere button)")) == [

@@ -1,4 +1,4 @@
-import ./helpers/trips { lakeside, trip_of, turns_of, two_roads }
+import ./helpers/trips { lakeside, trip_in, trip_of, turns_of, two_roads }
 import ./tour
 
 fn hint_for(drawing: Str, letters: Str) -> Hint? {
@@ -21,12 +21,6 @@ test "a hint undoes only the mistake, when the rest of a detour can be kept" {
   trip = trip_in(2, "SRLSRR")
   expect trip.outcome() == :splashed and trip.shared_with(trip.puzzle.solution) == 0
   expect way_home(trip).turns == turns_of("SRLSRLR")
-}
-
-fn trip_in(number: Int, letters: Str) -> Trip {
-  var trip = Trip(tour.levels[number - 1].puzzle)
-  for turn in turns_of(letters) { expect trip.give(turn) }
-  trip
 }
 
 test "a hint doesn't undo a route that can still win, however hard the rest is to find" {

@@ -2,7 +2,8 @@
 // and after each step the page is compared with a plain model of README.md's rules.
 import random
 import test_tabs { BrowserTab, css, open_tab, wait }
-import ./helpers/game_steps { best, drive, route_link, tally }
+import ./helpers/game_steps { best, drive, tally }
+import ./helpers/handwritten { route_link }
 import ./helpers/trips { turns_of }
 import ./helpers/workshop_steps { open_workshop }
 import ./tour

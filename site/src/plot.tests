@@ -1,10 +1,8 @@
 import test_tabs { BrowserTab, css, open_blank_tab, open_tab, wait }
-import ./draft { Draft }
 import ./helpers/game_steps { drive, place_of, tally }
 import ./helpers/layouts { layout_of, parts_of }
-import ./helpers/workshop_steps { build, cell, edit_a_copy, labels, note, open_workshop }
+import ./helpers/workshop_steps { build, cell, edit_a_copy, labels, note, open_workshop, store_draft }
 import ./layout { Parts }
-import ./spelling
 
 with test_tabs
 
@@ -257,8 +255,7 @@ test "a drag from anywhere on the map takes every street that it passes over, as
   every_street = cells.all(layout_of(parts_of(3, 3, "")))
     .filter_map(it => if it is :street(street) { street } else { none })
   parts = Parts { width: 3, height: 3, streets: if opens { Set() } else { Set.of(every_street) } }
-  word = spelling.write(Draft { name: "", layout: layout_of(parts) })
-  tab.store(:local, "draft", "\"{word}\"")
+  store_draft(tab, layout_of(parts))
   if by_touch { tab.resize(360, 740) }
   tab.visit("/#workshop")
   offsets = [-0.62, -0.2, 0.25, 1.0, 1.75, 2.2, 2.62]

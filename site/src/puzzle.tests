@@ -1,5 +1,6 @@
 import random
 import ./grid { Heading, Spot, Street }
+import ./helpers/plain_search { fewest_directions }
 import ./helpers/trips { lakeside, turns_of }
 import ./places
 import ./sketch
@@ -77,28 +78,6 @@ test "the search agrees with trying every list" {
   }
 
   expect 50 < solved < 190
-}
-
-// Drives the real cars through every list, a direction at a time. Lists that leave the cars alike
-// are followed only once, since otherwise a city would have billions.
-fn fewest_directions(town: Town, cars: List<Car>) -> Int {
-  var seen = Set.of([cars]), latest: List<List<Car>> = [cars], count = 0
-  while not latest.any(traffic => traffic.all(car => car.status == :parked)) {
-    expect not latest.is_empty()
-    var next = List<List<Car>>()
-    for traffic in latest {
-      for turn in Turn.all {
-        if not town.can_take(traffic[0], turn) { continue }
-        moved = traffic.map(car => town.obey(car, turn))
-        if moved.all(car => car.status != :afloat) and seen.add(moved) { next.push(moved) }
-      }
-    }
-
-    latest = next
-    count += 1
-  }
-
-  count
 }
 
 test "no list beats par in the tour, or in daily and new towns" {

@@ -1,7 +1,8 @@
 // A move on a shared route saves over the player's own, which can then be brought back.
 import test_tabs { BrowserTab, css, open_blank_tab, open_tab, wait }
 import ./draft
-import ./helpers/game_steps { best, drive, postcard, route_link, tally }
+import ./helpers/game_steps { best, drive, postcard, tally }
+import ./helpers/handwritten { route_link }
 import ./helpers/layouts { little_echo }
 import ./helpers/workshop_steps { open_workshop }
 import ./places

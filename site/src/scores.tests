@@ -1,11 +1,6 @@
-import ./helpers/trips { turns_of }
-import ./tour
+import ./helpers/trips { trip_in }
 
-fn stars_in(number: Int, letters: Str) -> Stars {
-  var trip = Trip(tour.levels[number - 1].puzzle)
-  for turn in turns_of(letters) { expect trip.give(turn) }
-  stars_for(trip)
-}
+fn stars_in(number: Int, letters: Str) -> Stars { stars_for(trip_in(number, letters)) }
 
 // On a grid, every route to the picnic is longer than par by an even number. So 11 at par 7 is the
 // smallest case in which rounding the half up would win a star.

@@ -2,18 +2,16 @@
 import test_tabs { BrowserTab, css, open_blank_tab, open_tab, wait }
 import ./copier { Copier }
 import ./drivers
-import ./helpers/game_steps { best, display, drive, heading, place_of, route_link, tally, title }
+import ./helpers/game_steps {
+  address_in, best, copied_link, display, drive, heading, place_of, tally, title,
+}
+import ./helpers/handwritten { route_link }
 import ./helpers/trips { turns_of }
-import ./helpers/workshop_steps { build, edit_a_copy, my_towns, verdict }
+import ./helpers/workshop_steps { edit_a_copy, my_towns, play_detour, verdict }
 
 with test_tabs
 
 const copied = "The link to this route is copied."
-
-fn address_in(link: Str) -> Text {
-  expect link.starts_with("http")
-  "/#{link.cut('#').1 else ""}"
-}
 
 fn share(tab: BrowserTab) -> Text {
   tab.click("Share route")
@@ -90,8 +88,7 @@ test "what's waiting to be put back isn't shared, and Copy link gives the town a
   expect tally(friend) == "2 so far · par 4"
   expect tab.count(css(".put-back")) == 1 and friend.count(css(".put-back")) == 0
   expect share(friend) == friend.address()
-  friend.click("Copy link")
-  third = open_tab(address_in(friend.copied() else ""), browser: "third")
+  third = open_tab(copied_link(friend), browser: "third")
   expect title(third)[0] == "Little Echo" and tally(third) == "0 so far · par 4"
   tab.click("Restart")
   expect tab.is_disabled("Share route")
@@ -133,11 +130,7 @@ test "a win can be shared except during its replay, and the link's own can be re
 test "a route in a home-made town brings the town along, and leaves the friend's workshop alone" {
   set_time_limit(2m)
   tab = open_tab("/#town-1")
-  edit_a_copy(tab)
-  build(tab, "Street", "B1-B2")
-  tab.type("Name", "Duck Pond")
-  expect verdict(tab) == "Ready: par 6."
-  tab.click("Play")
+  play_detour(tab)
   drive(tab, "RRLS")
   friend = send(tab)
   expect title(friend) == ["Duck Pond", "A home-made town"] and spots(friend) == "A1 A1"

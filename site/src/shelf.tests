@@ -1,15 +1,8 @@
-import test_tabs { BrowserTab, css, open_tab, wait }
+import test_tabs { css, open_tab, wait }
 import ./helpers/game_steps { title }
-import ./helpers/workshop_steps { edit_a_copy, my_towns, verdict }
+import ./helpers/workshop_steps { my_towns, play_a_copy }
 
 with test_tabs
-
-fn play_a_copy(tab: BrowserTab, slug: Str) {
-  tab.visit("/#{slug}")
-  edit_a_copy(tab)
-  expect verdict(tab).starts_with("Ready")
-  tab.click("Play")
-}
 
 const echo: Text = "Little Echo, 2 cars, par 4, 0 of 3 stars"
 const soggy: Text = "Soggy Bottom, 2 cars, par 5, 0 of 3 stars"

@@ -1,6 +1,7 @@
 import random
 import test_tabs { BrowserTab, css, open_blank_tab, open_tab, wait }
-import ./helpers/game_steps { best, drive, route_link, tally }
+import ./helpers/game_steps { best, drive, tally }
+import ./helpers/handwritten { route_link }
 
 with test_tabs
 

@@ -1,7 +1,7 @@
-import codec
 import test_tabs { css, open_blank_tab, open_tab, wait }
 import time
-import ./helpers/game_steps { best, drive, postcard, tally, title }
+import ./helpers/game_steps { best, copied_link, drive, postcard, tally, title }
+import ./helpers/handwritten { detour, home_link }
 import ./helpers/workshop_steps { edit_a_copy, verdict }
 
 with test_tabs
@@ -30,8 +30,7 @@ test "a friend who follows the link to a new town gets the same one" {
   tab = open_tab("/")
   tab.click("Towns")
   tab.click("New city, 5 cars")
-  tab.click("Copy link")
-  expect (tab.copied() else "").ends_with(tab.address())
+  expect copied_link(tab) == tab.address()
   friend = open_tab(tab.address(), browser: "friend")
   expect title(tab)[1] == "A new city" and title(friend) == title(tab)
   expect friend.attribute(css(".road"), "d") == tab.attribute(css(".road"), "d")
@@ -92,19 +91,8 @@ test "the page opens at the last town if only that is left, and at the first if 
   expect tab.address() == address
 }
 
-// Writes a link as someone might who had read spelling.stet.
-fn by_hand(layout: Str, name: Str = "") -> Text {
-  body = "{layout}-{codec.base64_url(name)}"
-  var check = 0
-  for byte in body.bytes { check = (check * 3 + Int(byte)) % 997 }
-  "/#home-{body}.{check}"
-}
-
-// Little Echo, with B1–B2 closed.
-const detour = "4x3.B2.D2sC2w.312232301144"
-
 test "a home-made town plays like any other, and leads on to a new village" {
-  tab = open_tab(by_hand(detour))
+  tab = open_tab(home_link(detour))
   tab.set_frame_rate(4)
   expect title(tab) == ["My town", "A home-made town"] and tally(tab) == "0 so far · par 6"
   drive(tab, "RRL")
@@ -120,43 +108,43 @@ test "a home-made town plays like any other, and leads on to a new village" {
 }
 
 test "a home-made town's stars and route survive renaming, and no other change" {
-  tab = open_tab(by_hand(detour, "One"))
+  tab = open_tab(home_link(detour, "One"))
   drive(tab, "RRLSLL")
-  tab.visit(by_hand(detour, "Two"))
+  tab.visit(home_link(detour, "Two"))
   expect title(tab)[0] == "Two"
   expect best(tab) == "Best: 3 of 3 stars" and tally(tab) == "6 so far · par 6"
 
   // The first has an empty row more, and the second an empty spot for a lake.
   for layout in ["4x4.B2.D2sC2w.3122323011440000", "4x3.B2.D2sC2w.312232301140"] {
-    tab.visit(by_hand(layout, "Two"))
+    tab.visit(home_link(layout, "Two"))
     expect best(tab) == "Best: 0 of 3 stars" and tally(tab) == "0 so far · par 6"
   }
 }
 
 test "a link that's damaged, breaks a rule or isn't ready leaves the open town as it is" {
   set_time_limit(2m)
-  tab = open_tab(by_hand(detour, "Pond"))
+  tab = open_tab(home_link(detour, "Pond"))
   drive(tab, "R")
   for link in [
-    by_hand("4x3.B2.D2sC2w.333232301144"),  // Little Echo, with C1–D1 open.
-    by_hand("4x3.B2.D2s.332232301144"),
-    by_hand("4x3.B2.D2sC2wC1nB1wA1wA2s.332232301144"),
-    by_hand("4x3.B2.D2sC2wD2e.332232301144"),  // Two cars are on C2–D2.
-    by_hand("8x3.B2.D2sC2w.332200003230000011440000"),
-    by_hand("4x3..D2sC2w.332232301144"),
-    by_hand(detour, "Pond")[..28],
-    by_hand(detour, "Pond").replace("3122", "3322"),
+    home_link("4x3.B2.D2sC2w.333232301144"),  // Little Echo, with C1–D1 open.
+    home_link("4x3.B2.D2s.332232301144"),
+    home_link("4x3.B2.D2sC2wC1nB1wA1wA2s.332232301144"),
+    home_link("4x3.B2.D2sC2wD2e.332232301144"),  // Two cars are on C2–D2.
+    home_link("8x3.B2.D2sC2w.332200003230000011440000"),
+    home_link("4x3..D2sC2w.332232301144"),
+    home_link(detour, "Pond")[..28],
+    home_link(detour, "Pond").replace("3122", "3322"),
   ] {
     tab.visit(link)
     expect tab.is_visible("That link doesn't lead to a town.")
     expect title(tab)[0] == "Pond" and tally(tab) == "1 so far · par 6"
-    expect tab.address() == by_hand(detour, "Pond")
+    expect tab.address() == home_link(detour, "Pond")
     tab.click("Dismiss")
   }
 }
 
 test "the widest name fits on a phone" {
-  tab = open_tab(by_hand(detour, "W".repeat(24)))
+  tab = open_tab(home_link(detour, "W".repeat(24)))
   tab.resize(360, 740)
   expect title(tab)[0] == "W".repeat(24) and not tab.overflows_horizontally(css("html"))
 }

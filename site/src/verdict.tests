@@ -1,6 +1,7 @@
 import random
 import ./grid { Heading }
 import ./helpers/layouts { layout_of, little_echo, open_city, parts_of }
+import ./helpers/plain_search { fewest_directions }
 import ./places
 import ./tour
 
@@ -55,26 +56,6 @@ test "a copy of a tour, daily or new town is ready, and is the same puzzle" {
 }
 
 expect Layout.copy_of(tour.levels[0].puzzle.town, tour.levels[0].puzzle.cars) == little_echo()
-
-// Drives the real cars everywhere that they can go, and counts the directions that first park them.
-fn fewest_directions(town: Town, cars: List<Car>) -> Int? {
-  var seen = Set.of([cars]), latest: List<List<Car>> = [cars], count = 0
-  while not latest.is_empty() {
-    if latest.any(traffic => traffic.all(car => car.status == :parked)) { return count }
-    var next = List<List<Car>>()
-    for traffic in latest {
-      for turn in Turn.all.filter(it => town.can_take(traffic[0], it)) {
-        moved = traffic.map(car => town.obey(car, turn))
-        if seen.add(moved) { next.push(moved) }
-      }
-    }
-
-    latest = next
-    count += 1
-  }
-
-  none
-}
 
 test "the verdict agrees with a plain search, in small towns built at random" {
   set_time_limit(1m)

@@ -1,9 +1,10 @@
 // Whole visits to the workshop, from building a town to playing it.
 import test_tabs { BrowserTab, css, open_blank_tab, open_tab, wait }
-import ./helpers/game_steps { best, drive, tally, title }
+import ./helpers/game_steps { best, copied_link, drive, tally, title }
 import ./helpers/layouts { open_city }
 import ./helpers/workshop_steps {
-  build, cell, edit_a_copy, labels, my_towns, note, open_workshop, verdict,
+  build, build_detour, cell, edit_a_copy, labels, my_towns, note, open_workshop, store_draft,
+  verdict,
 }
 
 with test_tabs
@@ -129,21 +130,11 @@ test "an edit is refused with its reason, or says what it removed, and one Undo 
 
 const odd_name = "Zoë's <b>#1</b> 50% 🦆"
 
-// Makes a copy of Little Echo with B1–B2 closed, and gives the address in its link.
-fn build_detour(tab: BrowserTab) -> Text {
-  edit_a_copy(tab)
-  build(tab, "Street", "B1-B2")
-  tab.type("Name", odd_name)
-  expect verdict(tab) == "Ready: par 6."
-  tab.click("Copy link")
-  link = tab.copied() else ""
-  expect link.starts_with("http")
-  "/#{link.cut('#').1 else ""}"
-}
-
 test "a friend's link opens the town that was built, and leaves their own draft alone" {
   set_time_limit(2m)
-  link = build_detour(open_tab("/#town-1"))
+  builder = open_tab("/#town-1")
+  build_detour(builder, name: odd_name)
+  link = copied_link(builder)
   friend = open_tab("/#workshop", browser: "friend")
   build(friend, "Picnic", "E4")
   own = friend.stored(:local, "draft")
@@ -151,8 +142,7 @@ test "a friend's link opens the town that was built, and leaves their own draft 
   expect title(friend) == [odd_name, "A home-made town"]
   drive(friend, "RRLSLL")
   expect best(friend) == "Best: 3 of 3 stars"
-  friend.click("Copy link")
-  expect (friend.copied() else "").ends_with(link)
+  expect copied_link(friend) == link
   expect friend.stored(:local, "draft") == own and own is not none
   expect my_towns(friend).is_empty()
 }
@@ -160,7 +150,8 @@ test "a friend's link opens the town that was built, and leaves their own draft 
 test "a renamed town opens won, has one postcard, and keeps its stars when that's removed" {
   set_time_limit(2m)
   tab = open_tab("/#town-1")
-  link = build_detour(tab)
+  build_detour(tab, name: odd_name)
+  link = copied_link(tab)
   tab.click("Play")
   drive(tab, "RRLSLL")
   open_workshop(tab)
@@ -181,9 +172,8 @@ test "a renamed town opens won, has one postcard, and keeps its stars when that'
 }
 
 fn open_hard_city() -> BrowserTab {
-  city = Draft { name: "", layout: open_city("A1>B1 B2>B3 C3>D3 E2>E1 A5>A4") }
   tab = open_blank_tab()
-  tab.store(:local, "draft", "\"{spelling.write(city)}\"")
+  store_draft(tab, open_city("A1>B1 B2>B3 C3>D3 E2>E1 A5>A4"))
   tab.visit("/#workshop")
   tab
 }

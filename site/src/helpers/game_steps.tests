@@ -21,14 +21,6 @@ pub fn tally(tab: BrowserTab) -> Text { tab.texts(css(".tally")).join("") }
 // What the list of directions is headed.
 pub fn heading(tab: BrowserTab) -> Text { tab.texts(css(".directions h3")).join("") }
 
-// Writes a route's link as someone might who had read links.stet.
-pub fn route_link(slug: Str, letters: Str) -> Text {
-  body = "{slug}-{letters}"
-  var check = 0
-  for byte in body.bytes { check = (check * 3 + Int(byte)) % 997 }
-  "/#route-{body}.{check}"
-}
-
 // What a screen reader hears for the stars beside the town's name.
 pub fn best(tab: BrowserTab) -> Text { tab.name_of(css("hgroup .stars")) }
 
@@ -40,3 +32,15 @@ pub fn place_of(tab: BrowserTab, driver: Str) -> Text {
 }
 
 fn first_argument(transform: Str) -> Str { (transform.cut('(').1 else "").cut(')').0 }
+
+// The part of a whole link that a tab can visit.
+pub fn address_in(link: Str) -> Text {
+  expect link.starts_with("http")
+  "/#{link.cut('#').1 else ""}"
+}
+
+// Presses "Copy link", and gives the address that was copied.
+pub fn copied_link(tab: BrowserTab) -> Text {
+  tab.click("Copy link")
+  address_in(tab.copied() else "")
+}

@@ -2,6 +2,7 @@
 import ../grid { Turn }
 import ../puzzle { Puzzle }
 import ../sketch
+import ../tour
 import ../trip { Trip }
 
 // Reads a list such as "LSR".
@@ -34,8 +35,13 @@ pub fn puzzle_of(drawing: Str) -> Puzzle {
   Puzzle.solve(drawn.town, drawn.cars) else panic("the town has no solution")
 }
 
-pub fn trip_of(drawing: Str, letters: Str) -> Trip {
-  var trip = Trip(puzzle_of(drawing))
+pub fn trip_of(drawing: Str, letters: Str) -> Trip { driven(puzzle_of(drawing), letters) }
+
+// A trip in one of the tour's towns.
+pub fn trip_in(number: Int, letters: Str) -> Trip { driven(tour.levels[number - 1].puzzle, letters) }
+
+fn driven(puzzle: Puzzle, letters: Str) -> Trip {
+  var trip = Trip(puzzle)
   for turn in turns_of(letters) {
     if not trip.give(turn) { panic("the lead car can't go {turn.name}") }
   }

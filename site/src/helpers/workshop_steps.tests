@@ -1,5 +1,8 @@
 // What a page test can do and read in the workshop, and in My towns.
 import test_tabs { BrowserTab, becomes_true, css }
+import ../draft { Draft }
+import ../layout { Layout }
+import ../spelling
 
 pub fn open_workshop(tab: BrowserTab) {
   tab.click("Towns")
@@ -43,4 +46,29 @@ pub fn my_towns(tab: BrowserTab) -> List<Text> {
   expect tab.count(css(".my-towns")) == min(names.size, 1)
   tab.click("Close")
   names
+}
+
+// With Little Echo open, makes a copy of it with B1–B2 closed.
+pub fn build_detour(tab: BrowserTab, name: Str = "Duck Pond") {
+  edit_a_copy(tab)
+  build(tab, "Street", "B1-B2")
+  tab.type("Name", name)
+  expect verdict(tab) == "Ready: par 6."
+}
+
+pub fn play_detour(tab: BrowserTab, name: Str = "Duck Pond") {
+  build_detour(tab, name: name)
+  tab.click("Play")
+}
+
+pub fn play_a_copy(tab: BrowserTab, slug: Str) {
+  tab.visit("/#{slug}")
+  edit_a_copy(tab)
+  expect verdict(tab).starts_with("Ready")
+  tab.click("Play")
+}
+
+// Puts a draft in the browser's storage, as if it had been built on an earlier visit.
+pub fn store_draft(tab: BrowserTab, layout: Layout) {
+  tab.store(:local, "draft", "\"{spelling.write(Draft { name: "", layout })}\"")
 }
