@@ -1,6 +1,7 @@
 // The questions that Towns asks before a town or a draft is lost.
-import test_tabs { BrowserTab, css, open_blank_tab, open_tab, wait }
+import test_tabs { BrowserTab, css, open_tab, wait }
 import ./helpers/game_steps { best, drive, tally }
+import ./helpers/phones { fits_across_phone, open_on_phone }
 import ./helpers/workshop_steps {
   build, edit_a_copy, labels, my_towns, open_workshop, play_detour, verdict,
 }
@@ -99,6 +100,8 @@ test "it's the draft's streets and its layout that decide whether a copy asks, a
 test "a double click or tap doesn't agree, even where the answer appears under it" {
   set_time_limit(2m)
   tab = open_tab("/#town-1")
+
+  // At this size, the question's "Remove" appears just where the postcard's was.
   tab.resize(360, 780)
   play_detour(tab)
   tab.visit("/#town-2")
@@ -143,17 +146,13 @@ test "a question can be answered by keyboard, where a second Enter keeps the tow
 test "a question fits a phone, with the widest name, and can be answered by touch" {
   set_time_limit(2m)
   name = "W".repeat(24)
-  tab = open_blank_tab()
-  tab.add_touch_screen()
-  tab.resize(360, 740)
-  tab.visit("/#town-1")
+  tab = open_on_phone("/#town-1", has_touch_screen: true)
   play_detour(tab, name: name)
   tab.tap("Towns")
   for (control, answer) in [("Remove {name}", "Remove"), ("Edit a copy of this town", "Replace")] {
     tab.tap(control)
     wait(1s)
-    box = tab.bounding_box(css("dialog.confirm"))
-    expect box.x >= 0.0 and box.x + box.width <= 360.0
+    expect fits_across_phone(tab, css("dialog.confirm"))
     expect not tab.overflows_horizontally(css("dialog.confirm"))
     expect tab.bounding_box(answer).height >= 40.0
     tab.tap(answer)

@@ -1,5 +1,6 @@
 import test_tabs { BrowserTab, css, open_blank_tab, open_tab, wait }
 import ./helpers/game_steps { best, drive }
+import ./helpers/phones { fits_across_phone, open_on_phone, phone_height }
 import ./helpers/workshop_steps { play_a_copy }
 import ./tour
 
@@ -75,11 +76,10 @@ test "today's stars go by the device's date, even if midnight comes while Towns 
 }
 
 test "today's town has room for its stars on a phone" {
-  tab = open_tab("/")
-  tab.resize(360, 740)
+  tab = open_on_phone("/")
   tab.click("Towns")
   (button, stars) = (tab.bounding_box(css(".today")), tab.bounding_box(css(".today .stars")))
-  expect button.x >= 0.0 and button.x + button.width <= 360.0
+  expect fits_across_phone(tab, css(".today"))
   expect button.x <= stars.x and stars.x + stars.width <= button.x + button.width
   expect button.y <= stars.y and stars.y + stars.height <= button.y + button.height
   expect not tab.overflows_horizontally(css(".today"))
@@ -88,8 +88,7 @@ test "today's town has room for its stars on a phone" {
 
 test "the buttons in Towns show without scrolling on a phone, above My towns and the tour" {
   set_time_limit(2m)
-  tab = open_tab("/")
-  tab.resize(360, 740)
+  tab = open_on_phone("/")
   for number in 1..=3 { play_a_copy(tab, "town-{number}") }
   tab.click("Towns")
   expect tab.count(css(".my-towns .postcard")) == 3
@@ -106,7 +105,7 @@ test "the buttons in Towns show without scrolling on a phone, above My towns and
 
   window = tab.bounding_box(css(".atlas"))
   [mine, of_tour] = tab.bounding_boxes(css(".atlas h3")) else panic("there are two headings")
-  expect window.y >= 0.0 and mine.y <= min(window.y + window.height, 740.0)
+  expect window.y >= 0.0 and mine.y <= min(window.y + window.height, phone_height)
   for button in tab.bounding_boxes(css(".building button, .elsewhere button")) {
     expect window.y <= button.y and button.y + button.height <= mine.y
   }

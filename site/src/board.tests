@@ -1,6 +1,7 @@
 // These are in the first town, where the player's car starts at the junction at 372 172.
 import test_tabs { BrowserTab, css, open_tab, wait }
 import ./helpers/game_steps { display, drive, tally }
+import ./helpers/phones { phone_size }
 import ./tour
 
 with test_tabs
@@ -58,7 +59,7 @@ test "a second finger doesn't take over the route, or end it" {
 
 test "the page fits its window, and a long route doesn't move the map" {
   set_time_limit(2m)
-  (width, height) = each((1280, 720), (844, 390), (360, 740))
+  (width, height) = each((1280, 720), (844, 390), phone_size)
   tab = open_tab("/#town-12")
   tab.resize(width, height)
   before = tab.bounding_box(map)

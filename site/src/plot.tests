@@ -1,7 +1,10 @@
-import test_tabs { BrowserTab, css, open_blank_tab, open_tab, wait }
+import test_tabs { BrowserTab, css, open_tab, wait }
 import ./helpers/game_steps { drive, place_of, tally }
 import ./helpers/layouts { layout_of, parts_of }
-import ./helpers/workshop_steps { build, cell, edit_a_copy, labels, note, open_workshop, store_draft }
+import ./helpers/phones { open_on_phone }
+import ./helpers/workshop_steps {
+  build, cell, edit_a_copy, labels, note, open_workshop, store_draft,
+}
 import ./layout { Parts }
 
 with test_tabs
@@ -127,13 +130,16 @@ fn stroke(tab: BrowserTab, pixels: [(F64, F64)], by_touch: Bool) {
   if by_touch { tab.finger_up() } else { tab.pointer_up() }
 }
 
+fn open_on_phone_or_desktop(address: Str, by_touch: Bool) -> BrowserTab {
+  if by_touch { open_on_phone(address) } else { open_tab(address) }
+}
+
 fn open_streets(tab: BrowserTab) -> Int { tab.count(css("[aria-label$=', open']")) }
 
 test "one drag opens several streets, by mouse or by touch on a phone, and is one edit" {
   set_time_limit(2m)
   by_touch = each(false, true)
-  tab = open_tab("/#workshop")
-  if by_touch { tab.resize(360, 740) }
+  tab = open_on_phone_or_desktop("/#workshop", by_touch)
   tab.type("Across", "7")
   build(tab, "Street", "B1-C1")
   drag(tab, "A1 D1 D2 D1", by_touch: by_touch)
@@ -198,12 +204,6 @@ test "a second finger doesn't take over a drag, or end it" {
   expect open_streets(tab) == 0
 }
 
-fn open_on_phone_or_desktop(address: Str, by_touch: Bool) -> BrowserTab {
-  tab = open_tab(address)
-  if by_touch { tab.resize(360, 740) } else { tab.resize(1280, 800) }
-  tab
-}
-
 test "a drag can start on the grass outside the outermost spots" {
   set_time_limit(2m)
   by_touch = each(false, true)
@@ -251,13 +251,12 @@ test "a drag from the grass that's let go off the map is over" {
 test "a drag from anywhere on the map takes every street that it passes over, as one edit" {
   set_time_limit(3m)
   (by_touch, opens) = each((false, true), (true, false))
-  tab = open_blank_tab()
+  tab = open_on_phone_or_desktop("/#workshop", by_touch)
   every_street = cells.all(layout_of(parts_of(3, 3, "")))
     .filter_map(it => if it is :street(street) { street } else { none })
   parts = Parts { width: 3, height: 3, streets: if opens { Set() } else { Set.of(every_street) } }
   store_draft(tab, layout_of(parts))
-  if by_touch { tab.resize(360, 740) }
-  tab.visit("/#workshop")
+  tab.reload()
   offsets = [-0.62, -0.2, 0.25, 1.0, 1.75, 2.2, 2.62]
   for row, y in offsets {
     for column, x in offsets {

@@ -1,9 +1,10 @@
 // A move on a shared route saves over the player's own, which can then be brought back.
-import test_tabs { BrowserTab, css, open_blank_tab, open_tab, wait }
+import test_tabs { BrowserTab, css, open_tab, wait }
 import ./draft
 import ./helpers/game_steps { best, drive, postcard, tally }
 import ./helpers/handwritten { route_link }
 import ./helpers/layouts { little_echo }
+import ./helpers/phones { fits_across_phone, open_on_phone, phone_height, phone_size }
 import ./helpers/workshop_steps { open_workshop }
 import ./places
 
@@ -54,7 +55,6 @@ test "a route comes back with what was waiting to be put back, and without the f
 
 // Has all of RRL waiting to be put back, and then makes a move on a friend's win.
 fn overwrite(tab: BrowserTab) {
-  tab.visit("/#town-1")
   drive(tab, "RRL")
   tab.click("Restart")
   tab.visit(route_link("town-1", "RRLL"))
@@ -62,7 +62,7 @@ fn overwrite(tab: BrowserTab) {
 }
 
 test "the offer is disabled during a replay, and outlasts it" {
-  tab = open_blank_tab()
+  tab = open_tab("/#town-1")
   overwrite(tab)
   tab.set_frame_rate(2)
   tab.click("Put back 1 direction")
@@ -77,7 +77,7 @@ test "the offer is disabled during a replay, and outlasts it" {
 }
 
 test "the offer outlasts a bad link, and the postcard of the town that's open" {
-  tab = open_blank_tab()
+  tab = open_tab("/#town-1")
   overwrite(tab)
   tab.visit("/#nowhere")
   tab.click("Towns")
@@ -124,14 +124,12 @@ test "a route that the browser refused to keep comes back, and not the older one
 }
 
 test "the offer fits a phone, clear of the satnav's buttons, and works by touch and by Tab" {
-  tab = open_blank_tab()
-  tab.add_touch_screen()
-  tab.resize(360, 740)
+  tab = open_on_phone("/#town-1", has_touch_screen: true)
   overwrite(tab)
   box = tab.bounding_box(offer)
-  expect box.height >= 40.0 and box.x >= 0.0 and box.x + box.width <= 360.0
+  expect box.height >= 40.0 and fits_across_phone(tab, offer)
   expect tab.bounding_boxes(css(".satnav button")).count(it => it.overlaps(box)) == 1
-  expect box.y + box.height - tab.bounding_box(css("h1")).y <= 740.0
+  expect box.y + box.height - tab.bounding_box(css("h1")).y <= phone_height
   expect not tab.overflows_horizontally(css("html")) and not tab.overflows_horizontally(offer)
   if each(false, true) {
     tab.tap(offer)
@@ -148,7 +146,7 @@ test "the offer fits a phone, clear of the satnav's buttons, and works by touch 
 
 test "the offer doesn't shift the map as it appears, since that can be during a drag" {
   set_time_limit(2m)
-  (width, height) = each((360, 740), (1280, 800), (900, 500))
+  (width, height) = each(phone_size, (1280, 800), (900, 500))
   tab = open_tab("/#city-77")
   tab.resize(width, height)
   drive(tab, "R")

@@ -2,6 +2,7 @@ import random
 import test_tabs { BrowserTab, css, open_blank_tab, open_tab, wait }
 import ./grid { Turn }
 import ./helpers/game_steps { best, drive, postcard, tally }
+import ./helpers/phones { phone_size }
 
 table Stop | slug: Str  | solution: Str {
   first    | "town-1"   | "RRLL"
@@ -193,8 +194,9 @@ test "every kind of move is either saved, or said not to be" with test_tabs {
 }
 
 test "the notice doesn't take the focus or interrupt a drag" with test_tabs {
+  (width, height) = each((1280, 740), phone_size)
   tab = open_tab("/#town-1")
-  tab.resize(each(1280, 360), 740)
+  tab.resize(width, height)
   tab.set_storage_full(true)
   if each(false, true) {
     tab.press_in("Right", "enter")
@@ -215,8 +217,9 @@ test "the notice doesn't take the focus or interrupt a drag" with test_tabs {
 }
 
 test "the notice about stars shows too, and doesn't cover the route's" with test_tabs {
+  (width, height) = each((800, 740), phone_size)
   tab = open_tab("/#town-1")
-  tab.resize(each(800, 360), 740)
+  tab.resize(width, height)
   tab.set_storage_full(true)
   drive(tab, "RRLL")
   wait(1m)

@@ -6,6 +6,7 @@ import ./helpers/game_steps {
   address_in, best, copied_link, display, drive, heading, place_of, tally, title,
 }
 import ./helpers/handwritten { route_link }
+import ./helpers/phones { open_on_phone, phone_height }
 import ./helpers/trips { turns_of }
 import ./helpers/workshop_steps { edit_a_copy, my_towns, play_detour, verdict }
 
@@ -171,10 +172,7 @@ test "a route of a thousand directions is shared whole" {
 }
 
 test "Share route can be reached on a phone, by touch and by Tab" {
-  tab = open_blank_tab()
-  tab.add_touch_screen()
-  tab.resize(360, 740)
-  tab.visit("/#town-1")
+  tab = open_on_phone("/#town-1", has_touch_screen: true)
   drive(tab, "RRL")
   tab.click("Undo")
   if each(false, true) {
@@ -200,8 +198,7 @@ Refusing is Copier {
 }
 
 test "a link that can't be copied is shown" with Copier = Refusing {} {
-  tab = open_tab("/#town-1")
-  tab.resize(360, 740)
+  tab = open_on_phone("/#town-1")
   drive(tab, "RR")
   tab.click("Share route")
   expect address_in(tab.value(css("textarea"))) == route_link("town-1", "RR")
@@ -227,12 +224,11 @@ test "Copy link doesn't point to an address bar that holds a route" with Copier 
 test "a long link that can't be copied is all there, and fits a phone" with Copier = Refusing {} {
   set_time_limit(2m)
   link = route_link("town-2", "R".repeat(1000))
-  tab = open_tab(link)
-  tab.resize(360, 740)
+  tab = open_on_phone(link)
   tab.click("Share route")
   expect address_in(tab.value(css("textarea"))) == link
   done = tab.bounding_box("Done")
-  expect done.y + done.height <= 740.0 and not tab.overflows_horizontally(css("dialog"))
+  expect done.y + done.height <= phone_height and not tab.overflows_horizontally(css("dialog"))
 }
 
 test "a draft's link that can't be copied is to be had by playing it" with Copier = Refusing {} {

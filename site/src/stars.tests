@@ -2,6 +2,7 @@ import random
 import test_tabs { BrowserTab, css, open_blank_tab, open_tab, wait }
 import ./helpers/game_steps { best, drive, tally }
 import ./helpers/handwritten { route_link }
+import ./helpers/phones { fits_across_phone, open_on_phone }
 
 with test_tabs
 
@@ -66,11 +67,11 @@ test "stars that can't be saved still show as the best" {
 }
 
 test "the best stars fit beside a long name on a phone" {
-  tab = open_tab("/#hamlet-1590")
-  tab.resize(360, 740)
+  tab = open_on_phone("/#hamlet-1590")
   expect tab.texts(css("hgroup h2")) == ["Nether Drizzlethorpe"]
   (name, stars) = (tab.bounding_box(css("hgroup h2")), tab.bounding_box(css(".best")))
-  expect name.x >= 0.0 and name.x + name.width <= stars.x and stars.x + stars.width <= 360.0
+  expect fits_across_phone(tab, css("hgroup h2")) and fits_across_phone(tab, css(".best"))
+  expect name.x + name.width <= stars.x
   expect name.y <= stars.y and stars.y + stars.height <= name.y + name.height
   expect not tab.overflows_horizontally(css("html"))
 }
@@ -195,8 +196,7 @@ test "a friend's win that's brought back as the player's route still earns no st
 }
 
 test "the words about a friend's win fit a phone, clear of the satnav's buttons" {
-  tab = open_tab(route_link("town-1", each("RRLL", "RRLSLL")))
-  tab.resize(360, 740)
+  tab = open_on_phone(route_link("town-1", each("RRLL", "RRLSLL")))
   expect finish(tab)[0] == no_stars and not tab.overflows_horizontally(css("html"))
   room = tab.bounding_box(css(".finish"))
   for line in tab.bounding_boxes(css(".finish p")) {

@@ -2,6 +2,7 @@ import test_tabs { css, open_blank_tab, open_tab, wait }
 import time
 import ./helpers/game_steps { best, copied_link, drive, postcard, tally, title }
 import ./helpers/handwritten { detour, home_link }
+import ./helpers/phones { open_on_phone }
 import ./helpers/workshop_steps { edit_a_copy, verdict }
 
 with test_tabs
@@ -144,8 +145,7 @@ test "a link that's damaged, breaks a rule or isn't ready leaves the open town a
 }
 
 test "the widest name fits on a phone" {
-  tab = open_tab(home_link(detour, "W".repeat(24)))
-  tab.resize(360, 740)
+  tab = open_on_phone(home_link(detour, "W".repeat(24)))
   expect title(tab)[0] == "W".repeat(24) and not tab.overflows_horizontally(css("html"))
 }
 

@@ -1,5 +1,4 @@
 import random
-import ./grid { Heading }
 import ./helpers/layouts { layout_of, little_echo, open_city, parts_of }
 import ./helpers/plain_search { fewest_directions }
 import ./places

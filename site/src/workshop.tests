@@ -2,6 +2,7 @@
 import test_tabs { BrowserTab, css, open_blank_tab, open_tab, wait }
 import ./helpers/game_steps { best, copied_link, drive, tally, title }
 import ./helpers/layouts { open_city }
+import ./helpers/phones { open_on_phone, phone_height }
 import ./helpers/workshop_steps {
   build, build_detour, cell, edit_a_copy, labels, my_towns, note, open_workshop, store_draft,
   verdict,
@@ -205,8 +206,7 @@ test "editing goes on during a check, and the verdict that stays is the latest d
 
 test "the largest town can be edited by touch on a phone, with its verdict in sight" {
   set_time_limit(2m)
-  tab = open_tab("/#town-12")
-  tab.resize(360, 740)
+  tab = open_on_phone("/#town-12")
   edit_a_copy(tab)
   for (tool, name) in [("Lake", "A4"), ("Picnic", "C1"), ("Street", "A2-A3"), ("Car", "A2-A3")] {
     tab.tap(tool)
@@ -218,7 +218,7 @@ test "the largest town can be edited by touch on a phone, with its verdict in si
   expect labels(tab, "A4 C1 A2-A3") == ["A4, lake", "C1, picnic", "A2–A3, Violet, facing A2"]
   expect not tab.overflows_horizontally(css("html"))
   (top, report) = (tab.bounding_box(css("h1")), tab.bounding_box(css(".report")))
-  expect report.y + report.height - top.y <= 740.0
+  expect report.y + report.height - top.y <= phone_height
 }
 
 test "nothing that's pressed at random breaks the workshop" {

@@ -38,7 +38,9 @@ pub fn puzzle_of(drawing: Str) -> Puzzle {
 pub fn trip_of(drawing: Str, letters: Str) -> Trip { driven(puzzle_of(drawing), letters) }
 
 // A trip in one of the tour's towns.
-pub fn trip_in(number: Int, letters: Str) -> Trip { driven(tour.levels[number - 1].puzzle, letters) }
+pub fn trip_in(number: Int, letters: Str) -> Trip {
+  driven(tour.levels[number - 1].puzzle, letters)
+}
 
 fn driven(puzzle: Puzzle, letters: Str) -> Trip {
   var trip = Trip(puzzle)
