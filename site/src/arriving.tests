@@ -1,6 +1,6 @@
 // What happens to a player who opens the link to a route. Most of the links are written by hand.
 import test_tabs { BrowserTab, css, open_tab, wait }
-import ./helpers/game_steps { display, drive, heading, postcard, tally, title }
+import ./helpers/game_steps { Move, display, drive, heading, make_move, postcard, tally, title }
 import ./helpers/handwritten { route_link }
 import ./helpers/workshop_steps { open_workshop }
 
@@ -16,13 +16,12 @@ fn shows_own(tab: BrowserTab, count: Int) -> Bool {
   heading(tab) == "Sent to everyone" and tally(tab) == "{count} so far · par 4"
 }
 
-type Move = button | key | drag | undo | restart | in_list
-
 test "any move makes a shared route the player's own, and a reload brings back what they did" {
   set_time_limit(2m)
   (move, count) = each(
     (Move.button, 3),
     (Move.key, 3),
+    (Move.tap, 3),
     (Move.drag, 4),
     (Move.undo, 1),
     (Move.restart, 0),
@@ -31,21 +30,9 @@ test "any move makes a shared route the player's own, and a reload brings back w
 
   tab = open_tab(route_link("town-1", "RR"))
   expect title(tab) == ["Little Echo", "Town 1 of 12"] and shows_shared(tab, 2)
-  match move {
-    :button => tab.click("Left")
-    :key => tab.press("left")
-    :drag => {
-      // The address changes partway through, which mustn't interrupt it.
-      tab.point_at(css(".map"), 272.0, 72.0)
-      tab.pointer_down()
-      for x in [172.0, 72.0] { tab.point_at(css(".map"), x, 72.0) }
-      tab.pointer_up()
-    }
-    :undo => tab.click("Undo")
-    :restart => tab.click("Restart")
-    :in_list => tab.click(css("ol li:first-child button"))
-  }
 
+  // The address changes partway through the drag, which mustn't interrupt it.
+  make_move(tab, move)
   expect shows_own(tab, count) and tab.address() == "/#town-1"
   tab.reload()
   expect shows_own(tab, count)

@@ -1,5 +1,6 @@
-// These are in the first town, where the player's car starts at the junction at 372 172.
-import test_tabs { BrowserTab, css, open_tab, wait }
+// Most of these are in Little Echo, where the red car starts at D2 and the picnic is at B2.
+import test_tabs { css, open_tab, wait }
+import ./helpers/drags { drag, drag_in_blocks, let_go, press, slide }
 import ./helpers/game_steps { display, drive, tally }
 import ./helpers/phones { phone_size }
 import ./tour
@@ -8,28 +9,21 @@ with test_tabs
 
 const map = css(".map")
 
-fn press_at(tab: BrowserTab, x: F64, y: F64) {
-  tab.point_at(map, x, y)
-  tab.pointer_down()
-}
-
 test "one drag from the car to the picnic solves the town, at any size" {
   tab = open_tab("/")
   tab.resize(each(1280, 390), 800)
-  press_at(tab, 372.0, 150.0)
-  for (x, y) in [(272.0, 172.0), (272.0, 72.0), (172.0, 72.0), (172.0, 172.0)] {
-    tab.point_at(map, x, y)
-  }
 
-  tab.pointer_up()
+  // The car waits a little short of its junction.
+  press(tab, "D2", aside: (0.0, -0.22))
+  slide(tab, "C2 C1 B1 B2")
+  let_go(tab)
   expect display(tab) == ["Everyone has arrived.", "That took 4 directions, and nobody got wet."]
 }
 
 test "the junctions within reach are ringed, and a tap on one drives there" {
   tab = open_tab("/")
   expect tab.count(css(".signpost")) == 1
-  press_at(tab, 272.0, 172.0)
-  tab.pointer_up()
+  drag(tab, "C2")
   expect tab.count(css(".signpost")) == 2
   expect tab.attribute(css("[data-turn=left]"), "transform")
     == "translate(272.0 272.0) rotate(180.0)"
@@ -38,22 +32,20 @@ test "the junctions within reach are ringed, and a tap on one drives there" {
 
 test "a drag that's let go off the map is over" {
   tab = open_tab("/")
-  press_at(tab, 372.0, 172.0)
-  tab.point_at(map, 480.0, 172.0)
-  tab.pointer_up()
-  tab.point_at(map, 272.0, 172.0)
+  drag_in_blocks(tab, [(3.0, 1.0), (4.08, 1.0)])
+  slide(tab, "C2")
   expect tally(tab) == "0 so far · par 4"
 }
 
 test "a second finger doesn't take over the route, or end it" {
   tab = open_tab("/")
-  tab.finger_down(map, 372.0, 172.0)
-  tab.finger_down(map, 272.0, 172.0, finger: 2)
-  tab.finger_move(map, 272.0, 72.0, finger: 2)
-  tab.finger_up(finger: 2)
+  press(tab, "D2", hand: :finger)
+  press(tab, "C2", hand: :second_finger)
+  slide(tab, "C1", hand: :second_finger)
+  let_go(tab, hand: :second_finger)
   expect tally(tab) == "0 so far · par 4"
-  tab.finger_move(map, 272.0, 172.0)
-  tab.finger_up()
+  slide(tab, "C2", hand: :finger)
+  let_go(tab, hand: :finger)
   expect tally(tab) == "1 so far · par 4"
 }
 
@@ -77,91 +69,79 @@ test "the page fits its window, and a long route doesn't move the map" {
 
 test "a tap on an arrow takes its street, but rubbing out as far as the arrow doesn't" {
   tab = open_tab("/")
-  press_at(tab, 335.0, 172.0)
-  tab.pointer_up()
+  drag(tab, "D2>C2")
   expect tally(tab) == "1 so far · par 4"
-  press_at(tab, 272.0, 172.0)
-  tab.point_at(map, 340.0, 172.0)
-  tab.pointer_up()
+  press(tab, "C2")
+  slide(tab, "D2>C2", aside: (0.05, 0.0))
+  let_go(tab)
   expect tally(tab) == "0 so far · par 4"
 }
 
-// Moves the pointer to each of these junctions, which are counted in blocks.
-fn drag_through(tab: BrowserTab, junctions: [(Int, Int)]) {
-  for (x, y) in junctions {
-    tab.point_at(map, 72.0 + 100.0 * F64(x), 72.0 + 100.0 * F64(y))
-  }
-}
-
-// In the second town, the player's car starts at 2 1, and 3 2 is a dead end.
+// In Soggy Bottom, the red car starts at C2, and D3 is a dead end.
 test "dragging back undoes a route that went through a dead end" {
   tab = open_tab("/#town-2")
-  press_at(tab, 272.0, 172.0)
-  drag_through(tab, [(2, 0), (3, 0), (3, 1), (3, 2), (3, 1), (2, 1)])
+  press(tab, "C2")
+  slide(tab, "C1 D1 D2 D3 D2 C2")
   expect tally(tab) == "6 so far · par 5"
   if each(false, true) {
-    tab.pointer_up()
-    tab.pointer_down()
+    let_go(tab)
+    press(tab, "C2")
   }
 
-  drag_through(tab, [(3, 1), (3, 2), (3, 1)])
+  slide(tab, "D2 D3 D2")
   expect tally(tab) == "3 so far · par 5"
-  drag_through(tab, [(3, 0), (2, 0), (2, 1)])
-  tab.pointer_up()
+  slide(tab, "D1 C1 C2")
+  let_go(tab)
   expect tally(tab) == "0 so far · par 5"
 }
 
 test "after undoing into a dead end, a fresh drag drives out of it" {
   tab = open_tab("/#town-2")
-  press_at(tab, 272.0, 172.0)
-  drag_through(tab, [(2, 0), (3, 0), (3, 1), (3, 2), (3, 1), (3, 2)])
-  tab.pointer_up()
+  drag(tab, "C2 C1 D1 D2 D3 D2 D3")
   expect tally(tab) == "4 so far · par 5"
-  tab.pointer_down()
-  drag_through(tab, [(3, 1)])
+  press(tab, "D3")
+  slide(tab, "D2")
   expect tally(tab) == "5 so far · par 5"
 }
 
 test "a drag out and back that's let go on an arrow stays undone" {
   tab = open_tab("/")
-  press_at(tab, 372.0, 172.0)
-  tab.point_at(map, 272.0, 172.0)
+  press(tab, "D2")
+  slide(tab, "C2")
   expect tally(tab) == "1 so far · par 4"
-  tab.point_at(map, 340.0, 172.0)
-  tab.pointer_up()
+  slide(tab, "D2>C2", aside: (0.05, 0.0))
+  let_go(tab)
   expect tally(tab) == "0 so far · par 4"
 }
 
 test "each of three arrows points down its own street, and a tap on it takes that one" {
-  // In the last town, the player's car faces west at 372 172, and can go any way.
-  (turn, signpost, x, y) = each(
-    (Turn.left, "translate(372.0 272.0) rotate(180.0)", 372.0, 209.0),
-    (Turn.straight, "translate(272.0 172.0) rotate(270.0)", 335.0, 172.0),
-    (Turn.right, "translate(372.0 72.0) rotate(0.0)", 372.0, 135.0),
+  // In the last town, the red car faces west at D2, and can go any way.
+  (turn, signpost, arrow) = each(
+    (Turn.left, "translate(372.0 272.0) rotate(180.0)", "D2>D3"),
+    (Turn.straight, "translate(272.0 172.0) rotate(270.0)", "D2>C2"),
+    (Turn.right, "translate(372.0 72.0) rotate(0.0)", "D2>D1"),
   )
 
   tab = open_tab("/#town-12")
   expect tab.attribute(css("[data-turn={turn.name}]"), "transform") == signpost
-  press_at(tab, x, y)
-  tab.pointer_up()
+  drag(tab, arrow)
   expect (tab.attribute(css("ol li button"), "aria-label") else "").starts_with("1. {turn.spoken}")
 }
 
 test "a right click doesn't drive" {
   tab = open_tab("/")
-  tab.point_at(map, 272.0, 172.0)
+  slide(tab, "C2")
   tab.right_click(map)
   expect tally(tab) == "0 so far · par 4"
-  tab.point_at(map, 272.0, 172.0)
-  tab.pointer_down()
+  press(tab, "C2")
   expect tally(tab) == "1 so far · par 4"
 }
 
 test "a touch that's interrupted doesn't keep the next one from drawing" {
   tab = open_tab("/")
-  tab.finger_down(map, 372.0, 172.0)
+  press(tab, "D2", hand: :finger)
   tab.cancel_touch()
-  tab.finger_down(map, 272.0, 172.0, finger: 2)
+  press(tab, "C2", hand: :second_finger)
   expect tally(tab) == "1 so far · par 4"
 }
 
@@ -171,18 +151,12 @@ test "a drag during a replay doesn't undo the win" {
   drive(tab, "RRLSLL")
   tab.click("Replay")
   wait(2500ms)
-  press_at(tab, 272.0, 72.0)
-  tab.point_at(map, 272.0, 172.0)
-  tab.pointer_up()
+  drag(tab, "C1 C2")
   wait(6s)
   expect display(tab) == ["Everyone has arrived.", "That took 6 directions, and nobody got wet."]
 }
 
-// A tap at one of these is on a junction, or on the arrow that stands in a street.
-const targets = [
-  (372.0, 172.0), (335.0, 172.0), (272.0, 172.0), (272.0, 135.0), (272.0, 209.0), (272.0, 72.0),
-  (235.0, 72.0), (172.0, 72.0), (172.0, 109.0), (135.0, 72.0), (172.0, 172.0),
-]
+const junctions_and_arrows = "D2 D2>C2 C2 C2>C1 C2>C3 C1 C1>B1 B1 B1>B2 B1>A1 B2"
 
 test "nothing that's done on the map spoils a win, at any stage of its replay" {
   set_time_limit(2m)
@@ -192,15 +166,11 @@ test "nothing that's done on the map spoils a win, at any stage of its replay" {
   is_one_drag = each(false, true)
 
   // The drag is already under way as the replay starts.
-  if is_one_drag { press_at(tab, 172.0, 172.0) }
+  if is_one_drag { press(tab, "B2") }
   tab.press_in("Replay", "enter")
   for played in 0..=4 {
-    for (x, y) in targets {
-      tab.point_at(map, x, y)
-      if not is_one_drag {
-        tab.pointer_down()
-        tab.pointer_up()
-      }
+    for name in junctions_and_arrows.words() {
+      if is_one_drag { slide(tab, name) } else { drag(tab, name) }
     }
 
     expect tally(tab) == "{played} so far · par 4" and tab.count(css(".signpost")) == 0

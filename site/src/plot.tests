@@ -1,4 +1,5 @@
 import test_tabs { BrowserTab, css, open_tab, wait }
+import ./helpers/drags { Hand, drag, drag_in_blocks, let_go, press, slide }
 import ./helpers/game_steps { drive, place_of, tally }
 import ./helpers/layouts { layout_of, parts_of }
 import ./helpers/phones { open_on_phone }
@@ -98,51 +99,20 @@ test "a saved draft that makes no sense gives way to an empty one" {
   expect labels(tab, "E4") == ["E4, picnic"]
 }
 
-const map = css(".plot")
-
-// Drags with the mouse or a finger through the middle of each cell.
-fn drag(tab: BrowserTab, names: Str, by_touch: Bool = false) {
-  origin = tab.bounding_box(map)
-  pixels = names.words().list().map(name => {
-    box = tab.bounding_box(cell(name))
-    (box.x + box.width / 2.0 - origin.x, box.y + box.height / 2.0 - origin.y)
-  })
-
-  stroke(tab, pixels, by_touch)
-}
-
-// Drags through points that are given in blocks, to the right of A1 and below it.
-fn drag_in_blocks(tab: BrowserTab, points: [(F64, F64)], by_touch: Bool) {
-  side = tab.bounding_box(cell("A1")).width
-  stroke(tab, points.map(((x, y)) => ((x + 0.72) * side, (y + 0.72) * side)), by_touch)
-}
-
-fn stroke(tab: BrowserTab, pixels: [(F64, F64)], by_touch: Bool) {
-  for index, (x, y) in pixels {
-    if by_touch {
-      if index == 0 { tab.finger_down(map, x, y) } else { tab.finger_move(map, x, y) }
-    } else {
-      tab.point_at(map, x, y)
-      if index == 0 { tab.pointer_down() }
-    }
-  }
-
-  if by_touch { tab.finger_up() } else { tab.pointer_up() }
-}
-
-fn open_on_phone_or_desktop(address: Str, by_touch: Bool) -> BrowserTab {
-  if by_touch { open_on_phone(address) } else { open_tab(address) }
+// A finger is on a phone, and a mouse at a desktop.
+fn open_for(hand: Hand, address: Str) -> BrowserTab {
+  if hand == :mouse { open_tab(address) } else { open_on_phone(address) }
 }
 
 fn open_streets(tab: BrowserTab) -> Int { tab.count(css("[aria-label$=', open']")) }
 
 test "one drag opens several streets, by mouse or by touch on a phone, and is one edit" {
   set_time_limit(2m)
-  by_touch = each(false, true)
-  tab = open_on_phone_or_desktop("/#workshop", by_touch)
+  hand = each(Hand.mouse, Hand.finger)
+  tab = open_for(hand, "/#workshop")
   tab.type("Across", "7")
   build(tab, "Street", "B1-C1")
-  drag(tab, "A1 D1 D2 D1", by_touch: by_touch)
+  drag(tab, "A1 D1 D2 D1", hand: hand)
   expect labels(tab, "A1-B1 B1-C1 C1-D1 D1-D2").all(label => label.ends_with("open"))
   expect open_streets(tab) == 4
   tab.click("Undo")
@@ -151,18 +121,16 @@ test "one drag opens several streets, by mouse or by touch on a phone, and is on
   expect open_streets(tab) == 4
 
   // Whatever comes next isn't taken for the end of the drag.
-  drag(tab, "B1-C1 C1-D1", by_touch: by_touch)
-  if by_touch { tab.tap(cell("F4-G4")) } else { tab.press_in(cell("F4-G4"), "enter") }
+  drag(tab, "B1-C1 C1-D1", hand: hand)
+  if hand == :finger { tab.tap(cell("F4-G4")) } else { tab.press_in(cell("F4-G4"), "enter") }
   expect labels(tab, "B1-C1 C1-D1 F4-G4") == ["B1–C1, closed", "C1–D1, closed", "F4–G4, open"]
 }
 
 test "a click that wobbles changes its street just once" {
   tab = open_tab("/#workshop")
-  box = tab.bounding_box(cell("B2-C2"))
-  tab.point_at(cell("B2-C2"), box.width / 2.0, box.height / 2.0)
-  tab.pointer_down()
-  tab.point_at(cell("B2-C2"), box.width / 2.0 + 3.0, box.height / 2.0 + 2.0)
-  tab.pointer_up()
+  press(tab, "B2-C2")
+  slide(tab, "B2-C2", aside: (0.02, 0.015))
+  let_go(tab)
   expect open_streets(tab) == 1
 }
 
@@ -180,10 +148,7 @@ test "a drag tells of all the cars that it removed, and of a street that it coul
 
 test "a drag that's let go off the map is over" {
   tab = open_tab("/#workshop")
-  tab.hover(cell("B1"))
-  tab.pointer_down()
-  tab.point_at(map, -8.0, 20.0)
-  tab.pointer_up()
+  drag_in_blocks(tab, [(1.0, 0.0), (-0.78, -0.57)])
   opened = open_streets(tab)
   for name in ["A3", "E3"] { tab.hover(cell(name)) }
   expect open_streets(tab) == opened == 1
@@ -191,14 +156,13 @@ test "a drag that's let go off the map is over" {
 
 test "a second finger doesn't take over a drag, or end it" {
   tab = open_tab("/#workshop")
-  side = tab.bounding_box(cell("A1")).width
-  tab.finger_down(map, 0.72 * side, 0.72 * side)
-  tab.finger_move(map, 1.72 * side, 0.72 * side)
-  tab.finger_down(map, 0.72 * side, 2.72 * side, finger: 2)
-  tab.finger_move(map, 2.72 * side, 2.72 * side, finger: 2)
-  tab.finger_up(finger: 2)
-  tab.finger_move(map, 2.72 * side, 0.72 * side)
-  tab.finger_up()
+  press(tab, "A1", hand: :finger)
+  slide(tab, "B1", hand: :finger)
+  press(tab, "A3", hand: :second_finger)
+  slide(tab, "C3", hand: :second_finger)
+  let_go(tab, hand: :second_finger)
+  slide(tab, "C1", hand: :finger)
+  let_go(tab, hand: :finger)
   expect open_streets(tab) == 2 and labels(tab, "B1-C1") == ["B1–C1, open"]
   tab.click("Undo")
   expect open_streets(tab) == 0
@@ -206,34 +170,34 @@ test "a second finger doesn't take over a drag, or end it" {
 
 test "a drag can start on the grass outside the outermost spots" {
   set_time_limit(2m)
-  by_touch = each(false, true)
-  tab = open_on_phone_or_desktop("/#workshop", by_touch)
-  drag_in_blocks(tab, [(-0.2, 0.0), (4.0, 0.0)], by_touch)
+  hand = each(Hand.mouse, Hand.finger)
+  tab = open_for(hand, "/#workshop")
+  drag_in_blocks(tab, [(-0.2, 0.0), (4.0, 0.0)], hand: hand)
   expect labels(tab, "A1-B1 B1-C1 C1-D1 D1-E1").all(label => label.ends_with("open"))
   expect open_streets(tab) == 4
   tab.click("Undo")
   expect open_streets(tab) == 0
-  drag_in_blocks(tab, [(1.0, 3.5), (1.0, 0.0)], by_touch)
+  drag_in_blocks(tab, [(1.0, 3.5), (1.0, 0.0)], hand: hand)
   expect labels(tab, "B1-B2 B2-B3 B3-B4").all(label => label.ends_with("open"))
   expect open_streets(tab) == 3
   tab.click("Undo")
 
   tab.visit("/#town-1")
   edit_a_copy(tab)
-  drag_in_blocks(tab, [(3.0, -0.2), (3.0, 1.0)], by_touch)
+  drag_in_blocks(tab, [(3.0, -0.2), (3.0, 1.0)], hand: hand)
   expect labels(tab, "D1-D2") == ["D1–D2, closed"] and note(tab) == "Removed the red car."
 }
 
 test "a tap on the grass outside the outermost spots changes nothing, with any tool" {
   set_time_limit(2m)
-  by_touch = each(false, true)
-  tab = open_on_phone_or_desktop("/#town-1", by_touch)
+  hand = each(Hand.mouse, Hand.finger)
+  tab = open_for(hand, "/#town-1")
   edit_a_copy(tab)
   echo = tab.stored(:local, "draft")
   for tool in ["Street", "Lake", "Picnic", "Car"] {
     tab.click(tool)
     for point in [(-0.68, 1.0), (1.0, -0.68), (3.68, 1.0), (1.0, 2.68)] {
-      drag_in_blocks(tab, [point], by_touch)
+      drag_in_blocks(tab, [point], hand: hand)
       expect tab.stored(:local, "draft") == echo and note(tab) == ""
     }
   }
@@ -241,7 +205,7 @@ test "a tap on the grass outside the outermost spots changes nothing, with any t
 
 test "a drag from the grass that's let go off the map is over" {
   tab = open_tab("/#workshop")
-  drag_in_blocks(tab, [(-0.2, 0.0), (1.0, 0.0), (1.0, -0.8)], false)
+  drag_in_blocks(tab, [(-0.2, 0.0), (1.0, 0.0), (1.0, -0.8)])
   for name in ["A3", "E3"] { tab.hover(cell(name)) }
   expect open_streets(tab) == 1
 }
@@ -250,8 +214,8 @@ test "a drag from the grass that's let go off the map is over" {
 // spots, on streets and on grass. Each drag joins a row or a column, and follows it to its far end.
 test "a drag from anywhere on the map takes every street that it passes over, as one edit" {
   set_time_limit(3m)
-  (by_touch, opens) = each((false, true), (true, false))
-  tab = open_on_phone_or_desktop("/#workshop", by_touch)
+  (hand, opens) = each((Hand.mouse, true), (Hand.finger, false))
+  tab = open_for(hand, "/#workshop")
   every_street = cells.all(layout_of(parts_of(3, 3, "")))
     .filter_map(it => if it is :street(street) { street } else { none })
   parts = Parts { width: 3, height: 3, streets: if opens { Set() } else { Set.of(every_street) } }
@@ -264,7 +228,11 @@ test "a drag from anywhere on the map takes every street that it passes over, as
       (start, aside) = if runs_across { (x, y) } else { (y, x) }
       (line, end) = (aside.round().clamp(0.0, 2.0), if start < 1.0 { 2.0 } else { 0.0 })
       path = [(start, aside), (start, line), (end, line)]
-      drag_in_blocks(tab, path.map(((a, b)) => if runs_across { (a, b) } else { (b, a) }), by_touch)
+      drag_in_blocks(
+        tab,
+        path.map(((a, b)) => if runs_across { (a, b) } else { (b, a) }),
+        hand: hand,
+      )
 
       passed = every_street.filter(street => {
         (along, across) = if runs_across {
@@ -292,12 +260,11 @@ test "a drag from anywhere on the map takes every street that it passes over, as
 
 test "a touch that's canceled keeps its streets, and the next drag is another edit" {
   tab = open_tab("/#workshop")
-  side = tab.bounding_box(cell("A1")).width
-  tab.finger_down(map, 0.72 * side, 0.72 * side)
-  tab.finger_move(map, 2.72 * side, 0.72 * side)
+  press(tab, "A1", hand: :finger)
+  slide(tab, "C1", hand: :finger)
   tab.cancel_touch()
   expect labels(tab, "A1-B1 B1-C1") == ["A1–B1, open", "B1–C1, open"]
-  drag(tab, "A2 B2", by_touch: true)
+  drag(tab, "A2 B2", hand: :finger)
   expect labels(tab, "A2-B2") == ["A2–B2, open"] and open_streets(tab) == 3
   tab.click("Undo")
   expect labels(tab, "A1-B1 B1-C1 A2-B2") == ["A1–B1, open", "B1–C1, open", "A2–B2, closed"]

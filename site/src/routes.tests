@@ -1,7 +1,8 @@
 import random
 import test_tabs { BrowserTab, css, open_blank_tab, open_tab, wait }
 import ./grid { Turn }
-import ./helpers/game_steps { best, drive, postcard, tally }
+import ./helpers/drags { let_go, press, slide }
+import ./helpers/game_steps { Move, best, drive, make_move, postcard, tally }
 import ./helpers/phones { phone_size }
 
 table Stop | slug: Str  | solution: Str {
@@ -157,8 +158,6 @@ test "a route that can't be saved gets a notice, once for each load of the page"
   expect tab.is_visible(notice)
 }
 
-type Move = button | key | tap | drag | undo | restart | in_list | put_back | stop_replay
-
 test "every kind of move is either saved, or said not to be" with test_tabs {
   set_time_limit(3m)
   (move, is_full) = (each(Move.all), each(false, true))
@@ -168,25 +167,7 @@ test "every kind of move is either saved, or said not to be" with test_tabs {
   tab.visit("/#town-1")
   tab.set_storage_full(is_full)
   expect not tab.is_visible(notice)
-  match move {
-    :button => tab.click("Left")
-    :key => tab.press("left")
-    :tap | :drag => {
-      tab.point_at(css(".map"), if move == :tap { 235.0 } else { 272.0 }, 72.0)
-      tab.pointer_down()
-      if move == :drag { tab.point_at(css(".map"), 172.0, 72.0) }
-      tab.pointer_up()
-    }
-    :undo => tab.click("Undo")
-    :restart => tab.click("Restart")
-    :in_list => tab.click(css("ol li:first-child button"))
-    :put_back => tab.click("Put back 1 direction")
-    :stop_replay => {
-      tab.click("Replay")
-      tab.click("Undo")
-    }
-  }
-
+  make_move(tab, move)
   expect tab.is_visible(notice) == is_full
   as_left = tally(tab)
   tab.reload()
@@ -203,14 +184,11 @@ test "the notice doesn't take the focus or interrupt a drag" with test_tabs {
     expect tab.is_visible(notice) and tab.is_focused("Right")
     for key in ["right", "left", "left"] { tab.press(key) }
   } else {
-    tab.finger_down(css(".map"), 372.0, 172.0)
-    tab.finger_move(css(".map"), 272.0, 172.0)
+    press(tab, "D2", hand: :finger)
+    slide(tab, "C2", hand: :finger)
     expect tab.is_visible(notice)
-    for (x, y) in [(272.0, 72.0), (172.0, 72.0), (172.0, 172.0)] {
-      tab.finger_move(css(".map"), x, y)
-    }
-
-    tab.finger_up()
+    slide(tab, "C1 B1 B2", hand: :finger)
+    let_go(tab, hand: :finger)
   }
 
   expect tally(tab) == "4 so far · par 4"

@@ -1,5 +1,6 @@
 import random
 import test_tabs { BrowserTab, css, open_blank_tab, open_tab, wait }
+import ./helpers/drags { drag }
 import ./helpers/game_steps { best, drive, tally }
 import ./helpers/handwritten { route_link }
 import ./helpers/phones { fits_across_phone, open_on_phone }
@@ -132,10 +133,7 @@ test "the player's own ending to a friend's win earns its own stars, by a drag t
   tab = open_tab(route_link("town-1", "RRLL"))
   tab.click("Undo")
   drive(tab, "SL")
-  tab.point_at(css(".map"), 72.0, 172.0)
-  tab.pointer_down()
-  tab.point_at(css(".map"), 172.0, 172.0)
-  tab.pointer_up()
+  drag(tab, "A2 B2")
   tab.reload()
   expect tab.stored(:local, "scores") == `{"best":{"town-1":2}}`
 }

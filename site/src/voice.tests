@@ -1,4 +1,5 @@
-import test_tabs { css, open_tab }
+import test_tabs { open_tab }
+import ./helpers/drags { press, slide }
 import ./helpers/game_steps { drive }
 
 data Mute {}
@@ -40,9 +41,8 @@ test "a flick back through a junction and on into the lake is announced"
   tab = open_tab("/")
   drive(tab, "RR")
   tab.click("Voice")
-  tab.point_at(css(".map"), 272.0, 72.0)
-  tab.pointer_down()
-  tab.point_at(css(".map"), 272.0, 272.0)
+  press(tab, "C1")
+  slide(tab, "C3")
   expect Speaker.say.calls.map(call => call.args.words).last()
     == "Turn left. You have arrived at the lake."
 }

@@ -1,6 +1,6 @@
 // Whole visits to the workshop, from building a town to playing it.
 import test_tabs { BrowserTab, css, open_blank_tab, open_tab, wait }
-import ./helpers/game_steps { best, copied_link, drive, tally, title }
+import ./helpers/game_steps { Move, best, copied_link, drive, tally, title }
 import ./helpers/layouts { open_city }
 import ./helpers/phones { open_on_phone, phone_height }
 import ./helpers/workshop_steps {

@@ -1,5 +1,6 @@
 // What a page test can do and read in a town that's being played.
 import test_tabs { BrowserTab, css }
+import ./drags { drag }
 import ./trips { turns_of }
 
 // Presses the satnav's buttons, for a list such as "LSR".
@@ -43,4 +44,25 @@ pub fn address_in(link: Str) -> Text {
 pub fn copied_link(tab: BrowserTab) -> Text {
   tab.click("Copy link")
   address_in(tab.copied() else "")
+}
+
+pub type Move = button | key | tap | drag | undo | restart | in_list | put_back | stop_replay
+
+// Makes a move in Little Echo after two rights. The first three kinds go left, and the drag goes
+// left and then straight on. The last two need a direction to put back, and a win to replay.
+pub fn make_move(tab: BrowserTab, move: Move) {
+  match move {
+    :button => tab.click("Left")
+    :key => tab.press("left")
+    :tap => drag(tab, "C1>B1")
+    :drag => drag(tab, "C1 B1 A1")
+    :undo => tab.click("Undo")
+    :restart => tab.click("Restart")
+    :in_list => tab.click(css("ol li:first-child button"))
+    :put_back => tab.click("Put back 1 direction")
+    :stop_replay => {
+      tab.click("Replay")
+      tab.click("Undo")
+    }
+  }
 }
