@@ -25,7 +25,7 @@ pub var hint: Hint? = none
 
 // The player's route, with whatever has been taken off its end since they last went a new way.
 var drawn: List<Turn> = []
-tested claim @trip.shared_with(@drawn) == @trip.turns.size
+tested claim @trip.in_common_with(@drawn) == @trip.turns.size
 
 // The directions that came in a link, until the player's first move.
 var shared: List<Turn> = []
@@ -34,7 +34,7 @@ tested claim @shared.is_empty() or @shared == @drawn
 pub live is_shared = not @shared.is_empty()
 
 // A win that came in a link earns no stars. This lasts until the player steers to one of their own.
-var is_win_borrowed = false
+var is_shared_win = false
 
 // The player's own route, if the browser refused to keep it. It waits here behind a shared route.
 var unsaved: Route? = none
@@ -57,7 +57,7 @@ pub live best_here = @best.stars(@place.save_key())
 
 // What's shown and what's recorded both come from here.
 fn earned_by(driven: Trip) -> Stars {
-  if @is_win_borrowed { 0 } else { stars_for(driven) }
+  if @is_shared_win { 0 } else { stars_for(driven) }
 }
 
 pub live earned = earned_by(@trip)
@@ -79,7 +79,7 @@ pub fn start(next_place: Place, next_level: Level, linked: Trip) {
   jump_to(own.trip)
   @drawn = own.drawn
   @shared = []
-  @is_win_borrowed = own.is_win_borrowed
+  @is_shared_win = own.is_shared_win
 
   // The browser may have had room for a win and none for its stars.
   stars = earned_by(Trip.along(next_level.puzzle, @drawn))
@@ -92,7 +92,7 @@ fn show_shared(route: Trip) {
   jump_to(route)
   @drawn = route.turns
   @shared = route.turns
-  @is_win_borrowed = route.outcome() == :solved
+  @is_shared_win = route.outcome() == :solved
 }
 
 fn jump_to(next: Trip) {
@@ -131,7 +131,7 @@ pub fn bring_back() {
   if replay.running { return }
   own = @overwritten.take() else return
   @drawn = own.drawn
-  @is_win_borrowed = own.is_win_borrowed
+  @is_shared_win = own.is_shared_win
   move_to(own.trip)
 }
 
@@ -175,7 +175,7 @@ pub fn skip_replay() {
 }
 
 fn steer_to(next: Trip) {
-  if next.outcome() == :solved { @is_win_borrowed = false }
+  if next.outcome() == :solved { @is_shared_win = false }
   move_to(next)
 }
 
@@ -183,8 +183,8 @@ fn steer_to(next: Trip) {
 fn move_to(next: Trip) {
   replay.stop()
   if @is_shared { take_over_shared() }
-  if next.shared_with(@drawn) < next.turns.size { @drawn = next.turns }
-  route = Route { trip: next, drawn: @drawn, is_win_borrowed: @is_win_borrowed }
+  if next.in_common_with(@drawn) < next.turns.size { @drawn = next.turns }
+  route = Route { trip: next, drawn: @drawn, is_shared_win: @is_shared_win }
   @unsaved = if routes.save(@place, route) { none } else { route }
   show(next)
 }

@@ -23,12 +23,12 @@ pub fn way_home(trip: Trip, patience: Int = 250_000) -> Plan {
   claim is_solution(trip.puzzle.town, trip.puzzle.cars, result.turns)
 
   // A player is never told that they have to undo a direction that they could have won with.
-  claim if result.is_thorough { none_keeps_more(trip, trip.shared_with(result.turns)) }
+  claim if result.is_thorough { none_keeps_more(trip, trip.in_common_with(result.turns)) }
 
   // The plan keeps `good` directions, and no way has been found to keep more than `most`. A mistake
   // is usually recent, so this steps back in growing strides, and then halves the gap.
   var plan = Plan { turns: trip.puzzle.solution, is_thorough: true }
-  var good = trip.shared_with(plan.turns), most = trip.turns.size, stride = 0
+  var good = trip.in_common_with(plan.turns), most = trip.turns.size, stride = 0
   while good < most {
     invariant wins_keeping(trip, plan.turns, good)
     invariant if plan.is_thorough { none_keeps_more(trip, most) }
@@ -87,16 +87,19 @@ pub fn next_move(trip: Trip, plan: Plan) -> Hint? {
   }
 
   claim if result is some(:undo(count, is_needed)) {
-    1 <= count == trip.turns.size - trip.shared_with(plan.turns)
+    1 <= count == trip.turns.size - trip.in_common_with(plan.turns)
       and is_needed == plan.is_thorough
       and trip.turns[..trip.turns.size - count] == plan.turns[..trip.turns.size - count]
   }
 
   claim (result is none) == (trip.turns == plan.turns)
 
-  shared = trip.shared_with(plan.turns)
-  if shared < trip.turns.size { return Hint.undo(trip.turns.size - shared, plan.is_thorough) }
-  turn = plan.turns.get(shared) else return none
+  in_common = trip.in_common_with(plan.turns)
+  if in_common < trip.turns.size {
+    return Hint.undo(trip.turns.size - in_common, plan.is_thorough)
+  }
+
+  turn = plan.turns.get(in_common) else return none
   proof solutions_can_be_played(trip, plan.turns)
-  Hint.go(turn, plan.turns.size - shared)
+  Hint.go(turn, plan.turns.size - in_common)
 }

@@ -19,7 +19,7 @@ test "a hint says how far to undo a route that can't be saved" {
 
 test "a hint undoes only the mistake, when the rest of a detour can be kept" {
   trip = trip_in(2, "SRLSRR")
-  expect trip.outcome() == :splashed and trip.shared_with(trip.puzzle.solution) == 0
+  expect trip.outcome() == :splashed and trip.in_common_with(trip.puzzle.solution) == 0
   expect way_home(trip).turns == turns_of("SRLSRLR")
 }
 

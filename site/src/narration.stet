@@ -57,7 +57,7 @@ pub fn message(trip: Trip) -> Message {
 
 // What's said aloud when the list changes. A quick drag can undo and go a new way in one change.
 pub fn remark(before: Trip, now: Trip) -> Text {
-  is_only_undo = now.shared_with(before.turns) == now.turns.size
+  is_only_undo = now.in_common_with(before.turns) == now.turns.size
   if is_only_undo { "Recalculating." } else { announcement(now) }
 }
 

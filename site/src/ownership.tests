@@ -14,7 +14,7 @@ with test_tabs
 const offer = "Bring back my route"
 
 // All the directions, how many of them are in the list, and whether a friend gave the last.
-data Kept { letters: Text = "", given: Int = 0, is_friends: Bool = false }
+data Kept { letters: Text = "", given: Int = 0, is_shared_win: Bool = false }
 
 fn Kept.is_win(self) -> Bool {
   Trip.along(tour.levels[0].puzzle, turns_of(@letters[..@given])).outcome() == :solved
@@ -22,7 +22,7 @@ fn Kept.is_win(self) -> Bool {
 
 // Par is 4.
 fn Kept.stars(self) -> Int {
-  if not @is_win() or @is_friends { return 0 }
+  if not @is_win() or @is_shared_win { return 0 }
   if @given == 4 { 3 } else if @given <= 6 { 2 } else { 1 }
 }
 
@@ -72,7 +72,7 @@ fn Model.take_step(edit self, tab: BrowserTab, step: Step) {
     }
     :follow_link(letters) => {
       tab.visit(route_link("town-1", letters))
-      @shared = Kept { letters, given: letters.size, is_friends: true }
+      @shared = Kept { letters, given: letters.size, is_shared_win: true }
       @offered = none
     }
     :own_link => if @shared.take() is not none { tab.visit("/#town-1") }
@@ -139,7 +139,8 @@ test "a route that's saved over can be brought back as it was, and only one's ow
     expect tab.is_visible(offer) == (model.offered is not none)
     expect best(tab) == "Best: {model.best} of 3 stars"
     expect tab.count(css(".satnav .stars .won")) == shown.stars()
-    expect tab.is_visible("A shared win earns no stars.") == (shown.is_win() and shown.is_friends)
+    expect tab.is_visible("A shared win earns no stars.")
+      == (shown.is_win() and shown.is_shared_win)
     saved = (tab.stored(:local, "route/town-1") else "").replace("borrowed", "")
     expect saved.words().list() == turns_of(model.own.letters).map(turn => turn.name)
   }

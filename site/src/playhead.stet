@@ -25,10 +25,10 @@ pub fn Playhead.chase(edit self, trip: Trip) {
   // Whatever was being drawn, it's now bound for exactly this list of directions.
   claim @reel.turns[..@goal] == trip.turns
 
-  shared = trip.shared_with(@reel.turns)
-  if shared < trip.turns.size {
+  in_common = trip.in_common_with(@reel.turns)
+  if in_common < trip.turns.size {
     @reel = trip
-    @time = min(@time, F64(shared))
+    @time = min(@time, F64(in_common))
   }
 
   @goal = trip.turns.size

@@ -12,7 +12,7 @@ with test_tabs
 
 const offer = "Bring back my route"
 
-test "a win comes back after Restart on a friend's route, further moves and the workshop" {
+test "a win comes back after Restart on a shared route, further moves and the workshop" {
   tab = open_tab("/#town-1")
   tab.set_frame_rate(5)
   drive(tab, "RRLL")
@@ -32,7 +32,7 @@ test "a win comes back after Restart on a friend's route, further moves and the 
   }
 }
 
-test "a route comes back with what was waiting to be put back, and without the friend's stars" {
+test "a route comes back with what was waiting to be put back, and without the shared win's stars" {
   link = "/#route-town-1-RRLL.850"
   tab = open_tab("/#town-1")
   drive(tab, "RRL")
@@ -53,7 +53,7 @@ test "a route comes back with what was waiting to be put back, and without the f
   expect not newcomer.is_visible(offer)
 }
 
-// Has all of RRL waiting to be put back, and then makes a move on a friend's win.
+// Has all of RRL waiting to be put back, and then makes a move on a shared win.
 fn overwrite(tab: BrowserTab) {
   drive(tab, "RRL")
   tab.click("Restart")

@@ -7,20 +7,21 @@ import ./puzzle { Puzzle }
 import ./trip { Trip }
 
 // `drawn` has the trip's directions, and then those that are waiting to be put back.
-pub data Route { trip: Trip, drawn: List<Turn>, is_win_borrowed: Bool }
+pub data Route { trip: Trip, drawn: List<Turn>, is_shared_win: Bool }
 
 // A notice at every move would only be in the way, so there's one until the page is loaded again.
 var has_warned = false
 
-const borrowed_mark = "\nborrowed"
+// The word is an old name for a shared win. Browsers have saved it, so it has to stay.
+const shared_win_mark = "\nborrowed"
 
 // The first line has the trip's directions, and the second has the rest of those that were `drawn`.
 // A third marks a win that came in a link. If the browser refuses, the player is told, and this
 // returns false.
 pub fn save(place: Place, route: Route) -> Bool {
-  Route { trip, drawn, is_win_borrowed } = route
+  Route { trip, drawn, is_shared_win } = route
   var text = "{written(trip.turns)}\n{written(drawn[trip.turns.size..])}"
-  if is_win_borrowed { text.add(borrowed_mark) }
+  if is_shared_win { text.add(shared_win_mark) }
   is_saved = Storage.set(:local, key_of(place), text)
   if not is_saved and not @has_warned {
     @has_warned = true
@@ -38,7 +39,7 @@ pub fn load(place: Place, puzzle: Puzzle) -> Route {
   Route {
     trip: Trip.along(puzzle, read(text.cut('\n').0)),
     drawn: Trip.along(puzzle, read(text)).turns,
-    is_win_borrowed: text.ends_with(borrowed_mark),
+    is_shared_win: text.ends_with(shared_win_mark),
   }
 }
 

@@ -29,25 +29,26 @@ pub proof fn shorter_is_never_worse(short: Trip, long: Trip) {
   claim if stars_for(short) > 0 { stars_for(short) >= stars_for(long) }
 }
 
-// The most stars that have been won in each town, by its slug. A home-made town's leaves out its
-// name.
+// The most stars that have been won in each town, by its `Place.save_key`.
 pub data Scores { best: Map<Text, Stars> = Map() }
 Scores is Json
 
-pub fn Scores.stars(self, slug: Str) -> Stars {
-  claim result == if @best.has(slug) { @best[slug] } else { 0 }
+pub fn Scores.stars(self, save_key: Str) -> Stars {
+  claim result == if @best.has(save_key) { @best[save_key] } else { 0 }
 
-  @best.get(slug) else 0
+  @best.get(save_key) else 0
 }
 
-pub fn Scores.record(edit self, slug: Str, stars: Stars) {
-  claim @stars(slug) == max(stars, old @stars(slug))
+pub fn Scores.record(edit self, save_key: Str, stars: Stars) {
+  claim @stars(save_key) == max(stars, old @stars(save_key))
 
   // Playing again never costs a star, in this town or any other.
   claim every other, won in old @best { @stars(other) >= won }
 
   // Nor does it win one anywhere else.
-  claim every other: Text { other == slug or @best.get(other) == (old @best).get(other) }
+  claim every other: Text {
+    other == save_key or @best.get(other) == (old @best).get(other)
+  }
 
-  if stars > @stars(slug) { @best[slug] = stars }
+  if stars > @stars(save_key) { @best[save_key] = stars }
 }

@@ -52,7 +52,7 @@ fn Chart.drive(self, traffic: [Int], turn: Turn) -> List<Int>? {
 }
 
 // How the search first came to an arrangement of the cars.
-data Link { from: Int, turn: Turn }
+data Arrival { from: Int, turn: Turn }
 
 pub type Answer = found(List<Turn>) | impossible | gave_up
 
@@ -67,14 +67,14 @@ pub fn shortest(town: Town, cars: [Car], patience: Int) -> Answer {
   if cars.all(car => car.status == :parked) { return :found([]) }
   chart = Chart(town, cars)
 
-  // A Set keeps its order, so `seen` is also the queue. `links` has an item for each but its first.
+  // A Set keeps its order, so `seen` is also the queue. Each but its first has an arrival.
   var seen = Set.of([cars.map(car => chart.number(car))])
-  var links = List<Link>()
+  var arrivals = List<Arrival>()
 
   // Only the proof keeps how many directions it took to reach each arrangement.
   spec var depths: [Int] = [0]
   for from in 0..patience {
-    invariant chart.has_searched(town, cars, seen, depths, from) and are_depths(links, depths)
+    invariant chart.has_searched(town, cars, seen, depths, from) and are_depths(arrivals, depths)
 
     if from == seen.size {
       proof nothing_is_home(chart, town, cars, seen, depths)
@@ -83,7 +83,7 @@ pub fn shortest(town: Town, cars: [Car], patience: Int) -> Answer {
 
     for at, turn in Turn.all {
       invariant from < seen.size and depths.size == seen.size
-      invariant are_depths(links, depths) and is_in_order(depths, from)
+      invariant are_depths(arrivals, depths) and is_in_order(depths, from)
       invariant every position in 0..seen.size { chart.is_on_the_way(seen.key_at(position)) }
       invariant chart.has_searched(town, cars, seen, depths, from)
       invariant every tried: Turn {
@@ -94,13 +94,13 @@ pub fn shortest(town: Town, cars: [Car], patience: Int) -> Answer {
       is_home = moved.all(number => chart.is_parked(number))
       proof nothing_nearer_is_home(chart, town, cars, seen, depths, from)
       if seen.put(moved) {
-        links.push(Link { from, turn })
+        arrivals.push(Arrival { from, turn })
         spec depths = depths + [depths[from] + 1]
       }
 
       if is_home {
-        proof depths_count_links(links, depths, links.size)
-        return :found(retrace(links))
+        proof depths_count_arrivals(arrivals, depths, arrivals.size)
+        return :found(retrace(arrivals))
       }
     }
   }
@@ -109,16 +109,16 @@ pub fn shortest(town: Town, cars: [Car], patience: Int) -> Answer {
 }
 
 // The directions that led to the latest arrangement.
-fn retrace(links: [Link]) -> List<Turn> {
-  proved require every index, link in links { 0 <= link.from <= index }
-  claim result.size == depth(links, links.size)
+fn retrace(arrivals: [Arrival]) -> List<Turn> {
+  proved require every index, arrival in arrivals { 0 <= arrival.from <= index }
+  claim result.size == depth(arrivals, arrivals.size)
 
-  var turns = List<Turn>(), position = links.size
+  var turns = List<Turn>(), position = arrivals.size
   while position > 0 {
-    invariant turns.size + depth(links, position) == depth(links, links.size)
+    invariant turns.size + depth(arrivals, position) == depth(arrivals, arrivals.size)
 
-    turns.push(links[position - 1].turn)
-    position = links[position - 1].from
+    turns.push(arrivals[position - 1].turn)
+    position = arrivals[position - 1].from
   }
 
   turns.reversed()

@@ -108,7 +108,7 @@ test "leaving town during a replay keeps the win, and takes no stars along" {
   expect best(tab) == "Best: 3 of 3 stars" and tab.is_visible("None shorter!")
 }
 
-test "a friend's win earns no stars, however it's watched, until the player drives it home" {
+test "a shared win earns no stars, however it's watched, until the player drives it home" {
   set_time_limit(2m)
   tab = open_tab(route_link("town-1", "RRLL"))
   tab.set_frame_rate(2)
@@ -129,7 +129,7 @@ test "a friend's win earns no stars, however it's watched, until the player driv
   expect tab.stored(:local, "route/town-1") == "right right left left\n"
 }
 
-test "the player's own ending to a friend's win earns its own stars, by a drag too" {
+test "the player's own ending to a shared win earns its own stars, by a drag too" {
   tab = open_tab(route_link("town-1", "RRLL"))
   tab.click("Undo")
   drive(tab, "SL")
@@ -138,7 +138,7 @@ test "the player's own ending to a friend's win earns its own stars, by a drag t
   expect tab.stored(:local, "scores") == `{"best":{"town-1":2}}`
 }
 
-test "a friend's win neither adds to the player's stars nor keeps them from coming back" {
+test "a shared win neither adds to the player's stars nor keeps them from coming back" {
   tab = open_blank_tab()
   tab.store(:local, "route/town-1", "right right left straight left left\n")
   tab.store(:local, "route/town-2", "right right right right left\n")
@@ -158,7 +158,7 @@ fn finish(tab: BrowserTab) -> List<Text> {
   if tab.is_visible(stars) { [tab.name_of(stars)] + lines } else { lines }
 }
 
-test "the satnav says that a friend's win earns no stars, and shows them for the player's own" {
+test "the satnav says that a shared win earns no stars, and shows them for the player's own" {
   set_time_limit(2m)
   tab = open_tab("/#route-town-1-RRLL.850")
   tab.set_frame_rate(2)
@@ -177,7 +177,7 @@ test "the satnav says that a friend's win earns no stars, and shows them for the
   expect finish(tab) == [no_stars, "It can be done in 4."] and best(tab) == "Best: 3 of 3 stars"
 }
 
-test "a friend's win that's brought back as the player's route still earns no stars" {
+test "a shared win that's brought back as the player's route still earns no stars" {
   set_time_limit(2m)
   tab = open_tab("/#route-town-1-RRLL.850")
   tab.set_frame_rate(2)
@@ -193,7 +193,7 @@ test "a friend's win that's brought back as the player's route still earns no st
   }
 }
 
-test "the words about a friend's win fit a phone, clear of the satnav's buttons" {
+test "the words about a shared win fit a phone, clear of the satnav's buttons" {
   tab = open_on_phone(route_link("town-1", each("RRLL", "RRLSLL")))
   expect finish(tab)[0] == no_stars and not tab.overflows_horizontally(css("html"))
   room = tab.bounding_box(css(".finish"))

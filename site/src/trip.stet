@@ -91,7 +91,7 @@ pub fn Trip.can_give(self, turn: Turn) -> Bool {
 pub fn Trip.destination(self, turn: Turn) -> Spot { @puzzle.town.obey(@lead(), turn).spot }
 
 // How many directions this trip has in common with another list, before they part.
-pub fn Trip.shared_with(self, other: [Turn]) -> Int {
+pub fn Trip.in_common_with(self, other: [Turn]) -> Int {
   claim 0 <= result <= min(@turns.size, other.size) and @turns[..result] == other[..result]
   claim result == min(@turns.size, other.size) or @turns[result] != other[result]
 

@@ -85,17 +85,20 @@ spec fn Chart.has_tried(
   }
 }
 
-// How many links lead back from an arrangement to the start.
-spec fn depth(links: [Link], position: Int) -> Int {
+// How many arrivals lead back from an arrangement to the start.
+spec fn depth(arrivals: [Arrival], position: Int) -> Int {
   decreases position
 
-  if not (0 < position <= links.size and 0 <= links[position - 1].from < position) { return 0 }
-  depth(links, links[position - 1].from) + 1
+  if not (0 < position <= arrivals.size and 0 <= arrivals[position - 1].from < position) {
+    return 0
+  }
+
+  depth(arrivals, arrivals[position - 1].from) + 1
 }
 
-spec fn are_depths(links: [Link], depths: [Int]) -> Bool {
-  depths.size == links.size + 1 and depths[0] == 0 and every index, link in links {
-    0 <= link.from <= index and depths[index + 1] == depths[link.from] + 1
+spec fn are_depths(arrivals: [Arrival], depths: [Int]) -> Bool {
+  depths.size == arrivals.size + 1 and depths[0] == 0 and every index, arrival in arrivals {
+    0 <= arrival.from <= index and depths[index + 1] == depths[arrival.from] + 1
   }
 }
 
@@ -107,12 +110,14 @@ spec fn is_in_order(depths: [Int], front: Int) -> Bool {
   }
 }
 
-proof fn depths_count_links(links: [Link], depths: [Int], position: Int) {
-  require are_depths(links, depths), 0 <= position <= links.size
-  claim depth(links, position) == depths[position]
+proof fn depths_count_arrivals(arrivals: [Arrival], depths: [Int], position: Int) {
+  require are_depths(arrivals, depths), 0 <= position <= arrivals.size
+  claim depth(arrivals, position) == depths[position]
   decreases position
 
-  if position > 0 { depths_count_links(links, depths, links[position - 1].from) }
+  if position > 0 {
+    depths_count_arrivals(arrivals, depths, arrivals[position - 1].from)
+  }
 }
 
 // All that the search knows when the arrangement at `front` is the next to be tried.
