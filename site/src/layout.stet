@@ -1,6 +1,6 @@
 // A home-made town without its name, the rules that it keeps, and the edits that can be made to it.
 import ./grid { Heading, Spot, Street, Turn }
-import ./town { Car, Town }
+import ./town { Car, Town, nowhere }
 
 pub type Width = Int where 3 <= it <= 7
 pub type Height = Int where 3 <= it <= 5
@@ -125,14 +125,13 @@ fn start_of(town: Town, car: Car) -> Start {
   Start.arriving(car.spot, if town.has_street(car.spot, back) { car.heading } else { back })
 }
 
-// Until it has a picnic, the town's is off the map, where no street leads.
 pub fn Layout.town(self) -> Town {
   claim (result.width, result.height) == (@parts.width, @parts.height)
   claim result.streets == @parts.streets and result.lake == @parts.lake
   claim if @parts.picnic is some(spot) { result.picnic == spot }
 
   Parts { width, height, streets, lake, picnic, .. } = @parts
-  Town { width, height, streets, lake, picnic: picnic else Spot { x: -9, y: -9 } }
+  Town { width, height, streets, lake, picnic: picnic else nowhere }
 }
 
 // The cars as they wait for the first direction.

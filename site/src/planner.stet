@@ -14,7 +14,9 @@ pub table Scale | width: Int | height: Int | cars: Int | least: Int | most: Int 
 // About one attempt in 60 works, so no seed should come anywhere near this.
 const most_attempts = 10_000
 
-// It's quicker to try another town than to search a stubborn one to the end.
+// It's quicker to try another town than to search a stubborn one to the end. But don't tune this:
+// it decides which attempts are passed over, so with any other number some old links would lead to
+// other towns, and take their saved stars and routes along.
 const patience = 8000
 
 pub fn plan(scale: Scale, seed: Int) -> Puzzle? {

@@ -101,7 +101,7 @@ pub view Plot() {
       <Terrain town={@town}/>
       <g class="faint"><Scenery town={@town} seed={0}/></g>
       <Guides/>
-      if workshop.layout.parts.picnic is not none {
+      if @town.has_picnic() {
         <cars.Bays town={@town} count={workshop.layout.parts.cars.size}/>
       }
       <cars.Waiting town={@town} cars={workshop.layout.cars()}/>

@@ -10,7 +10,7 @@ pub view Terrain(town: Town) {
   <rect class="grass" width={corner.x} height={corner.y}/>
   <Lake town={town}/>
   <Streets town={town}/>
-  if town.spots().has(town.picnic) { <Picnic at={center(town.picnic)}/> }
+  if town.has_picnic() { <Picnic at={center(town.picnic)}/> }
 }
 
 view Lake(town: Town) {

@@ -4,6 +4,12 @@ import ./grid { Heading, Spot, Street, Turn }
 // Every spot that a street reaches is a junction, unless it's the picnic or part of the lake.
 pub data Town { width: Int, height: Int, streets: Set<Street>, lake: Set<Spot>, picnic: Spot }
 
+// Where the picnic is in a draft that hasn't got one yet. It's so far off the map that no street
+// leads there, and no tree has to keep clear of its lawn.
+pub const nowhere = Spot { x: -9, y: -9 }
+
+pub fn Town.has_picnic(self) -> Bool { @picnic != nowhere }
+
 pub type Status = driving | parked | afloat
 
 // A car that's driving waits at the junction `spot`, and faces `heading`.
