@@ -94,14 +94,6 @@ pub proof fn gathered_cars_stay_together(town: Town, a: Car, b: Car, turns: [Tur
   }
 }
 
-// A car does the same whether it hears a list all at once, or in two parts.
-proof fn lists_can_be_split(town: Town, car: Car, turns: [Turn], step: Int) {
-  require 0 <= step <= turns.size
-  claim after(town, car, turns) == after(town, after(town, car, turns[..step]), turns[step..])
-
-  if step < turns.size { lists_can_be_split(town, car, turns[..turns.size - 1], step) }
-}
-
 // The rest of a solution solves the town from wherever its start has left the cars.
 pub proof fn the_rest_of_a_solution_is_one(
   town: Town,
@@ -117,7 +109,5 @@ pub proof fn the_rest_of_a_solution_is_one(
   spec rest = turns[step..]
   prove every done in 0..rest.size {
     town.can_take(after(town, midway[0], rest[..done]), rest[done])
-  } by {
-    lists_can_be_split(town, cars[0], turns[..step + done], step)
   }
 }

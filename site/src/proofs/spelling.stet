@@ -90,7 +90,6 @@ proof fn fields_come_apart(
   spec after_picnic = cars.bytes + ['.'] + map.bytes
   spec after_height = picnic.bytes + ['.'] + after_picnic
   spec after_width = signed_decimal(height) + ['.'] + after_height
-  prove text.bytes == signed_decimal(width) + ['x'] + after_width
 
   // There's a step for each of the four cuts, though the prover could find the first by itself.
   cut_join(signed_decimal(width), 'x', after_width)
