@@ -15,8 +15,8 @@ pub table Scale | width: Int | height: Int | cars: Int | least: Int | most: Int 
 const most_attempts = 10_000
 
 // It's quicker to try another town than to search a stubborn one to the end. But don't tune this:
-// it decides which attempts are passed over, so with any other number some old links would lead to
-// other towns, and take their saved stars and routes along.
+// it decides which attempts are passed over, so with another number an old link could lead to a
+// different town, where the stars and the route that were saved for it would be wrong.
 const patience = 8000
 
 pub fn plan(scale: Scale, seed: Int) -> Puzzle? {
