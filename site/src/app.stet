@@ -7,7 +7,7 @@ import widgets/tooltips
 import ./atlas { Atlas }
 import ./bench { Bench, Toolbox }
 import ./board { Board }
-import ./copier
+import ./copying { CopyByHand }
 import ./game
 import ./help { Help }
 import ./keys
@@ -16,7 +16,6 @@ import ./satnav { Satnav }
 import ./shelf
 import ./stars { StarRow }
 import ./travel
-import ./uncopied { Uncopied }
 import ./voice
 import ./workshop
 
@@ -24,7 +23,7 @@ import ./workshop
 const config = site.Config { base: "./" }
 
 with voice.Speaker = voice.BrowserSpeaker {}
-with copier.Copier = copier.BrowserCopier {}
+with copying.Copier = copying.BrowserCopier {}
 
 // Whatever control does it, a town leaves My towns only once the player has agreed. So does a draft
 // that holds work which is nowhere else.
@@ -53,9 +52,7 @@ view Page() {
         <Satnav/>
       }
     </main>
-    if travel.uncopied is some(link) {
-      <Uncopied link={link} on.close={travel.dismiss_uncopied()}/>
-    }
+    <CopyByHand/>
     <dialog.ConfirmDialog/>
     <toasts.ToastList/>
     <tooltips.Tooltips/>
@@ -74,7 +71,11 @@ view Banner() {
       <span class="wide-only">"Voice"</span>
     </button>
     if not travel.is_in_workshop {
-      <button class="ghost" aria-label="Copy link" on.click={await travel.copy_link(game.place)}>
+      <button
+        class="ghost"
+        aria-label="Copy link"
+        on.click={await copying.copy_town_link(game.place)}
+      >
         <Icon name={icons.link}/>
         <span class="wide-only">"Copy link"</span>
       </button>

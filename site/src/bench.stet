@@ -2,6 +2,7 @@
 import icons { Icon }
 import widgets/toasts
 import ./checking
+import ./copying
 import ./drivers { Driver }
 import ./game
 import ./layout { Height, Width }
@@ -62,7 +63,7 @@ pub view Bench() {
       </button>
       <button
         disabled={not checking.is_ready}
-        on.click={if checking.is_ready { await travel.copy_link(:home_made(workshop.draft)) }}
+        on.click={if checking.is_ready { await copying.copy_town_link(:home_made(workshop.draft)) }}
       >
         <Icon name={icons.link}/>
         "Copy link"

@@ -1,12 +1,12 @@
 // The panel beside the map: what the satnav is saying, the controls and the list so far.
 import icons { Icon }
-import ./roster { Roster }
+import ./copying
 import ./drivers { Driver }
 import ./finish { Finish }
 import ./game
 import ./grid { Turn }
 import ./narration
-import ./travel
+import ./roster { Roster }
 
 pub view Satnav() {
   <section class="satnav dark" aria-label="Satnav">
@@ -94,7 +94,7 @@ view Directions() {
       <button
         class="share"
         disabled={@count == 0 or game.replay.running}
-        on.click={await travel.share_route()}
+        on.click={await copying.copy_route_link()}
       >
         <Icon name={icons.share_2}/>
         "Share route"

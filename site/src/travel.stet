@@ -1,10 +1,8 @@
 // Which town is open, and whether the workshop is in front of it. The address says, so every town
 // has a link and Back works.
-import browser
 import locale
 import router
 import widgets/toasts
-import ./copier { Copier }
 import ./game
 import ./links { Link }
 import ./places { Place }
@@ -36,35 +34,6 @@ pub fn go_onward() {
     :on_tour(_) => go_somewhere_new(:city)
     :daily(_) | :home_made(_) => go_somewhere_new(:village)
     :made_up(scale, _) => go_somewhere_new(scale)
-  }
-}
-
-// A link that the browser refused to copy, and that isn't in the address bar.
-pub var uncopied: Text? = none
-
-pub fn dismiss_uncopied() { @uncopied = none }
-
-fn whole_address(link: Link) -> Text { "{window.location.href.cut('#').0}#{link.slug()}" }
-
-pub fn share_route() {
-  address = whole_address(Link { place: game.place, route: game.trip.turns })
-  if await Copier.write(address) is :copied {
-    toasts.show("The link to this route is copied.", kind: :success)
-  } else {
-    @uncopied = address
-  }
-}
-
-pub fn copy_link(place: Place) {
-  address = whole_address(Link { place })
-  if await Copier.write(address) is :copied {
-    toasts.show("The link to this town is copied.", kind: :success)
-  } else if @is_in_workshop {
-    toasts.show("That couldn't be copied. Press Play, and use the address bar.", kind: :warning)
-  } else if game.is_shared {
-    @uncopied = address
-  } else {
-    toasts.show("That couldn't be copied. The link is in the address bar.", kind: :warning)
   }
 }
 

@@ -1,6 +1,5 @@
-// A route is shared from one browser, and opened in another.
+// Sending a link: it's copied in one browser, and opened in another.
 import test_tabs { BrowserTab, css, open_blank_tab, open_tab, wait }
-import ./copier { Copier }
 import ./drivers
 import ./helpers/game_steps {
   address_in, best, copied_link, display, drive, heading, place_of, tally, title,

@@ -1,14 +1,0 @@
-// The clipboard, behind a port of the page's own so that a test can have it refuse.
-
-pub port Copier {
-  // The browser may first ask the player.
-  write(text: Str) within forever -> copied | refused
-}
-
-pub data BrowserCopier {}
-
-pub BrowserCopier is Copier {
-  fn write(self, text: Str) -> Copier.write {
-    if await Clipboard.write(text) { :copied } else { :refused }
-  }
-}
