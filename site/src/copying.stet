@@ -4,6 +4,7 @@ import widgets/dialog { Dialog }
 import widgets/toasts
 import ./game
 import ./links { Link }
+import ./ownership
 import ./places { Place }
 import ./travel
 
@@ -42,7 +43,7 @@ fn copy_link(link: Link) {
   } else if travel.is_in_workshop {
     // The address bar has the workshop's link, and gets the draft's once that's played.
     toasts.show("That couldn't be copied. Press Play, and use the address bar.", kind: :warning)
-  } else if game.is_shared {
+  } else if ownership.is_shared {
     // The address bar has the shared route's link, which gives away more than the town.
     @uncopied = address
   } else {

@@ -6,6 +6,7 @@ import ./finish { Finish }
 import ./game
 import ./grid { Turn }
 import ./narration
+import ./ownership
 import ./roster { Roster }
 
 pub view Satnav() {
@@ -13,7 +14,7 @@ pub view Satnav() {
     <Display/>
     if game.is_won { <Finish/> } else { <Turns/> }
     <Tools/>
-    if game.offers_own_route {
+    if ownership.can_bring_back {
       <button class="bring-back" disabled={game.replay.running} on.click={game.bring_back()}>
         <Icon name={icons.history}/>
         "Bring back my route"
@@ -84,11 +85,12 @@ view Arrow(turn: Turn) {
 
 view Directions() {
   live count = game.trip.turns.size
+  live taken_off = ownership.route.taken_off()
 
   <div class="directions">
     <header>
       <h3>
-        if game.is_shared { "A shared route" } else { "Sent to everyone" }
+        if ownership.is_shared { "A shared route" } else { "Sent to everyone" }
       </h3>
       <span class="tally">"{@count} so far · par {game.trip.puzzle.par()}"</span>
       <button
@@ -106,10 +108,10 @@ view Directions() {
     <ol tabindex="-1" follow={@count}>
       for step, turn in game.trip.turns key step { <Direction step={step} turn={turn}/> }
     </ol>
-    if game.taken_off > 0 {
+    if @taken_off > 0 {
       <button class="put-back" on.click={game.put_back()}>
         <Icon name={icons.redo_2}/>
-        "Put back {game.taken_off.with_noun("direction", "directions")}"
+        "Put back {@taken_off.with_noun("direction", "directions")}"
       </button>
     }
   </div>

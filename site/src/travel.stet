@@ -5,6 +5,7 @@ import router
 import widgets/toasts
 import ./game
 import ./links { Link }
+import ./ownership
 import ./places { Place }
 import ./planner { Scale }
 import ./tour
@@ -13,12 +14,18 @@ const workshop_slug = "workshop"
 
 pub var is_in_workshop = false
 
+// The link that leads back to what's open.
+live open_link = Link {
+  place: game.place,
+  route: if ownership.is_shared { ownership.route.drawn } else { [] },
+}
+
 pub fn go_to_workshop() { router.push("#{workshop_slug}") }
 
 pub fn go_to(next: Place) { router.push("#{next.slug()}") }
 
 // Leaves the workshop for what was open behind it, which may be a shared route.
-pub fn go_back_to_town() { router.push("#{game.link.slug()}") }
+pub fn go_back_to_town() { router.push("#{@open_link.slug()}") }
 
 // The daily town for the date on the player's device.
 pub fn todays_town() -> Place? { Place.daily(try locale.local_date(Clock.now())) }
@@ -51,7 +58,7 @@ var has_started = false
 // Returns false if there's no town to play there, or its route can't be driven.
 fn open(link: Link) -> Bool {
   // The town that's already open keeps its route, even if that couldn't be saved.
-  if @has_started and link == game.link { return true }
+  if @has_started and link == @open_link { return true }
   (level, route) = link.follow() else return false
   game.start(link.place, level, route)
   @has_started = true
@@ -72,6 +79,15 @@ task follow_address {
     @is_in_workshop = false
   } else {
     toasts.show("That link doesn't lead to a town.", kind: :warning)
-    router.replace("#{if @is_in_workshop { workshop_slug } else { game.link.slug() }}")
+    router.replace("#{if @is_in_workshop { workshop_slug } else { @open_link.slug() }}")
+  }
+}
+
+// Once the player has moved on a shared route, a reload mustn't bring back the link's.
+task drop_route_from_address {
+  run while @has_started and not ownership.is_shared
+
+  if links.parse(router.fragment()) is some(link) and not link.route.is_empty() {
+    router.replace("#{@open_link.slug()}")
   }
 }

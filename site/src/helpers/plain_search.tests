@@ -3,8 +3,7 @@ import ../grid { Turn }
 import ../town { Car, Town }
 
 // Drives the real cars everywhere that they can go, and counts the directions that first park them.
-// Lists that leave the cars alike are followed only once, since otherwise a city would have
-// billions.
+// Lists that leave the cars alike are followed only once, or a city would have billions.
 pub fn fewest_directions(town: Town, cars: List<Car>) -> Int? {
   var seen = Set.of([cars]), latest: List<List<Car>> = [cars], count = 0
   while not latest.is_empty() {

@@ -4,10 +4,8 @@ import widgets/toasts
 import ./grid { Turn }
 import ./places { Place }
 import ./puzzle { Puzzle }
+import ./route { Route }
 import ./trip { Trip }
-
-// `drawn` has the trip's directions, and then those that are waiting to be put back.
-pub data Route { trip: Trip, drawn: List<Turn>, is_shared_win: Bool }
 
 // A notice at every move would only be in the way, so there's one until the page is loaded again.
 var has_warned = false
@@ -15,13 +13,11 @@ var has_warned = false
 // The word is an old name for a shared win. Browsers have saved it, so it has to stay.
 const shared_win_mark = "\nborrowed"
 
-// The first line has the trip's directions, and the second has the rest of those that were `drawn`.
-// A third marks a win that came in a link. If the browser refuses, the player is told, and this
-// returns false.
+// The first line has the trip's directions, the second has those that can be put back, and a third
+// marks a shared win. If the browser refuses, the player is told, and this returns false.
 pub fn save(place: Place, route: Route) -> Bool {
-  Route { trip, drawn, is_shared_win } = route
-  var text = "{written(trip.turns)}\n{written(drawn[trip.turns.size..])}"
-  if is_shared_win { text.add(shared_win_mark) }
+  var text = "{written(route.trip.turns)}\n{written(route.drawn[route.trip.turns.size..])}"
+  if route.is_shared_win { text.add(shared_win_mark) }
   is_saved = Storage.set(:local, key_of(place), text)
   if not is_saved and not @has_warned {
     @has_warned = true
@@ -36,11 +32,8 @@ pub fn save(place: Place, route: Route) -> Bool {
 // Saved text can be damaged, so its directions are given by the same rules as a player's.
 pub fn load(place: Place, puzzle: Puzzle) -> Route {
   text = Storage.get(:local, key_of(place)) else ""
-  Route {
-    trip: Trip.along(puzzle, read(text.cut('\n').0)),
-    drawn: Trip.along(puzzle, read(text)).turns,
-    is_shared_win: text.ends_with(shared_win_mark),
-  }
+  whole = Route(Trip.along(puzzle, read(text)), is_shared_win: text.ends_with(shared_win_mark))
+  whole.moved_to(Trip.along(puzzle, read(text.cut('\n').0)))
 }
 
 fn key_of(place: Place) -> Text { "route/{place.save_key()}" }
