@@ -2,49 +2,37 @@
 import ./cars
 import ./confetti { Confetti }
 import ./game
-import ./geometry { Point, center }
+import ./geometry { center }
 import ./grid { Turn }
 import ./scenery { Scenery }
+import ./stroke { Stroke, on_map }
 import ./terrain { Terrain }
 import ./tracing { Motion }
 
-// The pointer that's down, where on the map it last was, and what it last did to the route.
-data Stroke { pointer: Int, point: Point, motion: Motion }
-
 pub view Board() {
-  var stroke: Stroke? = none
+  var stroke = Stroke()
+
+  // What the stroke last did to the route.
+  var motion = Motion.idle
   live puzzle = game.trip.puzzle
   live corner = geometry.extent(@puzzle.town)
 
-  fn on_map(event: PointerEvent) -> Point {
-    Point { x: event.x * @corner.x / event.width, y: event.y * @corner.y / event.height }
-  }
-
   fn begin(event: PointerEvent) {
-    if event.button != 0 or @stroke is not none { return }
-    point = on_map(event)
-    @stroke = Stroke { pointer: event.id, point, motion: game.trace(:idle, point, point) }
+    point = on_map(event, @corner)
+    if @stroke.begin(event, point) { @motion = game.trace(:idle, point, point) }
   }
 
   fn extend(event: PointerEvent) {
-    last = @stroke else return
-    if last.pointer != event.id { return }
-    point = on_map(event)
-    @stroke = Stroke { ..last, point, motion: game.trace(last.motion, last.point, point) }
-  }
-
-  fn cancel(event: PointerEvent) {
-    if @stroke?.pointer == event.id { @stroke = none }
+    point = on_map(event, @corner)
+    if @stroke.extend(event, point) is some(from) { @motion = game.trace(@motion, from, point) }
   }
 
   // A stroke that has changed nothing and ends on an arrow counts as a tap on that arrow.
   fn end(event: PointerEvent) {
-    is_idle = @stroke?.pointer == event.id and @stroke?.motion == Motion.idle
-    if is_idle { game.tap(on_map(event)) }
-    cancel(event)
+    if @stroke.end(event) and @motion == :idle { game.tap(on_map(event, @corner)) }
   }
 
-  <div class="board" class.tracing={@stroke is not none} style.--shape="{@corner.x / @corner.y}">
+  <div class="board" class.tracing={@stroke.is_down()} style.--shape="{@corner.x / @corner.y}">
     <svg class="backdrop" viewBox="0 0 {@corner.svg()}" aria-hidden="true">
       <Terrain town={@puzzle.town}/>
       <Scenery town={@puzzle.town}/>
@@ -58,7 +46,7 @@ pub view Board() {
       on.pointerdown={begin(event)}
       on.pointermove={extend(event)}
       on.pointerup={end(event)}
-      on.pointercancel={cancel(event)}
+      on.pointercancel={_ = @stroke.end(event)}
     >
       <cars.Trails trip={game.playhead.reel} time={game.playhead.time}/>
       for turn in Turn.all if game.can_give(turn) {

@@ -1,9 +1,10 @@
 // The draft's map. It's drawn as a town is in play, with a button over each spot and street.
 import ./cars
 import ./cells { Cell }
-import ./geometry { Point, block, center, strokes }
+import ./geometry { block, center, strokes }
 import ./grid { Heading, Spot }
 import ./scenery { Scenery }
+import ./stroke { Stroke, on_map }
 import ./terrain { Terrain }
 import ./wording
 import ./workshop
@@ -18,15 +19,13 @@ table heading_of(key: Str) -> Heading? {
   else         => none
 }
 
-// The pointer that's down, and where on the map it last was. The first street that it passes over
-// decides whether it opens streets or closes them.
-data Stroke { pointer: Int, point: Point, opens: Bool? = none }
+// What the latest press on the map has come to. One with the street tool is `undecided` until it
+// passes over a street, which decides whether the whole drag opens streets or closes them.
+type Press = tap | undecided | drag(opens: Bool)
 
 pub view Plot() {
-  var stroke: Stroke? = none
-
-  // The browser sends a click at the end of some drags, which mustn't count as well.
-  var has_dragged = false
+  var stroke = Stroke()
+  var press = Press.tap
 
   // The Tab key stops at one button, and the arrow keys go on from there.
   var last_focused = top_left
@@ -34,45 +33,37 @@ pub view Plot() {
   live town = workshop.layout.town()
   live corner = geometry.extent(@town)
 
-  fn on_map(event: PointerEvent) -> Point {
-    Point { x: event.x * @corner.x / event.width, y: event.y * @corner.y / event.height }
-  }
-
-  fn begin(point: Point, event: PointerEvent) {
-    if event.button != 0 or @stroke is not none { return }
-    @has_dragged = false
-    if workshop.tool == :street { @stroke = Stroke { pointer: event.id, point } }
+  fn begin(event: PointerEvent) {
+    if not @stroke.begin(event, on_map(event, @corner)) { return }
+    @press = if workshop.tool == :street { :undecided } else { :tap }
   }
 
   fn extend(event: PointerEvent) {
-    last = @stroke else return
-    if last.pointer != event.id { return }
-    point = on_map(event)
-    var opens = last.opens
-    for street in cells.streets_along(workshop.layout, last.point, point) {
-      if opens is none { workshop.begin_drag() }
-      mode = opens else (not workshop.layout.parts.streets.has(street))
-      workshop.drag_over(street, mode)
-      opens = mode
-      @has_dragged = true
-    }
+    point = on_map(event, @corner)
+    from = @stroke.extend(event, point) else return
+    if @press == :tap { return }
+    for street in cells.streets_along(workshop.layout, from, point) {
+      if @press == :undecided {
+        workshop.begin_drag()
+        @press = :drag(not workshop.layout.parts.streets.has(street))
+      }
 
-    @stroke = Stroke { ..last, point, opens }
+      workshop.drag_over(street, @press == :drag(true))
+    }
   }
 
   fn end(event: PointerEvent) {
-    if @stroke?.pointer != event.id { return }
-    @stroke = none
-    workshop.end_edit()
+    if @stroke.end(event) and @press != :tap { workshop.end_edit() }
   }
 
-  fn choose(cell: Cell) {
-    if not @has_dragged { workshop.use_tool(cell) }
-    @has_dragged = false
+  // The browser sends a click at the end of some drags, which mustn't count as well. The click that
+  // a key makes has a count of 0, and is no part of a drag that's over.
+  fn choose(cell: Cell, event: PointerEvent) {
+    is_part_of_drag = @press is :drag(_) and (@stroke.is_down() or event.click_count > 0)
+    if not is_part_of_drag { workshop.use_tool(cell) }
   }
 
   fn press_key(event: KeyEvent) {
-    if @stroke is none { @has_dragged = false }
     heading = heading_of(event.key) else return
     if event.alt or event.ctrl or event.meta { return }
     event.prevent_default()
@@ -90,45 +81,37 @@ pub view Plot() {
     on.pointerup={end(event)}
     on.pointercancel={end(event)}
   >
-    // A press lands on a button, or else on the drawing. Having both pointer handlers makes either
-    // follow a drag, even off the map.
-    <svg
-      viewBox="0 0 {@corner.svg()}"
-      aria-hidden="true"
-      on.pointerdown={begin(on_map(event), event)}
-      on.pointermove={}
-    >
-      <Terrain town={@town}/>
-      <g class="faint"><Scenery town={@town} seed={0}/></g>
-      <Guides/>
-      if @town.has_picnic() {
-        <cars.Bays town={@town} count={workshop.layout.parts.cars.size}/>
+    // An element with both on.pointerdown and on.pointermove follows a drag, even off the map, and
+    // gets its click. That has to be the button or the drawing that was pressed. So they have an
+    // empty pair, and the real pair is split between this box and the one around it.
+    <div on.pointerdown={begin(event)}>
+      <svg viewBox="0 0 {@corner.svg()}" aria-hidden="true" on.pointerdown={} on.pointermove={}>
+        <Terrain town={@town}/>
+        <g class="faint"><Scenery town={@town} seed={0}/></g>
+        <Guides/>
+        if @town.has_picnic() {
+          <cars.Bays town={@town} count={workshop.layout.parts.cars.size}/>
+        }
+        <cars.Waiting town={@town} cars={workshop.layout.cars()}/>
+      </svg>
+      for cell in cells.all(workshop.layout) key wording.cell_name(cell) {
+        <button
+          id={id_of(cell)}
+          class="plain"
+          class.spot={cell is :spot(_)}
+          aria-label={wording.cell_label(workshop.layout, cell)}
+          tabindex={if cell == @cursor { 0 } else { -1 }}
+          style.left="{100.0 * cell.middle().x / @corner.x}%"
+          style.top="{100.0 * cell.middle().y / @corner.y}%"
+          style.width="{100.0 * block / @corner.x}%"
+          on.focus={@last_focused = cell}
+          on.click={choose(cell, event)}
+          on.pointerdown={}
+          on.pointermove={}
+        ></button>
       }
-      <cars.Waiting town={@town} cars={workshop.layout.cars()}/>
-    </svg>
-    for cell in cells.all(workshop.layout) key wording.cell_name(cell) {
-      <button
-        id={id_of(cell)}
-        class="plain"
-        class.spot={cell is :spot(_)}
-        aria-label={wording.cell_label(workshop.layout, cell)}
-        tabindex={if cell == @cursor { 0 } else { -1 }}
-        style.left="{100.0 * cell.middle().x / @corner.x}%"
-        style.top="{100.0 * cell.middle().y / @corner.y}%"
-        style.width="{100.0 * block / @corner.x}%"
-        on.focus={@last_focused = cell}
-        on.click={choose(cell)}
-        on.pointerdown={begin(on_button(cell, event), event)}
-        on.pointermove={}
-      ></button>
-    }
+    </div>
   </div>
-}
-
-// Where on the map an event is that's measured from a cell's own button, which is a block across.
-fn on_button(cell: Cell, event: PointerEvent) -> Point {
-  (dx, dy) = (event.x / event.width - 0.5, event.y / event.height - 0.5)
-  cell.middle().plus(Point { x: dx * block, y: dy * block })
 }
 
 fn id_of(cell: Cell) -> HtmlName { "cell-{wording.cell_name(cell)}" }

@@ -134,6 +134,26 @@ test "a click that wobbles changes its street just once" {
   expect open_streets(tab) == 1
 }
 
+test "Enter does nothing during a drag, and uses the tool once that's over" {
+  tab = open_tab("/#workshop")
+  press(tab, "A1")
+  slide(tab, "B1")
+  tab.press_in(cell("D4-E4"), "enter")
+  slide(tab, "C1")
+  let_go(tab)
+  expect labels(tab, "D4-E4") == ["D4–E4, closed"] and open_streets(tab) == 2 and note(tab) == ""
+  tab.press_in(cell("D4-E4"), "enter")
+  expect labels(tab, "D4-E4") == ["D4–E4, open"]
+}
+
+test "a press that slides with another tool opens no street, and counts as a tap" {
+  tab = open_tab("/#workshop")
+  drag(tab, "A1 B1", hand: :finger)
+  tab.click("Lake")
+  drag(tab, "A3 C3")
+  expect labels(tab, "A3 C3") == ["A3, lake", "C3, land"] and open_streets(tab) == 1
+}
+
 test "a drag tells of all the cars that it removed, and of a street that it couldn't open" {
   tab = open_tab("/#town-1")
   edit_a_copy(tab)
