@@ -17,7 +17,7 @@ h1 {
   font-size: 1.15rem;
   line-height: 1.15;
   color: #fff;
-  background: #17664c;
+  background: var(--sign-green);
   outline: 2px solid #fff;
   outline-offset: -5px;
 }
@@ -29,7 +29,7 @@ main {
   gap: 12px 20px;
   align-items: start;
 }
-main > :global(.satnav), main > :global(.bench) { grid-area: 1 / 2 / 3; align-self: stretch }
+main > :global(.dashboard) { grid-area: 1 / 2 / 3; align-self: stretch }
 
 hgroup {
   display: flex;

@@ -3,29 +3,18 @@ h2 { margin: 0; font-size: 1.5rem; outline: 0 }
 .toolbox p { width: 100%; margin: 0; text-align: center; color: var(--muted-foreground) }
 .segmented button { min-height: 2.25rem }
 
-.bench {
-  display: flex;
-  flex-direction: column;
-  gap: 12px;
-  padding: 14px;
-  border-radius: 20px;
-  color: #eef2f5;
-  background: #222933;
-  box-shadow: inset 0 0 0 1px #fff1, 0 12px 32px -12px #0007;
-}
-
-.report { min-height: 6.9rem; padding: 12px 16px; border-radius: 12px; background: #343e4c }
-.report.ready { background: #17664c }
+.report { background: var(--dashboard-button) }
+.report.ready { background: var(--sign-green) }
 .verdict { font: 700 1.15rem/1.3 var(--font-heading) }
 .note { margin: 4px 0 0; line-height: 1.35; font-weight: 600; color: #ffe08a }
 .alert { margin: 0 }
 
 .pair { display: flex; gap: 8px }
 .pair button { flex: 1; min-height: 2.5rem }
-.pair button, li button { border: 0; background: #343e4c; touch-action: manipulation }
-.pair button:hover:enabled, li button:hover { background: #435062 }
-.pair .play:enabled { font-weight: 700; color: #2e2200; background: #ffd34d }
-.pair .play:hover:enabled { background: #ffde78 }
+.pair button, li button { border: 0; background: var(--dashboard-button); touch-action: manipulation }
+.pair button:hover:enabled, li button:hover { background: var(--dashboard-button-hover) }
+.pair .play:enabled { font-weight: 700; color: var(--on-gold); background: var(--gold) }
+.pair .play:hover:enabled { background: var(--gold-hover) }
 
 .particulars { display: grid; grid-template-columns: minmax(0, 1fr) 4rem 4rem; gap: 8px }
 label { margin: 0 }
@@ -33,8 +22,7 @@ input, select { width: 100%; min-width: 0 }
 
 ul { display: grid; gap: 6px; margin: 0; padding: 0; list-style: none; outline: 0 }
 li { display: grid; grid-template-columns: auto 1fr auto auto; align-items: center; gap: 8px; margin: 0; font-size: 0.85rem; line-height: 1.2 }
-li small { display: block; color: #aeb8c5 }
-.mark { display: grid; place-items: center; width: 1.5rem; height: 1.5rem; border-radius: 7px; font-weight: 800 }
+li small { display: block; color: var(--dashboard-muted) }
 
 .leave { height: auto; min-height: 2.5rem; margin-top: auto; white-space: normal; overflow-wrap: anywhere }
 

@@ -1,6 +1,7 @@
 // The workshop's controls: the tools above the map, and the panel beside it.
 import icons { Icon }
 import widgets/toasts
+import ./badge { Badge }
 import ./checking
 import ./copying
 import ./drivers { Driver }
@@ -36,8 +37,8 @@ view ToolIcon(tool: Tool) {
 }
 
 pub view Bench() {
-  <section class="bench dark" aria-label="Draft">
-    <div class="report" class.ready={checking.is_ready} role="status">
+  <section class="bench dashboard dark" aria-label="Draft">
+    <div class="report readout" class.ready={checking.is_ready} role="status">
       <strong class="verdict">
         if checking.verdict is some(verdict) { {wording.headline(verdict)} } else { "Checking…" }
       </strong>
@@ -121,16 +122,8 @@ view Particulars() {
 view Garage() {
   <ul aria-label="Cars" tabindex="-1">
     for index, car in workshop.layout.parts.cars key car.street {
-      driver = Driver.all[index]
       <li>
-        <span
-          class="mark"
-          aria-hidden="true"
-          style.background-color={driver.color}
-          style.color={driver.ink}
-        >
-          {driver.mark()}
-        </span>
+        <Badge driver={Driver.all[index]}/>
         <div>
           <b>{capitalized(car_name(index))}</b>
           <small>{wording.whereabouts(workshop.layout, index)}</small>

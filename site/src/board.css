@@ -1,13 +1,5 @@
 /* The map is as large as it can be while all of it shows. */
-.board {
-  position: relative;
-  width: min(100%, var(--map-height) * var(--shape));
-  margin-inline: auto;
-  overflow: hidden;
-  border-radius: 20px;
-  box-shadow: 0 1px 2px #0002, 0 12px 32px -12px #0005;
-  user-select: none;
-}
+.board { width: min(100%, var(--map-height) * var(--shape)) }
 
 svg { display: block; width: 100% }
 
@@ -18,8 +10,8 @@ svg { display: block; width: 100% }
 .signpost { fill: none; stroke: #fff; stroke-width: 2; stroke-linejoin: round }
 .signpost path { fill: #e5383f }
 .signpost circle { stroke-width: 2.5; fill: #fff2; animation: beckon 0.9s ease-in-out infinite alternate }
-.signpost.hinted { stroke: #ffd34d }
-.signpost.hinted path { fill: #ffd34d }
+.signpost.hinted { stroke: var(--gold) }
+.signpost.hinted path { fill: var(--gold) }
 .signpost.hinted circle { stroke-width: 5; fill: #ffd34d66 }
 
 /* A turn into the lake is marked like roadworks, and doesn't beckon. */

@@ -9,11 +9,11 @@ button {
   border: 0;
   font-size: 1.05rem;
   font-weight: 700;
-  color: #2e2200;
-  background: #ffd34d;
-  box-shadow: 0 3px 0 #b88c10;
+  color: var(--on-gold);
+  background: var(--gold);
+  box-shadow: 0 3px 0 var(--gold-edge);
 }
-button:hover { background: #ffde78 }
+button:hover { background: var(--gold-hover) }
 
 @keyframes land { from { scale: 0.2 } }
 

@@ -1,14 +1,5 @@
 /* The tools stand above it, so it has a little less room than the map in play. */
-.plot {
-  position: relative;
-  width: min(100%, (var(--map-height) - 1.5rem) * var(--shape));
-  margin-inline: auto;
-  overflow: hidden;
-  border-radius: 20px;
-  box-shadow: 0 1px 2px #0002, 0 12px 32px -12px #0005;
-  user-select: none;
-  touch-action: manipulation;
-}
+.plot { width: min(100%, (var(--map-height) - 1.5rem) * var(--shape)); touch-action: manipulation }
 .with-street { touch-action: none }
 
 svg { display: block; width: 100% }
@@ -46,7 +37,7 @@ button {
 .with-lake .spot, .with-picnic .spot { clip-path: none }
 
 button::after { content: ""; position: absolute; inset: 34%; border-radius: 50% }
-button:focus-visible::after { border: 2px solid #1d2129; box-shadow: inset 0 0 0 3px #ffd34d }
+button:focus-visible::after { border: 2px solid #1d2129; box-shadow: inset 0 0 0 3px var(--gold) }
 
 @media (hover: hover) {
   :is(.with-street, .with-car) button:not(.spot):hover::after,

@@ -72,7 +72,7 @@ pub view Plot() {
   }
 
   <div
-    class="plot with-{workshop.tool.name}"
+    class="plot map-frame with-{workshop.tool.name}"
     role="application"
     aria-label="Map of the draft. The arrow keys move, and Enter uses the tool."
     style.--shape="{@corner.x / @corner.y}"

@@ -1,7 +1,6 @@
 ul { display: grid; gap: 6px; margin: 0; padding: 12px 0 0; border-top: 1px solid #fff2; list-style: none }
 li { display: grid; grid-template-columns: auto 3.1rem 1fr; align-items: center; gap: 8px; margin: 0; font-size: 0.85rem }
 
-.mark { display: grid; place-items: center; width: 1.5rem; height: 1.5rem; border-radius: 7px; font-weight: 800 }
-.prospects { display: flex; flex-wrap: wrap; gap: 0 6px; line-height: 1.2; color: #aeb8c5 }
+.prospects { display: flex; flex-wrap: wrap; gap: 0 6px; line-height: 1.2; color: var(--dashboard-muted) }
 .hazard, .afloat .prospects { font-weight: 600; color: #7fd0ff }
 .parked .prospects { font-weight: 600; color: #7fe3a8 }

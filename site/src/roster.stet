@@ -1,4 +1,5 @@
 // Lists the drivers, with the turns that each could take from their own seat.
+import ./badge { Badge }
 import ./drivers { Driver }
 import ./game
 import ./narration
@@ -10,14 +11,7 @@ pub view Roster() {
     for index, car in game.trip.cars() key index {
       driver = Driver.all[index]
       <li class={car.status.name}>
-        <span
-          class="mark"
-          aria-hidden="true"
-          style.background-color={driver.color}
-          style.color={driver.ink}
-        >
-          {driver.mark()}
-        </span>
+        <Badge driver={driver}/>
         <b>{driver.title}</b>
         <span class="prospects">
           <span>{narration.prospects(@town, car)}</span>

@@ -1,23 +1,6 @@
-.satnav {
-  display: flex;
-  flex-direction: column;
-  gap: 12px;
-  min-height: 0;
-  padding: 14px;
-  border-radius: 20px;
-  color: #eef2f5;
-  background: #222933;
-  box-shadow: inset 0 0 0 1px #fff1, 0 12px 32px -12px #0007;
-}
+.satnav { min-height: 0 }
 
-.display {
-  flex: none;
-  min-height: 6.9rem;
-  padding: 12px 16px;
-  border-radius: 12px;
-  background: #17664c;
-  transition: background 0.25s;
-}
+.display { flex: none; background: var(--sign-green); transition: background 0.25s }
 .display strong { font: 700 1.45rem/1.3 var(--font-heading) }
 .display p { margin: 4px 0 0; line-height: 1.35; color: #fffe }
 .display.splashed { background: #1c62a3 }
@@ -26,8 +9,8 @@
 
 .turns, .tools { display: flex; gap: 8px }
 .turns button, .tools button { flex: 1; padding-inline: 4px; border: 0; touch-action: manipulation }
-.tools button { min-height: 2.5rem; background: #343e4c }
-.tools button:hover:enabled { background: #435062 }
+.tools button { min-height: 2.5rem; background: var(--dashboard-button) }
+.tools button:hover:enabled { background: var(--dashboard-button-hover) }
 
 .turns button {
   flex-direction: column;
@@ -39,7 +22,7 @@
   box-shadow: 0 3px 0 #a9a38f;
 }
 .turns button:hover:enabled { background: #fff }
-.turns button.hinted:enabled { background: #ffd34d; box-shadow: 0 3px 0 #b88c10 }
+.turns button.hinted:enabled { background: var(--gold); box-shadow: 0 3px 0 var(--gold-edge) }
 .turns button:active:enabled { translate: 0 2px; box-shadow: 0 1px 0 #a9a38f }
 .turns button:disabled { color: #9aa5b3; background: #2b333f; box-shadow: none }
 .turns :global(svg) { width: 1.8rem; height: 1.8rem; stroke-width: 2.6 }
@@ -48,7 +31,7 @@
 .directions { display: flex; flex: 1; flex-direction: column; gap: 8px; min-height: 9.25rem; contain: size }
 .directions header { display: grid; grid-template-columns: 1fr auto; align-items: center; column-gap: 8px }
 h3 { margin: 0; font-size: 0.95rem }
-.tally, .nothing-yet { margin: 0; font-size: 0.9rem; color: #aeb8c5 }
+.tally, .nothing-yet { margin: 0; font-size: 0.9rem; color: var(--dashboard-muted) }
 
 ol {
   display: grid;
@@ -71,15 +54,15 @@ li button {
   background: #303946;
   outline-offset: -2px;
 }
-li button:hover { background: #435062 }
+li button:hover { background: var(--dashboard-button-hover) }
 li:last-child button { background: #4b596d }
 li :global(svg) { width: 1.25rem; height: 1.25rem; stroke-width: 2.6 }
 
 .put-back { flex: none; margin-top: auto }
 .share { grid-area: 1 / 2 / 3; min-height: 2.5rem; touch-action: manipulation }
-.bring-back { flex: none; min-height: 2.5rem; box-shadow: inset 0 0 0 2px #ffd34d; touch-action: manipulation }
-.put-back, .share, .bring-back { border: 0; background: #343e4c }
-.put-back:hover, :is(.share, .bring-back):hover:enabled { background: #435062 }
+.bring-back { flex: none; min-height: 2.5rem; box-shadow: inset 0 0 0 2px var(--gold); touch-action: manipulation }
+.put-back, .share, .bring-back { border: 0; background: var(--dashboard-button) }
+.put-back:hover, :is(.share, .bring-back):hover:enabled { background: var(--dashboard-button-hover) }
 
 .lights { display: flex; gap: 1.5px }
 i { width: 7px; height: 7px; border: 1.3px solid; border-radius: 50%; background: currentColor }

@@ -10,7 +10,7 @@ import ./ownership
 import ./roster { Roster }
 
 pub view Satnav() {
-  <section class="satnav dark" aria-label="Satnav">
+  <section class="satnav dashboard dark" aria-label="Satnav">
     <Display/>
     if game.is_won { <Finish/> } else { <Turns/> }
     <Tools/>
@@ -33,7 +33,7 @@ view Display() {
   }
 
   <div
-    class="display {game.trip.outcome().name}"
+    class="display readout {game.trip.outcome().name}"
     class.hinting={game.hint is not none}
     role="status"
   >
