@@ -56,8 +56,10 @@
 }
 .readout { min-height: 6.9rem; padding: 12px 16px; border-radius: 12px }
 
-/* The notice about stars is also at the foot of the window, where it would cover a toast. */
-:root:has(#notices button) .toasts { --toasts-inset: auto 1rem 5.5rem auto }
+/* The notice about stars is also at the foot of the window, where it would cover a toast. This
+   goes by a variable, since a selector that goes on after :root:has() is slow to restyle. */
+:root:has(#notices button) { --toasts-bottom: 5.5rem }
+.toasts { --toasts-inset: auto 1rem var(--toasts-bottom, 1rem) auto }
 
 /* A question can hold a town's name, which may be one long word. */
 dialog.confirm { overflow-wrap: anywhere }
