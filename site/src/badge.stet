@@ -2,7 +2,12 @@
 import ./drivers { Driver }
 
 pub view Badge(driver: Driver) {
-  <span class="mark" aria-hidden="true" style.background-color={driver.color} style.color={driver.ink}>
+  <span
+    class="mark"
+    aria-hidden="true"
+    style.background-color={driver.color}
+    style.color={driver.ink}
+  >
     {driver.mark()}
   </span>
 }

@@ -32,7 +32,11 @@ pub view Board() {
     if @stroke.end(event) and @motion == :idle { game.tap(on_map(event, @corner)) }
   }
 
-  <div class="board map-frame" class.tracing={@stroke.is_down()} style.--shape="{@corner.x / @corner.y}">
+  <div
+    class="board map-frame"
+    class.tracing={@stroke.is_down()}
+    style.--shape="{@corner.x / @corner.y}"
+  >
     <svg class="backdrop" viewBox="0 0 {@corner.svg()}" aria-hidden="true">
       <Terrain town={@puzzle.town}/>
       <Scenery town={@puzzle.town}/>

@@ -3,6 +3,9 @@ import test_tabs { BrowserTab, css }
 import ./drags { drag }
 import ./trips { turns_of }
 
+pub const offer = "Bring back my route"
+pub const route_copied = "The link to this route is copied."
+
 // Presses the satnav's buttons, for a list such as "LSR".
 pub fn drive(tab: BrowserTab, letters: Str) {
   for turn in turns_of(letters) { tab.click(turn.label) }

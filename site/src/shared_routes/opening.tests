@@ -1,8 +1,8 @@
 // What happens to a player who opens the link to a route. Most of the links are written by hand.
 import test_tabs { BrowserTab, css, open_tab, wait }
-import ./helpers/game_steps { Move, display, drive, heading, make_move, postcard, tally, title }
-import ./helpers/handwritten { route_link }
-import ./helpers/workshop_steps { open_workshop }
+import ../helpers/game_steps { Move, display, drive, heading, make_move, postcard, tally, title }
+import ../helpers/handwritten { route_link }
+import ../helpers/workshop_steps { open_workshop }
 
 with test_tabs
 

@@ -2,16 +2,14 @@
 // and after each step the page is compared with a plain model of README.md's rules.
 import random
 import test_tabs { BrowserTab, css, open_tab, wait }
-import ./helpers/game_steps { best, drive, tally }
-import ./helpers/handwritten { route_link }
-import ./helpers/trips { turns_of }
-import ./helpers/workshop_steps { open_workshop }
-import ./tour
-import ./trip { Trip }
+import ../helpers/game_steps { best, drive, offer, tally }
+import ../helpers/handwritten { route_link }
+import ../helpers/trips { turns_of }
+import ../helpers/workshop_steps { open_workshop }
+import ../tour
+import ../trip { Trip }
 
 with test_tabs
-
-const offer = "Bring back my route"
 
 // All the directions, how many of them are in the list, and whether a friend gave the last.
 data Kept { letters: Text = "", given: Int = 0, is_shared_win: Bool = false }

@@ -1,16 +1,14 @@
 // A move on a shared route saves over the player's own, which can then be brought back.
 import test_tabs { BrowserTab, css, open_tab, wait }
-import ./draft
-import ./helpers/game_steps { best, drive, postcard, tally }
-import ./helpers/handwritten { route_link }
-import ./helpers/layouts { little_echo }
-import ./helpers/phones { fits_across_phone, open_on_phone, phone_height, phone_size }
-import ./helpers/workshop_steps { open_workshop }
-import ./places
+import ../draft
+import ../helpers/game_steps { best, drive, offer, postcard, tally }
+import ../helpers/handwritten { route_link }
+import ../helpers/layouts { little_echo }
+import ../helpers/phones { fits_across_phone, open_on_phone, phone_height, phone_size }
+import ../helpers/workshop_steps { open_workshop }
+import ../places
 
 with test_tabs
-
-const offer = "Bring back my route"
 
 test "a win comes back after Restart on a shared route, further moves and the workshop" {
   tab = open_tab("/#town-1")
