@@ -1,41 +1,38 @@
-import test_tabs { css, open_blank_tab, open_tab, wait }
-import ./helpers/game_steps { display, drive, place_of, postcard, tally }
+import test_tabs { BrowserTab, css, open_tab, wait }
+import ./helpers/game_steps { best, display, drive, place_of, postcard, prize, tally }
+import ./helpers/workshop_steps { open_workshop }
+import ./keys
 
 with test_tabs
 
-// The routes are the ones that places.tests pins. That runs as native code, so these also show that
-// a browser makes the same towns.
-test "stars are saved under the town that they were won in, and no other" {
-  (slug, route, next_caption) = each(
-    ("town-2", "RRRRL", "Town 3 of 12"),
-    ("daily-2027-01-08", "RLSLSLLLRRSS", "A new village"),
-    ("hamlet-7", "RRLLSLRRS", "A new hamlet"),
-    ("village-4294967295", "SRRRLSSSRLRSR", "A new village"),
-    ("city-5", "LLRRSLLLRRSLLRSRSR", "A new city"),
-  )
-
-  set_time_limit(2m)
-  tab = open_tab("/#{slug}")
-  tab.set_frame_rate(5)
-  drive(tab, route)
-  wait(2s)
-  expect tab.stored(:local, "scores") == "\{\"best\":\{\"{slug}\":3}}"
-
-  // Moving on takes no stars along.
-  tab.click("Next town")
-  expect tab.texts(css(".caption")) == [next_caption] and tab.address() != "/#{slug}"
-  expect tab.stored(:local, "scores") == "\{\"best\":\{\"{slug}\":3}}"
+test "a hint lights the button and the junction to try, until the next move" {
+  tab = open_tab("/")
+  drive(tab, "RR")
+  tab.click("Hint")
+  expect display(tab) == ["Try going left.", "Everyone can be parked in 2 more directions."]
+  expect tab.texts(css("button.hinted")) == ["Left"]
+  expect tab.attribute(css(".signpost.hinted"), "data-turn") == "left"
+  drive(tab, "L")
+  expect tab.count(css(".hinted")) == 0 and display(tab)[0] == "Turn left."
 }
 
-test "a win saves the stars that it earned, beside those of earlier visits" {
-  tab = open_blank_tab()
-  tab.store(:local, "scores", `{"best":{"town-1":2,"town-12":3,"city-5":1}}`)
-  tab.visit("/")
-  drive(tab, "RRRSSSLLS")
-  expect tab.stored(:local, "scores") == `{"best":{"town-1":2,"town-12":3,"city-5":1,"town-2":1}}`
-  tab.click("Restart")
-  drive(tab, "SRLSRLR")
-  expect tab.stored(:local, "scores") == `{"best":{"town-1":2,"town-12":3,"city-5":1,"town-2":2}}`
+test "in the lake, a hint says to undo, and it doesn't follow you to another town" {
+  tab = open_tab("/")
+  drive(tab, "RL")
+  tab.press("h")
+  expect display(tab) == ["Recalculating…", "Undo 1 direction, and ask me again."]
+  tab.click("Towns")
+  tab.click(postcard("Soggy Bottom"))
+  expect display(tab)[0] == "Where to?"
+  tab.press("h")
+  expect display(tab) == ["Try going right.", "Everyone can be parked in 5 more directions."]
+}
+
+test "after a restart, a hint doesn't lead back along the old detour" {
+  tab = open_tab("/")
+  drive(tab, "RRLS")
+  for key in ["h", "r", "h"] { tab.press(key) }
+  expect display(tab)[1] == "Everyone can be parked in 4 more directions."
 }
 
 test "hints are free" {
@@ -63,28 +60,15 @@ test "a player who ignores a hint gets the next from where they are" {
   expect display(tab) == ["Try going left.", "Everyone can be parked in 2 more directions."]
 }
 
-test "a reload keeps the town and the route" {
-  tab = open_tab("/#town-2")
-  drive(tab, "RR")
-  tab.reload()
-  expect tab.is_visible("Soggy Bottom") and tally(tab) == "2 so far · par 5"
-}
-
-test "a route is still there after a look at another town" {
-  tab = open_tab("/")
-  drive(tab, "R")
-  tab.click("Towns")
-  tab.click(postcard("Soggy Bottom"))
-  tab.back()
-  expect tally(tab) == "1 so far · par 4" and place_of(tab, "you") == "297.0 172.0 at 270.0"
-}
-
-test "a browser with no room to save can still be played to a win" {
-  tab = open_tab("/")
-  tab.set_storage_full(true)
-  drive(tab, "RRLL")
-  wait(2s)
-  expect tab.is_visible("None shorter!")
+test "the satnav admits it when a hint's search gives up" {
+  set_time_limit(2m)
+  tab = open_tab("/#city-196")
+  drive(tab, "RLRLRL")
+  tab.click("Hint")
+  expect display(tab) == [
+    "Recalculating…",
+    "I couldn't try every way. Undo 5 directions to get back to one that I know.",
+  ]
 }
 
 test "a win is celebrated only once the cars have come to rest" {
@@ -103,13 +87,169 @@ test "with reduced motion, the cars go straight to where they end up" {
   expect place_of(tab, "you") == "297.0 172.0 at 270.0"
 }
 
-test "the satnav admits it when a hint's search gives up" {
-  set_time_limit(2m)
-  tab = open_tab("/#city-196")
-  drive(tab, "RLRLRL")
-  tab.click("Hint")
-  expect display(tab) == [
-    "Recalculating…",
-    "I couldn't try every way. Undo 5 directions to get back to one that I know.",
+test "a replay plays the player's own route to the end, even if it's pressed twice" {
+  tab = open_tab("/")
+  drive(tab, "RRLSLL")
+  tab.click("Replay")
+  wait(2500ms)
+  expect tally(tab) == "2 so far · par 4" and tab.count(css(".confetti")) == 0
+  tab.click("Replay")
+  wait(6s)
+  expect prize(tab) == "2 of 3 stars" and tally(tab) == "6 so far · par 4"
+  expect tab.count(css(".confetti")) == 1
+}
+
+test "a replay stops when the player takes over, or leaves town" {
+  tab = open_tab("/")
+  drive(tab, "RRLL")
+  tab.click("Replay")
+  wait(2500ms)
+  leaves = each(false, true)
+  if leaves {
+    tab.click("Towns")
+    tab.click(postcard("Soggy Bottom"))
+  } else {
+    tab.click("Undo")
+  }
+
+  wait(5s)
+  expect tally(tab) == if leaves { "0 so far · par 5" } else { "1 so far · par 4" }
+}
+
+test "a stray arrow key during a replay doesn't destroy the win" {
+  tab = open_tab("/#town-1")
+  tab.set_frame_rate(5)
+  drive(tab, "RRLL")
+  tab.click("Replay")
+  wait(1500ms)
+  expect tally(tab) == "1 so far · par 4"
+  tab.press("left")
+  wait(3s)
+  expect prize(tab) == "3 of 3 stars" and tally(tab) == "4 so far · par 4"
+  tab.reload()
+  expect prize(tab) == "3 of 3 stars" and tally(tab) == "4 so far · par 4"
+}
+
+test "the turns are off during a replay, and an undo stops it with the win to put back" {
+  tab = open_tab("/#town-2")
+  tab.set_frame_rate(5)
+  drive(tab, "RRRRL")
+  tab.click("Replay")
+  for played in 0..=2 {
+    if played > 0 { wait(1200ms) }
+    expect ["Left", "Straight on", "Right"].all(it => tab.is_disabled(it))
+    for key in ["left", "up", "right"] { tab.press(key) }
+    expect tally(tab) == "{played} so far · par 5"
+  }
+
+  tab.click("Undo")
+  expect tally(tab) == "1 so far · par 5" and tab.is_enabled("Right")
+  tab.click("Put back 4 directions")
+  expect prize(tab) == "3 of 3 stars" and tally(tab) == "5 so far · par 5"
+}
+
+// Replays the win until it has given this many directions.
+fn replay_as_far_as(tab: BrowserTab, played: Int) {
+  tab.click("Replay")
+  wait(1100ms * played + 100ms)
+  expect tally(tab).starts_with("{played} so far")
+}
+
+type Control = press(key: Text) | click(target: Text)
+
+fn listed(number: Int) -> Text { css(".satnav li:nth-child({number}) button") }
+
+// Every key, and every button that the satnav has on offer just now.
+fn controls(tab: BrowserTab) -> List<Control> {
+  labels = tab.texts(css(".satnav button:enabled:not(li *)"))
+  keys.commands.map(command => Control.press(command.keys))
+    + labels.map(label => Control.click(label))
+    + List.filled_by(tab.count(css(".satnav li button")), index => Control.click(listed(index + 1)))
+}
+
+fn use(tab: BrowserTab, control: Control) {
+  match control {
+    :press(key) => tab.press(key)
+    :click(target) => tab.click(target)
+  }
+}
+
+test "no key or button loses a win, at any stage of its replay" {
+  set_time_limit(3m)
+  tab = open_tab("/#town-1")
+  tab.set_frame_rate(1)
+  drive(tab, "RRLL")
+  played = each(0..4)
+  replay_as_far_as(tab, played)
+  for control in controls(tab) {
+    replay_as_far_as(tab, played)
+    use(tab, control)
+    wait(5s)
+    kept = tab.stored(:local, "route/town-1") else ""
+    expect kept.words().list() == ["right", "right", "left", "left"]
+    if tab.is_visible(css(".put-back")) { tab.click(css(".put-back")) }
+    expect display(tab) == ["Everyone has arrived.", "That took 4 directions, and nobody got wet."]
+  }
+}
+
+test "a tap on the direction that a replay has just given stops it there" {
+  tab = open_tab("/#town-1")
+  tab.set_frame_rate(2)
+  drive(tab, "RRLL")
+  replay_as_far_as(tab, 2)
+  tab.click("2. Turn right. Bo can't, and waits.")
+  wait(5s)
+  expect tally(tab) == "2 so far · par 4" and tab.is_visible("Put back 2 directions")
+}
+
+test "every way of going back stops a replay at any stage, and steering then works" {
+  set_time_limit(3m)
+  tab = open_tab("/#town-1")
+  tab.set_frame_rate(1)
+  drive(tab, "RRLL")
+  played = each(0..4)
+
+  // Each has how many directions it leaves.
+  undone = max(played - 1, 0)
+  var ways: List<(Control, Int)> = [
+    (:press("down"), undone),
+    (:press("backspace"), undone),
+    (:click("Undo"), undone),
+    (:press("r"), 0),
+    (:click("Restart"), 0),
   ]
+  for number in 1..=played { ways.push((:click(listed(number)), number)) }
+  for (control, left) in ways {
+    replay_as_far_as(tab, played)
+    use(tab, control)
+    wait(2s)
+    expect tally(tab) == "{left} so far · par 4"
+    expect tab.is_visible("Put back {(4 - left).with_noun("direction", "directions")}")
+    drive(tab, "RRLL"[left..])
+    expect display(tab)[0] == "Everyone has arrived."
+  }
+}
+
+test "leaving town during a replay keeps the win, and takes no stars along" {
+  tab = open_tab("/#town-1")
+  tab.set_frame_rate(2)
+  drive(tab, "RRLL")
+  tab.click("Replay")
+  wait(each(100ms, 4300ms))
+  tab.visit("/#town-2")
+  wait(5s)
+  expect best(tab) == "Best: 0 of 3 stars"
+  tab.back()
+  expect best(tab) == "Best: 3 of 3 stars" and tab.is_visible("None shorter!")
+}
+
+test "going to the workshop during a replay keeps the win" {
+  tab = open_tab("/#town-1")
+  tab.set_frame_rate(2)
+  drive(tab, "RRLL")
+  tab.click("Replay")
+  wait(1500ms)
+  open_workshop(tab)
+  tab.back()
+  expect tally(tab) == "4 so far · par 4" and tab.is_visible("None shorter!")
 }

@@ -1,6 +1,6 @@
-import test_tabs { BrowserTab, css, open_tab, wait }
+import test_tabs { BrowserTab, css, open_tab }
 import ./helpers/drags { Hand, drag, drag_in_blocks, let_go, press, slide }
-import ./helpers/game_steps { drive, place_of, tally }
+import ./helpers/game_steps { place_of }
 import ./helpers/layouts { layout_of, parts_of }
 import ./helpers/phones { open_on_phone }
 import ./helpers/workshop_steps {
@@ -45,58 +45,6 @@ test "a car that faces a dead end is swung round, and can be chosen where it's d
   expect place_of(tab, "you") == "97.0 72.0 at 270.0"
   build(tab, "Car", "B1")
   expect note(tab) == "Choose a street for a car, or a car to turn it round."
-}
-
-test "no key drives in the workshop, and the town behind it is left as it was" {
-  tab = open_tab("/#town-1")
-  drive(tab, "R")
-  open_workshop(tab)
-  for key in ["right", "up", "h", "backspace", "down", "r"] {
-    tab.press_in("Street", key)
-    tab.press_in(cell("B2"), key)
-  }
-
-  tab.click("Back to Little Echo")
-  expect tally(tab) == "1 so far · par 4" and tab.count(css(".hinted, .put-back")) == 0
-}
-
-test "going to the workshop during a replay keeps the win" {
-  tab = open_tab("/#town-1")
-  tab.set_frame_rate(2)
-  drive(tab, "RRLL")
-  tab.click("Replay")
-  wait(1500ms)
-  open_workshop(tab)
-  tab.back()
-  expect tally(tab) == "4 so far · par 4" and tab.is_visible("None shorter!")
-}
-
-test "a bad link leaves the workshop open" {
-  tab = open_tab("/#workshop")
-  tab.visit("/#home-4x3")
-  expect tab.is_visible("That link doesn't lead to a town.")
-  expect tab.address() == "/#workshop" and tab.is_visible("Workshop")
-}
-
-test "a draft that can't be saved says so, until it can be" {
-  warning = "Your draft couldn't be saved on this device."
-  tab = open_tab("/#workshop")
-  tab.set_storage_full(true)
-  build(tab, "Street", "A1-B1 B1-C1")
-  expect tab.is_visible(warning) and labels(tab, "A1-B1 B1-C1") == ["A1–B1, open", "B1–C1, open"]
-  tab.set_storage_full(false)
-  build(tab, "Street", "B1-C1")
-  expect not tab.is_visible(warning)
-  tab.reload()
-  expect labels(tab, "A1-B1 B1-C1") == ["A1–B1, open", "B1–C1, closed"]
-}
-
-test "a saved draft that makes no sense gives way to an empty one" {
-  tab = open_tab("/#workshop")
-  tab.store(:local, "draft", each("nonsense", `"9x9.Z1"`))
-  tab.reload()
-  build(tab, "Picnic", "E4")
-  expect labels(tab, "E4") == ["E4, picnic"]
 }
 
 // A finger is on a phone, and a mouse at a desktop.

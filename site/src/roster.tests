@@ -1,4 +1,4 @@
-// These are in Great Tangle, which has all five drivers and is drawn in tour.stet.
+// Most of these are in Great Tangle, which has all five drivers and is drawn in tour.stet.
 import test_tabs { BrowserTab, css, open_tab }
 import ./helpers/game_steps { display, drive }
 
@@ -58,4 +58,15 @@ test "the satnav and its list say what each of five drivers did" {
       expect tab.attribute(bulb, "class") == light
     }
   }
+}
+
+test "the roster gives each driver's own choices, and warns of the lake" {
+  tab = open_tab("/")
+  expect tab.texts(css(".prospects > *")) == ["Can go right.", "Can go right.", "Lake on the left!"]
+  drive(tab, "RRL")
+  expect tab.texts(css(".prospects > *"))
+    == ["Can go left or straight.", "Can go left or straight."]
+  tab.click("Restart")
+  drive(tab, "RL")
+  expect tab.texts(css(".prospects > *")) == ["Afloat.", "Can go left or straight."]
 }

@@ -2,8 +2,12 @@ import random
 import test_tabs { BrowserTab, css, open_blank_tab, open_tab, wait }
 import ./grid { Turn }
 import ./helpers/drags { let_go, press, slide }
-import ./helpers/game_steps { Move, best, drive, make_move, postcard, tally }
+import ./helpers/game_steps { Move, best, drive, make_move, place_of, postcard, tally }
 import ./helpers/phones { phone_size }
+
+test "a route reads back as it was written" (turns: List<Turn>) {
+  expect read(written(turns)) == turns
+}
 
 table Stop | slug: Str  | solution: Str {
   first    | "town-1"   | "RRLL"
@@ -66,10 +70,6 @@ test "every town is just as the player left it, however they come back" with tes
     if step is :steer(_) | :undo | :win or not left.has(here) { left[here] = screen }
     expect screen == left[here]
   }
-}
-
-test "a route reads back as it was written" (turns: List<Turn>) {
-  expect read(written(turns)) == turns
 }
 
 test "a damaged route is kept as far as it makes sense" with test_tabs {
@@ -215,4 +215,28 @@ test "a saved route that's marked as a shared win still earns no stars" with tes
   tab.click("Put back 2 directions")
   wait(3s)
   expect tab.is_visible("A shared win earns no stars.") and best(tab) == "Best: 0 of 3 stars"
+}
+
+test "a reload keeps the town and the route" with test_tabs {
+  tab = open_tab("/#town-2")
+  drive(tab, "RR")
+  tab.reload()
+  expect tab.is_visible("Soggy Bottom") and tally(tab) == "2 so far · par 5"
+}
+
+test "a route is still there after a look at another town" with test_tabs {
+  tab = open_tab("/")
+  drive(tab, "R")
+  tab.click("Towns")
+  tab.click(postcard("Soggy Bottom"))
+  tab.back()
+  expect tally(tab) == "1 so far · par 4" and place_of(tab, "you") == "297.0 172.0 at 270.0"
+}
+
+test "a browser with no room to save can still be played to a win" with test_tabs {
+  tab = open_tab("/")
+  tab.set_storage_full(true)
+  drive(tab, "RRLL")
+  wait(2s)
+  expect tab.is_visible("None shorter!")
 }

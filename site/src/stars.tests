@@ -93,15 +93,68 @@ test "a saved win counts as the best, even if its stars weren't saved" {
   expect tab.stored(:local, "scores") == "\{\"best\":\{\"town-1\":{stars}}}"
 }
 
-test "leaving town during a replay keeps the win, and takes no stars along" {
-  tab = open_tab("/#town-1")
-  tab.set_frame_rate(2)
+// The routes are the ones that places.tests pins. That runs as native code, so these also show that
+// a browser makes the same towns.
+test "stars are saved under the town that they were won in, and no other" {
+  (slug, route, next_caption) = each(
+    ("town-2", "RRRRL", "Town 3 of 12"),
+    ("daily-2027-01-08", "RLSLSLLLRRSS", "A new village"),
+    ("hamlet-7", "RRLLSLRRS", "A new hamlet"),
+    ("village-4294967295", "SRRRLSSSRLRSR", "A new village"),
+    ("city-5", "LLRRSLLLRRSLLRSRSR", "A new city"),
+  )
+
+  set_time_limit(2m)
+  tab = open_tab("/#{slug}")
+  tab.set_frame_rate(5)
+  drive(tab, route)
+  wait(2s)
+  expect tab.stored(:local, "scores") == "\{\"best\":\{\"{slug}\":3}}"
+
+  // Moving on takes no stars along.
+  tab.click("Next town")
+  expect tab.texts(css(".caption")) == [next_caption] and tab.address() != "/#{slug}"
+  expect tab.stored(:local, "scores") == "\{\"best\":\{\"{slug}\":3}}"
+}
+
+test "a win saves the stars that it earned, beside those of earlier visits" {
+  tab = open_blank_tab()
+  tab.store(:local, "scores", `{"best":{"town-1":2,"town-12":3,"city-5":1}}`)
+  tab.visit("/")
+  drive(tab, "RRRSSSLLS")
+  expect tab.stored(:local, "scores") == `{"best":{"town-1":2,"town-12":3,"city-5":1,"town-2":1}}`
+  tab.click("Restart")
+  drive(tab, "SRLSRLR")
+  expect tab.stored(:local, "scores") == `{"best":{"town-1":2,"town-12":3,"city-5":1,"town-2":2}}`
+}
+
+test "the best score is kept, and the page opens at the first town that has none" {
+  tab = open_tab("/")
   drive(tab, "RRLL")
-  tab.click("Replay")
-  wait(each(100ms, 4300ms))
-  tab.visit("/#town-2")
-  wait(5s)
-  expect best(tab) == "Best: 0 of 3 stars"
-  tab.back()
-  expect best(tab) == "Best: 3 of 3 stars" and tab.is_visible("None shorter!")
+  tab.click("Restart")
+  drive(tab, "RRLSLSLL")
+  tab.visit("/")
+  expect tab.is_visible("Soggy Bottom")
+  tab.click("Towns")
+  expect tab.attribute(css("[aria-label*='Little Echo'] .stars"), "aria-label") == "3 of 3 stars"
+  expect tab.attribute(css("[aria-label*='Soggy Bottom'] .stars"), "aria-label") == "0 of 3 stars"
+}
+
+test "two tabs keep each other's stars" {
+  first = open_tab("/#town-1")
+  second = open_tab("/#town-2")
+  drive(first, "RRLL")
+  drive(second, "RRRRL")
+  wait(2s)
+  first.click("Towns")
+  expect first.count(css(".postcard [aria-label='3 of 3 stars']")) == 2
+}
+
+test "saved scores that make no sense don't stop the game" {
+  tab = open_tab("/")
+  tab.store(:local, "scores", each("nonsense", `{"best": {"town-1": 99}}`))
+  tab.visit("/")
+  drive(tab, "RRLL")
+  wait(2s)
+  expect tab.is_visible("None shorter!")
 }

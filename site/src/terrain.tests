@@ -31,3 +31,25 @@ test "a slipway runs from its junction into the water, whichever way that is" wi
   tab = open_tab("/#{slug}")
   expect tab.count(css(".slipway[transform='translate({place}) rotate({angle})']")) == 1
 }
+
+test "each street and slipway is drawn where the town has one" with test_tabs {
+  tab = open_tab("/#town-2")
+  roads = (tab.attribute(css(".road"), "d") else "").replace(".0", "").split('M').list()
+  expect roads[1..] == [
+    "72 72L172 72",
+    "272 72L372 72",
+    "172 72L172 172",
+    "272 72L272 172",
+    "372 72L372 172",
+    "172 172L272 172",
+    "272 172L372 172",
+    "172 172L172 272",
+    "272 172L272 272",
+    "372 172L372 272",
+  ]
+  for y in ["172.0", "272.0"] {
+    expect tab.count(css(".slipway[transform='translate(172.0 {y}) rotate(270)']")) == 1
+  }
+
+  expect tab.count(css(".slipway")) == 2 and tab.count(css(".turning-circle")) == 2
+}

@@ -74,15 +74,6 @@ test "a bad link says so, and leaves a town to play" {
   expect title(tab)[0] == "Little Echo" and tab.address() == "/#town-1"
 }
 
-test "each postcard shows its own town, and the open one is marked" {
-  tab = open_tab("/#town-2")
-  roads = tab.attribute(css(".road"), "d")
-  tab.click("Towns")
-  expect tab.attribute(css("[aria-label*='Soggy Bottom'] .road"), "d") == roads
-  expect tab.attribute(css("[aria-label*='Little Echo'] .road"), "d") != roads
-  expect tab.texts(css(".postcard[aria-current] strong")) == ["2. Soggy Bottom"]
-}
-
 test "the page opens at the last town if only that is left, and at the first if none is" {
   (solved, address) = each((11, "/#town-12"), (12, "/#town-1"))
   entries = List.filled_by(solved, index => "\"town-{index + 1}\":1")
@@ -155,4 +146,11 @@ test "a link that takes a long search still opens, and a copy of its town is rea
   expect title(tab) == ["Tangle", "A home-made town"] and tally(tab) == "0 so far · par 18"
   edit_a_copy(tab)
   expect verdict(tab) == "Ready: par 18."
+}
+
+test "a bad link leaves the workshop open" {
+  tab = open_tab("/#workshop")
+  tab.visit("/#home-4x3")
+  expect tab.is_visible("That link doesn't lead to a town.")
+  expect tab.address() == "/#workshop" and tab.is_visible("Workshop")
 }

@@ -249,3 +249,24 @@ test "a draft, its postcard, its stars and its route open as they were saved" {
   tab.click("Play")
   expect tally(tab) == "3 so far · par 6"
 }
+
+test "a draft that can't be saved says so, until it can be" {
+  warning = "Your draft couldn't be saved on this device."
+  tab = open_tab("/#workshop")
+  tab.set_storage_full(true)
+  build(tab, "Street", "A1-B1 B1-C1")
+  expect tab.is_visible(warning) and labels(tab, "A1-B1 B1-C1") == ["A1–B1, open", "B1–C1, open"]
+  tab.set_storage_full(false)
+  build(tab, "Street", "B1-C1")
+  expect not tab.is_visible(warning)
+  tab.reload()
+  expect labels(tab, "A1-B1 B1-C1") == ["A1–B1, open", "B1–C1, closed"]
+}
+
+test "a saved draft that makes no sense gives way to an empty one" {
+  tab = open_tab("/#workshop")
+  tab.store(:local, "draft", each("nonsense", `"9x9.Z1"`))
+  tab.reload()
+  build(tab, "Picnic", "E4")
+  expect labels(tab, "E4") == ["E4, picnic"]
+}

@@ -1,5 +1,5 @@
 // What a page test can do and read in a town that's being played.
-import test_tabs { BrowserTab, css }
+import test_tabs { BrowserTab, css, wait }
 import ./drags { drag }
 import ./trips { turns_of }
 
@@ -68,4 +68,10 @@ pub fn make_move(tab: BrowserTab, move: Move) {
       tab.click("Undo")
     }
   }
+}
+
+// The stars that the satnav shows for a win, once the cars have parked.
+pub fn prize(tab: BrowserTab) -> Text? {
+  wait(2s)
+  tab.attribute(css(".prize"), "aria-label")
 }
